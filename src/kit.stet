@@ -1,0 +1,68 @@
+// The pieces that a student has to play on, and the ways that they change them.
+import json { Json }
+import ./score { Instrument }
+
+pub const max_pieces = 32
+
+pub type Replaced = List<Instrument> where it.size <= max_pieces, "must be at most 32 instruments"
+
+// `replaces` has the instruments that this piece took the place of. Their notes try it before any
+// other substitute.
+pub data Piece is Json { instrument: Instrument, replaces: Replaced = [] }
+
+pub type Pieces = List<Piece>
+  where it.size <= max_pieces and are_distinct(it), "must be at most 32, and have different names"
+
+fn are_distinct(pieces: [Piece]) -> Bool {
+  every i in 0..pieces.size {
+    every j in 0..i { pieces[i].instrument != pieces[j].instrument }
+  }
+}
+
+pub data Kit is Json { pieces: Pieces }
+
+pub type Refusal = no_such_piece | already_in_kit | kit_full | replaced_too_often
+
+// What a new student is taken to have.
+pub fn Kit.full() -> Kit {
+  Kit.of([
+    "kick", "snare", "hi_hat", "hi_hat_pedal", "high_tom", "mid_tom", "floor_tom", "ride", "crash",
+  ])
+}
+
+pub fn Kit.of(instruments: [Instrument]) -> Kit {
+  Kit { pieces: instruments.map(instrument => Piece { instrument }) }
+}
+
+pub fn Kit.has(self, instrument: Str) -> Bool {
+  @pieces.any(piece => piece.instrument == instrument)
+}
+
+pub fn Kit.has_replaced(self, instrument: Instrument, replacement: Str) -> Bool {
+  @pieces.any(piece => piece.instrument == replacement and piece.replaces.has(instrument))
+}
+
+pub fn Kit.adding(self, instrument: Instrument) -> Kit {
+  if @has(instrument) { fail Refusal.already_in_kit }
+  if @pieces.size == max_pieces { fail Refusal.kit_full }
+  Kit { pieces: @pieces + [Piece { instrument }] }
+}
+
+pub fn Kit.removing(self, instrument: Str) -> Kit {
+  if not @has(instrument) { fail Refusal.no_such_piece }
+  Kit { pieces: @pieces.filter(piece => piece.instrument != instrument) }
+}
+
+// The new piece also stands in for whatever the old one did.
+pub fn Kit.replacing(self, instrument: Str, replacement: Instrument) -> Kit {
+  at = @pieces.find_where(piece => piece.instrument == instrument) else fail Refusal.no_such_piece
+  if @has(replacement) { fail Refusal.already_in_kit }
+
+  var replaces = @pieces[at].replaces.filter(earlier => earlier != replacement)
+  replaces.push_unique(@pieces[at].instrument)
+  if replaces.size > max_pieces { fail Refusal.replaced_too_often }
+
+  var pieces: List<Piece> = @pieces
+  pieces[at] = Piece { instrument: replacement, replaces }
+  Kit { pieces }
+}
