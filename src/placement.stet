@@ -1,0 +1,149 @@
+// Finds a way to play some notes at once on a kit, with a limb and a surface for each.
+import json { Json }
+import ./kit { Kit }
+import ./score { Instrument, Limb, Note, Substitute }
+
+pub data Stroke is Json { limb: Limb, instrument: Instrument }
+
+// A note as the teacher wrote it, and as the student plays it.
+pub data Placed is Json { written: Note, played: Stroke }
+
+// ## What the claims mean
+
+// The kit has the stroke's instrument, and the stroke is either the note itself or one of the
+// teacher's substitutes for it.
+pub spec fn is_acceptable(note: Note, stroke: Stroke, substitutes: [Substitute], kit: Kit) -> Bool {
+  is_as_written = stroke.instrument == note.instrument and stroke.limb == note.limb
+  is_substitute = any substitute in substitutes {
+    substitute.from == note.instrument
+      and substitute.to == stroke.instrument
+      and (substitute.limb else note.limb) == stroke.limb
+  }
+
+  (is_as_written or is_substitute)
+    and any piece in kit.pieces { piece.instrument == stroke.instrument }
+}
+
+pub spec fn are_apart(a: Stroke, b: Stroke) -> Bool {
+  a.limb != b.limb and a.instrument != b.instrument
+}
+
+// No limb plays two notes, and no surface takes two.
+pub spec fn has_no_collision(notes: [Placed]) -> Bool {
+  every i in 0..notes.size {
+    every j in 0..i { are_apart(notes[i].played, notes[j].played) }
+  }
+}
+
+pub spec fn have_own_limbs(notes: [Note]) -> Bool {
+  every i in 0..notes.size {
+    every j in 0..i { notes[i].limb != notes[j].limb }
+  }
+}
+
+// Any way at all that someone might try to play a beat. It has a stroke for each written limb.
+pub type Attempt = [Stroke; 4]
+
+pub spec fn plays(attempt: Attempt, notes: [Note], substitutes: [Substitute], kit: Kit) -> Bool {
+  every note in notes {
+    is_acceptable(note, attempt[Int(note.limb)], substitutes, kit) and every other in notes {
+      other.limb == note.limb or are_apart(attempt[Int(note.limb)], attempt[Int(other.limb)])
+    }
+  }
+}
+
+// ## The search
+
+// Places every note, or returns none if that can't be done. Each note gets the best stroke that
+// still leaves room for those after it.
+pub fn place(notes: [Note], substitutes: [Substitute], kit: Kit) -> List<Placed>? {
+  claim if result is some(placed) {
+    placed.map(note => note.written) == notes
+      and has_no_collision(placed)
+      and every note in placed { is_acceptable(note.written, note.played, substitutes, kit) }
+  }
+
+  claim if result is none and have_own_limbs(notes) {
+    every attempt: Attempt { not plays(attempt, notes, substitutes, kit) }
+  }
+
+  choices = notes.map(note => strokes_for(note, substitutes, kit))
+  var chosen = List<Stroke>()
+  if not choose_rest(choices, edit chosen) {
+    prove every attempt: Attempt {
+      if have_own_limbs(notes) { not plays(attempt, notes, substitutes, kit) }
+    } by {
+      spec picks = notes.map(note => attempt[Int(note.limb)])
+      prove picks.size == choices.size and picks[..0] == []
+      prove not are_picked(picks, choices)
+      prove if plays(attempt, notes, substitutes, kit) {
+        every i in 0..notes.size { choices[i].has(picks[i]) }
+      }
+    }
+
+    return none
+  }
+
+  List.filled_by(notes.size, i => Placed { written: notes[i], played: chosen[i] })
+}
+
+// The acceptable strokes for a note, from best to worst: as it's written, on the piece that
+// replaced its instrument, and then in the teacher's order.
+fn strokes_for(note: Note, substitutes: [Substitute], kit: Kit) -> List<Stroke> {
+  claim every stroke: Stroke {
+    result.has(stroke) == is_acceptable(note, stroke, substitutes, kit)
+  }
+
+  moved = substitutes
+    .filter(substitute => substitute.from == note.instrument)
+    .map(substitute => Stroke { limb: substitute.limb else note.limb, instrument: substitute.to })
+    .sorted_by(stroke => not kit.has_replaced(note.instrument, stroke.instrument))
+  as_written: List<Stroke> = [Stroke { limb: note.limb, instrument: note.instrument }]
+  (as_written + moved).filter(stroke => kit.has(stroke.instrument))
+}
+
+// `picks` has a stroke from each of the first lists of choices, and none of them collide.
+spec fn are_picked(picks: [Stroke], choices: [List<Stroke>]) -> Bool {
+  picks.size <= choices.size and every i in 0..picks.size {
+    choices[i].has(picks[i]) and every j in 0..i { are_apart(picks[i], picks[j]) }
+  }
+}
+
+// Extends `chosen` to a stroke from each list of choices, by backtracking.
+fn choose_rest(choices: [List<Stroke>], edit chosen: List<Stroke>) -> Bool {
+  proved require are_picked(chosen, choices)
+  claim if result {
+    chosen.size == choices.size and are_picked(chosen, choices)
+  } else {
+    chosen == old chosen
+  }
+
+  claim every picks: List<Stroke> {
+    if picks.size == choices.size
+        and are_picked(picks, choices)
+        and picks[..(old chosen).size] == old chosen {
+      result
+    }
+  }
+
+  if chosen.size == choices.size { return true }
+  next = chosen.size
+  for tried, stroke in choices[next] {
+    invariant chosen == old chosen
+    invariant every picks: List<Stroke> {
+      if picks.size == choices.size and are_picked(picks, choices) and picks[..next] == chosen {
+        not choices[next][..tried].has(picks[next])
+      }
+    }
+
+    if chosen.any(other => other.limb == stroke.limb or other.instrument == stroke.instrument) {
+      continue
+    }
+
+    chosen.push(stroke)
+    if choose_rest(choices, edit chosen) { return true }
+    _ = chosen.pop()
+  }
+
+  false
+}
