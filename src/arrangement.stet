@@ -1,0 +1,191 @@
+// Rewrites a score for a kit. Each beat is arranged by itself, so no note can move in time.
+import json { Json }
+import ./kit { Kit }
+import ./placement { Attempt, Placed, has_no_collision, have_own_limbs, is_acceptable, plays }
+import ./score { Beat, Note, Score, Substitute }
+
+pub data ArrangedBeat is Json { notes: List<Placed>, dropped: List<Note> }
+
+// An essential note that the kit can't keep. The first beat is 1.
+pub data Obstacle is Json { beat: Int, note: Note }
+
+// An unplayable score has no beats, so nobody is shown one that lacks an essential note.
+pub type Outcome =
+  | playable(List<ArrangedBeat>)
+  | loses_essential_notes(List<Obstacle>)
+  | loses_every_note
+
+// ## What the claims mean
+
+spec fn kept(arranged: ArrangedBeat) -> [Note] { arranged.notes.map(note => note.written) }
+
+spec fn matters_as_much(note: Note, other: Note) -> Bool {
+  if note.is_essential == other.is_essential {
+    note.priority >= other.priority
+  } else {
+    note.is_essential
+  }
+}
+
+spec fn is_impossible(notes: [Note], substitutes: [Substitute], kit: Kit) -> Bool {
+  every attempt: Attempt { not plays(attempt, notes, substitutes, kit) }
+}
+
+// Each of the beat's notes is either played or dropped, once. What's played is acceptable, and
+// doesn't collide.
+spec fn is_faithful(
+  arranged: ArrangedBeat,
+  beat: [Note],
+  substitutes: [Substitute],
+  kit: Kit,
+) -> Bool {
+  is_permutation(kept(arranged) + arranged.dropped, beat)
+    and has_no_collision(arranged.notes)
+    and every note in arranged.notes { is_acceptable(note.written, note.played, substitutes, kit) }
+}
+
+// No dropped note could be played along with the kept notes that matter at least as much.
+spec fn drops_only_what_it_must(
+  arranged: ArrangedBeat,
+  substitutes: [Substitute],
+  kit: Kit,
+) -> Bool {
+  every lost in arranged.dropped {
+    is_impossible(
+      kept(arranged).filter(note => matters_as_much(note, lost)) + [lost],
+      substitutes,
+      kit,
+    )
+  }
+}
+
+// ## Arranging
+
+pub fn arrange(score: Score, kit: Kit) -> Outcome {
+  claim if result is :playable(beats) {
+    beats.size == score.beats.size and every i, beat in beats {
+      is_faithful(beat, score.beats[i], score.substitutes, kit)
+        and drops_only_what_it_must(beat, score.substitutes, kit)
+    }
+  }
+
+  // An essential note is never dropped, and a playable score has something to play.
+  claim if result is :playable(beats) {
+    every i, beat in score.beats {
+      every note in beat {
+        if note.is_essential { kept(beats[i]).has(note) }
+      }
+    }
+  }
+
+  claim if result is :playable(beats) {
+    any beat in beats { beat.notes.size > 0 }
+  }
+
+  // A score is only called unplayable if nobody could play it.
+  claim if result is :loses_essential_notes(_) {
+    any beat in score.beats {
+      is_impossible(beat.filter(note => note.is_essential), score.substitutes, kit)
+    }
+  }
+
+  claim if result is :loses_every_note {
+    every beat in score.beats {
+      every note in beat { is_impossible([note], score.substitutes, kit) }
+    }
+  }
+
+  beats = score.beats.map(beat => arrange_beat(beat, score.substitutes, kit))
+  if beats.any(beat => beat.dropped.any(note => note.is_essential)) {
+    return :loses_essential_notes(obstacles(beats))
+  }
+
+  if beats.all(beat => beat.notes.is_empty()) { :loses_every_note } else { :playable(beats) }
+}
+
+fn obstacles(beats: [ArrangedBeat]) -> List<Obstacle> {
+  var found = List<Obstacle>()
+  for i, beat in beats {
+    for note in beat.dropped {
+      if note.is_essential { found.push(Obstacle { beat: i + 1, note }) }
+    }
+  }
+
+  found
+}
+
+// Takes the notes from the most important down, and keeps each that can be played along with those
+// already kept, even if they have to move to make room.
+fn arrange_beat(beat: Beat, substitutes: [Substitute], kit: Kit) -> ArrangedBeat {
+  claim is_faithful(result, beat, substitutes, kit)
+  claim drops_only_what_it_must(result, substitutes, kit)
+  claim if result.dropped.any(note => note.is_essential) {
+    is_impossible(beat.filter(note => note.is_essential), substitutes, kit)
+  } by {
+    if result.dropped.first_where(note => note.is_essential) is some(lost) {
+      more_is_no_easier(
+        kept(result).filter(note => matters_as_much(note, lost)) + [lost],
+        beat.filter(note => note.is_essential),
+        substitutes,
+        kit,
+      )
+    }
+  }
+
+  ranked =
+    beat.sorted_by(note => (not note.is_essential, -note.priority, not kit.has(note.instrument)))
+  var arranged = ArrangedBeat { notes: [], dropped: [] }
+  for done, note in ranked {
+    invariant is_faithful(arranged, ranked[..done], substitutes, kit)
+    invariant drops_only_what_it_must(arranged, substitutes, kit)
+    invariant have_own_limbs(kept(arranged))
+    invariant every each in kept(arranged) { ranked[..done].has(each) }
+    invariant every each in arranged.dropped { beat.has(each) }
+
+    prove have_own_limbs(ranked)
+    prove have_own_limbs(kept(arranged) + [note])
+
+    // Notes whose own instrument is still there choose first, so they only move to save a note.
+    wanted = (arranged.notes.map(placed => placed.written) + [note]).sorted_by(
+      each => not kit.has(each.instrument)
+    )
+    prove have_own_limbs(wanted)
+    match placement.place(wanted, substitutes, kit) {
+      some(notes) => {
+        spec before = kept(arranged)
+        arranged.notes = notes
+        prove every lost in arranged.dropped {
+          is_impossible(
+            kept(arranged).filter(each => matters_as_much(each, lost)) + [lost],
+            substitutes,
+            kit,
+          )
+        } by {
+          more_is_no_easier(
+            before.filter(each => matters_as_much(each, lost)) + [lost],
+            kept(arranged).filter(each => matters_as_much(each, lost)) + [lost],
+            substitutes,
+            kit,
+          )
+        }
+      }
+      none => {
+        prove every each in kept(arranged) { matters_as_much(each, note) }
+        proof more_is_no_easier(
+          wanted,
+          kept(arranged).filter(each => matters_as_much(each, note)) + [note],
+          substitutes,
+          kit,
+        )
+        arranged.dropped.push(note)
+      }
+    }
+  }
+
+  arranged
+}
+
+proof fn more_is_no_easier(few: [Note], more: [Note], substitutes: [Substitute], kit: Kit) {
+  require is_impossible(few, substitutes, kit), every note in few { more.has(note) }
+  claim is_impossible(more, substitutes, kit)
+}
