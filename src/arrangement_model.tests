@@ -1,0 +1,137 @@
+// Compares the arranger with a slow model, which lists every way to play a beat and takes the best.
+// The claims say that an arrangement is allowed. This also checks that it's the preferred one.
+import ./arrangement
+import ./kit { Kit, Piece }
+import ./placement { Stroke }
+import ./score { Limb, Note, Score, Substitute }
+
+// There are so few of these that notes often collide.
+type Drum = kick | snare | tom | ride | pad
+type Level = Int where 0 <= it <= 2
+
+data DrawnNote { limb: Limb, drum: Drum, priority: Level, is_essential: Bool }
+data DrawnPiece { drum: Drum, replaces: Drum? }
+
+// For each drum, its substitutes.
+type Choices = List<(Drum, Limb?)> where it.size <= 4
+
+// What becomes of each of a beat's notes, in the order that they're written. None is a drop.
+type Way = List<Stroke?>
+
+// A note's strokes, from the most preferred to the least.
+fn allowed_strokes(note: Note, substitutes: [Substitute], pieces: [Piece]) -> List<Stroke> {
+  var own = List<Stroke>(), replacements = List<Stroke>(), others = List<Stroke>()
+  if pieces.any(piece => piece.instrument == note.instrument) {
+    own.push(Stroke { limb: note.limb, instrument: note.instrument })
+  }
+
+  for substitute in substitutes {
+    if substitute.from != note.instrument { continue }
+    piece = pieces.first_where(each => each.instrument == substitute.to) else continue
+    stroke = Stroke { limb: substitute.limb else note.limb, instrument: substitute.to }
+    if piece.replaces.has(note.instrument) {
+      replacements.push(stroke)
+    } else {
+      others.push(stroke)
+    }
+  }
+
+  own + replacements + others
+}
+
+fn every_way(allowed: [List<Stroke>]) -> List<Way> {
+  var ways: List<Way> = [[]]
+  for strokes in allowed {
+    ways = ways.flat_map(way => strokes.map(stroke => way + [some(stroke)]) + [way + [none]])
+  }
+
+  ways.filter(way => {
+    strokes = way.filter_map(stroke => stroke)
+    Set.of(strokes.map(stroke => stroke.limb)).size == strokes.size
+      and Set.of(strokes.map(stroke => stroke.instrument)).size == strokes.size
+  })
+}
+
+// Keeping a note counts for more than any note's choice of stroke.
+fn best_way(notes: [Note], substitutes: [Substitute], pieces: [Piece]) -> Way {
+  allowed = notes.map(note => allowed_strokes(note, substitutes, pieces))
+  is_homeless = notes.map(note => pieces.all(piece => piece.instrument != note.instrument))
+  positions = List.filled_by(notes.size, i => i)
+  keeping_order =
+    positions.sorted_by(i => (not notes[i].is_essential, -notes[i].priority, is_homeless[i], i))
+  choosing_order =
+    positions.sorted_by(i => (is_homeless[i], not notes[i].is_essential, -notes[i].priority, i))
+
+  ways = every_way(allowed)
+  ways.min_by(way => {
+    drops = keeping_order.map(i => way[i] is none)
+    ranks = choosing_order.filter_map(i => allowed[i].find(try way[i]))
+    (drops, ranks)
+  }) else panic("dropping every note is always a way")
+}
+
+fn expect_agreement(notes: List<Note>, substitutes: List<Substitute>, pieces: List<Piece>) {
+  way = best_way(notes, substitutes, pieces)
+  lost = List.filled_by(notes.size, i => i).filter(i => way[i] is none).map(i => notes[i])
+  essential = lost.filter(note => note.is_essential)
+
+  match arrangement.arrange(Score { beats: [[], notes], substitutes }, Kit { pieces }) {
+    :playable(beats) => {
+      expect essential.is_empty() and lost.size < notes.size
+      expect notes.map(note => beats[1].notes.first_where(each => each.written == note)?.played)
+        == way
+    }
+    :loses_essential_notes(obstacles) => {
+      expect obstacles.size == essential.size > 0
+      expect essential.all(note => obstacles.has(arrangement.Obstacle { beat: 2, note }))
+    }
+    :loses_every_note => expect essential.is_empty() and lost.size == notes.size
+  }
+}
+
+test "the arranger agrees with trying every way" (
+  drawn_notes: [DrawnNote; 8],
+  drawn_choices: [Choices; 5],
+  drawn_pieces: List<DrawnPiece>,
+) {
+  var notes = List<Note>(), substitutes = List<Substitute>(), pieces = List<Piece>()
+  for drawn in drawn_notes {
+    if notes.any(note => note.limb == drawn.limb or note.instrument == drawn.drum.name) { continue }
+    notes.push(Note {
+      limb: drawn.limb,
+      instrument: drawn.drum.name,
+      priority: drawn.priority,
+      is_essential: drawn.is_essential,
+    })
+  }
+
+  for from in Drum.all {
+    for (to, limb) in drawn_choices[Int(from)] {
+      if to != from {
+        substitutes.push(Substitute { from: from.name, to: to.name, limb })
+      }
+    }
+  }
+
+  for drawn in drawn_pieces {
+    if pieces.any(piece => piece.instrument == drawn.drum.name) { continue }
+    pieces.push(Piece {
+      instrument: drawn.drum.name,
+      replaces: if drawn.replaces is some(drum) { [drum.name] } else { [] },
+    })
+  }
+
+  expect_agreement(notes, substitutes, pieces)
+}
+
+test "a kit that has every instrument plays a beat as it's written" {
+  notes =
+    Limb.all.map(limb => Note { limb, instrument: Drum.all[Int(limb)].name, priority: each(0, 1) })
+  substitutes = notes.map(note => Substitute { from: note.instrument, to: "pad" })
+  kit = Kit { pieces: Drum.all.map(drum => Piece { instrument: drum.name, replaces: ["snare"] }) }
+  expect arrangement.arrange(Score { beats: [notes], substitutes }, kit) is :playable(beats)
+    and beats[0].notes.size == 4
+    and beats[0].notes.all(
+      each => each.played == Stroke { limb: each.written.limb, instrument: each.written.instrument }
+    )
+}
