@@ -1,5 +1,6 @@
 // Compares the arranger with a slow model, which lists every way to play a beat and takes the best.
 // The claims say that an arrangement is allowed. This also checks that it's the preferred one.
+import random
 import ./arrangement
 import ./kit { Kit, Piece }
 import ./placement { Stroke }
@@ -122,6 +123,41 @@ test "the arranger agrees with trying every way" (
   }
 
   expect_agreement(notes, substitutes, pieces)
+}
+
+// Generated lists are mostly short, so they seldom make several notes compete for several surfaces.
+test "the arranger agrees with trying every way, on crowded beats" (seed: u64) {
+  var rng = random.new(seed)
+  for _ in 0..20 {
+    var drums = Drum.all.map(drum => drum), limbs = Limb.all.map(limb => limb)
+    rng.shuffle(edit drums)
+    rng.shuffle(edit limbs)
+    notes = List.filled_by(2 + rng.below(3), i => Note {
+      limb: limbs[i],
+      instrument: drums[i].name,
+      priority: rng.below(3),
+      is_essential: rng.below(4) == 0,
+    })
+
+    var substitutes = List<Substitute>()
+    for note in notes {
+      for _ in 0..3 {
+        to = drums[rng.below(5)].name
+        limb = if rng.below(3) == 0 { some(limbs[rng.below(4)]) } else { none }
+        if to != note.instrument {
+          substitutes.push(Substitute { from: note.instrument, to, limb })
+        }
+      }
+    }
+
+    rng.shuffle(edit drums)
+    pieces = List.filled_by(2 + rng.below(3), i => Piece {
+      instrument: drums[i].name,
+      replaces: [drums[rng.below(5)].name],
+    })
+
+    expect_agreement(notes, substitutes, pieces)
+  }
 }
 
 test "a kit that has every instrument plays a beat as it's written" {
