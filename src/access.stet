@@ -5,7 +5,7 @@ import json { Json }
 import keys
 import sql { Row }
 import server/auth
-import server/http { SignedIn }
+import server/http { SignedIn, Staff }
 import server/tables
 
 // ## Callers
@@ -47,4 +47,9 @@ Accounts is tables.OfMember {
 
 pub fn own_account(caller: SignedIn<Text>) -> sql.Rows<Accounts> {
   Accounts.readable(caller.owner())
+}
+
+// The admin's own account is left out, since a stored token would outlast a change of ADMIN_TOKEN.
+pub fn accounts_for_admin(admin: Staff<Text>) -> sql.Writable<Accounts, sql.Everyone> {
+  Accounts.whole().for_staff(admin).where("role <> {Role.admin}")
 }

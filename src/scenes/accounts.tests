@@ -1,0 +1,29 @@
+import keys
+import server/scenarios { anonymous }
+import ./helpers { add_teacher, admin, with_server, with_token }
+
+with scenarios
+with Keys, keys.KeyChecks = helpers.fake_keys()
+
+test "a caller is known by their token" {
+  with_server(() => {
+    expect admin().get("/me").body == `{"id":1,"name":"admin","role":"admin"}`
+    expect add_teacher("tess").client.get("/me").body == `{"id":2,"name":"tess","role":"teacher"}`
+    expect anonymous().get("/me").status() == 401
+    expect with_token("eve", "a token that was never issued").get("/me").status() == 401
+  })
+}
+
+test "only the admin adds accounts and hands out tokens, and a new token ends the last one" {
+  with_server(() => {
+    tess = add_teacher("tess")
+    expect tess.client.post("/teachers", `{"name":"tom"}`).status() == 403
+    expect tess.client.post("/accounts/{tess.id}/token", "").status() == 403
+    expect admin().post("/accounts/{tess.id}/token", "").status() == 201
+    expect tess.client.get("/me").status() == 401
+  })
+}
+
+test "the admin's only token is the setting" {
+  with_server(() => { expect admin().post("/accounts/1/token", "").status() == 404 })
+}

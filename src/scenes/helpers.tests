@@ -1,0 +1,34 @@
+// Helpers for tests that run the real server beside an empty database, on a simulated network and
+// clock.
+import json
+import keys { FakeKeys }
+import server/db { Schema }
+import server/scenarios { TestClient, as_user }
+import server/test_db
+import /src/database
+import /src/main
+
+const admin_token: Str = "the admin's token for tests"
+
+// The test database accepts any client, so its password is empty.
+pub fn fake_keys() -> FakeKeys {
+  FakeKeys.with_keys([("DATABASE_URL", "".bytes), ("ADMIN_TOKEN", admin_token.bytes)])
+}
+
+pub fn with_server(scene: fn()) { test_db.run(main.main, database.Migrations.steps, scene) }
+
+pub fn with_token(name: Str, token: Str) -> TestClient {
+  as_user(name).with_header("authorization", "Bearer {token}")
+}
+
+pub fn admin() -> TestClient { with_token("admin", admin_token) }
+
+pub data Person { id: Int, client: TestClient }
+
+fn signed_in(name: Str, id: Int) -> Person {
+  Person { id, client: with_token(name, admin().post("/accounts/{id}/token", "").text_at("token")) }
+}
+
+pub fn add_teacher(name: Str) -> Person {
+  signed_in(name, admin().post("/teachers", json.object().put("name", name).finish()).int_at("id"))
+}
