@@ -1,12 +1,14 @@
 // Who is calling, and which rows they may reach. A statement takes each table from one of these
 // functions, so a handler can't forget whose the rows are.
 
+import error
 import json { Json }
 import keys
 import sql { Row }
 import server/auth
 import server/http { SignedIn, Staff }
 import server/tables
+import server/verbs
 
 // ## Callers
 
@@ -36,6 +38,21 @@ pub fn sign_in(request: http.SignInRequest, admin_token: keys.Key) -> auth.SignI
   })
 }
 
+fn account_id(caller: SignedIn<Text>) -> Int {
+  caller.id.to_int() else panic("sign_in only gives out the ids of accounts")
+}
+
+pub check Teacher { pub readonly id: Int }
+
+pub Teacher is verbs.Caller<Text> {
+  checks = ["teacher"]
+
+  fn admit(take by: SignedIn<Text>, _given: (), edit _tx: verbs.NoDatabase) -> Teacher {
+    if by.role != Int(Role.teacher) { fail error.forbidden("only a teacher may do that") }
+    Teacher { id: account_id(by) }
+  }
+}
+
 // ## Accounts
 
 pub type Accounts {}
@@ -52,4 +69,18 @@ pub fn own_account(caller: SignedIn<Text>) -> sql.Rows<Accounts> {
 // The admin's own account is left out, since a stored token would outlast a change of ADMIN_TOKEN.
 pub fn accounts_for_admin(admin: Staff<Text>) -> sql.Writable<Accounts, sql.Everyone> {
   Accounts.whole().for_staff(admin).where("role <> {Role.admin}")
+}
+
+// ## Exercises
+
+pub type Exercises {}
+
+Exercises is tables.Shared {
+  name = "exercise"
+  fixed = ["teacher_id"]
+}
+
+// This is the only way to write an original, and it takes a teacher.
+pub fn own_exercises(teacher: Teacher) -> sql.Writable<Exercises, sql.Everyone> {
+  Exercises.rows().restrict_to("teacher_id = {teacher.id}")
 }

@@ -7,6 +7,7 @@ import server/http { Created, SignedIn, Staff }
 import server/row
 import server/verbs { Verbs }
 import ./access { Role }
+import ./api { Added, Name }
 
 pub fn add_routes(edit router: http.Router<Text>) {
   router.read("GET /me", show_own_account)
@@ -22,10 +23,7 @@ fn show_own_account(caller: SignedIn<Text>) -> Account {
   row.required(db.one<Account>("select id, name, role from {access.own_account(caller)}"))
 }
 
-type Name = Text where 1 <= it.char_count() <= 100
-
 data NewTeacher is Json { name: Name }
-data Added is Json { id: Int }
 
 fn add_teacher(admin: Staff<Text>, edit tx: Tx, new: NewTeacher) -> Created<Added> {
   Created(Added { id: add_account(admin, edit tx, new.name, :teacher) })

@@ -32,3 +32,18 @@ fn signed_in(name: Str, id: Int) -> Person {
 pub fn add_teacher(name: Str) -> Person {
   signed_in(name, admin().post("/teachers", json.object().put("name", name).finish()).int_at("id"))
 }
+
+// A rock beat. Its snare is essential, and shares the second beat with the hi-hat. Both may move to
+// a pad, and the kick may move nowhere.
+pub const groove: Str = `
+  {"title":"Groove","score":{
+  "beats":[
+    [{"limb":"right_foot","instrument":"kick"},{"limb":"right_hand","instrument":"hi_hat"}],
+    [{"limb":"right_hand","instrument":"hi_hat"},
+     {"limb":"left_hand","instrument":"snare","essential":true}]],
+  "substitutes":[{"from":"snare","to":"pad"},{"from":"hi_hat","to":"pad"}]}}
+  `
+
+pub fn add_exercise(teacher: Person, body: Str = groove) -> Int {
+  teacher.client.post("/exercises", body).int_at("id")
+}

@@ -1,0 +1,24 @@
+// What the routes have in common.
+import error
+import json { Json }
+import server/owned
+
+// A person's name, or a title.
+pub type Name = Text where 1 <= it.char_count() <= 100
+
+pub data Added is Json { id: Int }
+
+// Reads a list's `after` and `limit` from the query string.
+pub type Paging = owned.Wanted<100>
+
+// How many of a thing one owner may keep.
+pub table Quota         | most: Int {
+  exercises_per_teacher | 10_000
+}
+
+// Fails unless there's room for one more.
+pub fn Quota.check_room(self, used: Int) {
+  if used >= @most {
+    fail error.conflict("the limit of {@most} is reached", code: "quota_reached")
+  }
+}

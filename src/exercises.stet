@@ -1,0 +1,47 @@
+// A teacher's original exercises.
+import error
+import json { AsText, Json }
+import sql { Row }
+import server/db { Page, Tx }
+import server/http { Created }
+import server/row
+import server/verbs { Verbs }
+import ./access { Teacher }
+import ./api { Added, Name, Paging, Quota }
+import ./score { Score }
+
+pub fn add_routes(edit router: http.Router<Text>) {
+  router.read("GET /exercises", list_exercises)
+  router.query("GET /exercises/:id", show_exercise)
+
+  // The longest score fits in this, even if it's indented.
+  router.with(http.Options { max_body: 1 << 20 }, group => {
+    group.change("POST /exercises", add_exercise)
+  })
+}
+
+data Summary is Json, Row { id: Int, title: Text }
+
+fn list_exercises(teacher: Teacher, paging: Paging) -> Page<Summary> {
+  db.page<Summary>(access.own_exercises(teacher), "id", paging.page())
+}
+
+data Exercise is Json, Row { id: Int, title: Text, score: AsText<Score> }
+
+fn show_exercise(teacher: Teacher, edit tx: Tx, id: Int) -> Exercise {
+  error.found(tx.find<Exercise>(access.own_exercises(teacher), id))
+}
+
+data Draft is Json { title: Name, score: Score }
+
+fn add_exercise(teacher: Teacher, edit tx: Tx, draft: Draft) -> Created<Added> {
+  exercises = access.own_exercises(teacher)
+  Quota.exercises_per_teacher.check_room(
+    row.required(tx.one<Int>("select count(*) from {exercises}"))
+  )
+  id = row.required(tx.execute_one<Int>("""
+    insert into {exercises} (teacher_id, title, score)
+    values ({teacher.id}, {draft.title}, {AsText(draft.score)}) returning id
+    """))
+  Created(Added { id })
+}
