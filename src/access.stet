@@ -6,6 +6,7 @@ import json { Json }
 import keys
 import sql { Row }
 import server/auth
+import server/db { Tx }
 import server/http { SignedIn, Staff }
 import server/tables
 import server/verbs
@@ -53,6 +54,39 @@ pub Teacher is verbs.Caller<Text> {
   }
 }
 
+// The student whom the path names, or their teacher. Anyone else gets 404.
+pub check Viewer { pub readonly student_id: Int, teacher_id: Int }
+
+pub data AboutStudent { student_id: Int }
+
+fn viewer_of(caller: SignedIn<Text>, student_id: Int, edit tx: Tx) -> Viewer {
+  me = account_id(caller)
+  teacher_id =
+    error.found(tx.one<Int>("select teacher_id from {Students.rows()} where id = {student_id}"))
+  if me != student_id and me != teacher_id { fail error.not_found() }
+  Viewer { student_id, teacher_id }
+}
+
+pub Viewer is verbs.Caller<Text> {
+  checks = ["student or their teacher"]
+
+  fn admit(take by: SignedIn<Text>, given: AboutStudent, edit tx: Tx) -> Viewer {
+    viewer_of(by, given.student_id, edit tx)
+  }
+}
+
+pub check TheStudent { pub readonly viewer: Viewer }
+
+pub TheStudent is verbs.Caller<Text> {
+  checks = ["student or their teacher", "student"]
+
+  fn admit(take by: SignedIn<Text>, given: AboutStudent, edit tx: Tx) -> TheStudent {
+    viewer = viewer_of(by, given.student_id, edit tx)
+    if account_id(by) != viewer.student_id { fail error.forbidden("only the student may do that") }
+    TheStudent { viewer }
+  }
+}
+
 // ## Accounts
 
 pub type Accounts {}
@@ -83,4 +117,40 @@ Exercises is tables.Shared {
 // This is the only way to write an original, and it takes a teacher.
 pub fn own_exercises(teacher: Teacher) -> sql.Writable<Exercises, sql.Everyone> {
   Exercises.rows().restrict_to("teacher_id = {teacher.id}")
+}
+
+// ## Students
+
+pub type Students {}
+
+Students is tables.Shared {
+  name = "student"
+  fixed = ["id", "teacher_id"]
+}
+
+pub fn students_for_admin(admin: Staff<Text>) -> sql.Writable<Students, sql.Everyone> {
+  Students.whole().for_staff(admin)
+}
+
+fn students_of(teacher: Teacher) -> sql.Writable<Students, sql.Everyone> {
+  Students.rows().where("teacher_id = {teacher.id}")
+}
+
+pub data StudentName is Json, Row { id: Int, name: Text }
+
+pub fn student_names(teacher: Teacher) -> sql.Rows<StudentName> {
+  Accounts.whole().any_owner_read<StudentName>(
+    "id in (select student.id from {students_of(teacher)})"
+  )
+}
+
+// A viewer reaches this one student, and the rows that are under them.
+fn student_of(viewer: Viewer) -> sql.Writable<Students, sql.Everyone> {
+  Students.rows().where("id = {viewer.student_id}")
+}
+
+pub fn viewed_student(viewer: Viewer) -> sql.Rows<Students> { student_of(viewer).read_only() }
+
+pub fn own_student(student: TheStudent) -> sql.Writable<Students, sql.Everyone> {
+  student_of(student.viewer)
 }

@@ -1,17 +1,21 @@
 // The admin adds accounts, and hands out their tokens.
-import json { Json }
+import error
+import json { AsText, Json }
 import sql { Row }
 import server/auth
-import server/db { Tx }
+import server/db { Page, Tx }
 import server/http { Created, SignedIn, Staff }
 import server/row
 import server/verbs { Verbs }
-import ./access { Role }
-import ./api { Added, Name }
+import ./access { Role, StudentName, Teacher }
+import ./api { Added, Name, Paging, Quota }
+import ./kit { Kit }
 
 pub fn add_routes(edit router: http.Router<Text>) {
   router.read("GET /me", show_own_account)
   router.change("POST /teachers", add_teacher)
+  router.change("POST /students", add_student)
+  router.read("GET /students", list_students)
 
   // A token is never stored, so a retry can't be sent the same one. It gets a new one.
   router.change("POST /accounts/:id/token", replace_token, key: :ignored)
@@ -27,6 +31,28 @@ data NewTeacher is Json { name: Name }
 
 fn add_teacher(admin: Staff<Text>, edit tx: Tx, new: NewTeacher) -> Created<Added> {
   Created(Added { id: add_account(admin, edit tx, new.name, :teacher) })
+}
+
+data NewStudent is Json { name: Name, teacher_id: Int }
+
+fn add_student(admin: Staff<Text>, edit tx: Tx, new: NewStudent) -> Created<Added> {
+  teacher = tx.find<Account>(access.accounts_for_admin(admin), new.teacher_id)
+  if teacher?.role != :teacher { fail error.not_found("there's no such teacher") }
+
+  students = access.students_for_admin(admin)
+  Quota.students_per_teacher.check_room(
+    row.required(tx.one<Int>("select count(*) from {students} where teacher_id = {new.teacher_id}"))
+  )
+
+  id = add_account(admin, edit tx, new.name, :student)
+  tx.execute("""
+    insert into {students} (id, teacher_id, kit) values ({id}, {new.teacher_id}, {AsText(Kit.full())})
+    """)
+  Created(Added { id })
+}
+
+fn list_students(teacher: Teacher, paging: Paging) -> Page<StudentName> {
+  db.page<StudentName>(access.student_names(teacher), "id", paging.page())
 }
 
 fn add_account(admin: Staff<Text>, edit tx: Tx, name: Name, role: Role) -> Int {

@@ -14,6 +14,7 @@ pub type Paging = owned.Wanted<100>
 // How many of a thing one owner may keep.
 pub table Quota         | most: Int {
   exercises_per_teacher | 10_000
+  students_per_teacher  | 200
 }
 
 // Fails unless there's room for one more.

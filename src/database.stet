@@ -33,5 +33,15 @@ pub Migrations is db.Schema {
         create index exercise_by_teacher on exercise (teacher_id, id)
         """,
     ),
+    db.step(
+      "create_student",
+      """
+        create table student (
+          id bigint primary key references account,
+          teacher_id bigint not null references account,
+          kit jsonb not null);
+        create index student_by_teacher on student (teacher_id, id)
+        """,
+    ),
   ]
 }

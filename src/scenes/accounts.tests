@@ -1,6 +1,6 @@
 import keys
 import server/scenarios { anonymous }
-import ./helpers { add_teacher, admin, with_server, with_token }
+import ./helpers { add_student, add_teacher, admin, with_server, with_token }
 
 with scenarios
 with Keys, keys.KeyChecks = helpers.fake_keys()
@@ -26,4 +26,21 @@ test "only the admin adds accounts and hands out tokens, and a new token ends th
 
 test "the admin's only token is the setting" {
   with_server(() => { expect admin().post("/accounts/1/token", "").status() == 404 })
+}
+
+test "a student has a teacher, who lists only their own students" {
+  with_server(() => {
+    (tess, tom) = (add_teacher("tess"), add_teacher("tom"))
+    sam = add_student("sam", tess)
+    expect tess.client.get("/students").body == `{"items":[{"id":4,"name":"sam"}]}`
+    expect tom.client.get("/students").int_at("items.size") == 0
+    expect sam.client.get("/students").status() == 403
+
+    for not_a_teacher in [1, sam.id, 99] {
+      expect admin()
+          .post("/students", "\{\"name\":\"sue\",\"teacher_id\":{not_a_teacher}}")
+          .status()
+        == 404
+    }
+  })
 }

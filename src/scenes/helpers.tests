@@ -3,7 +3,7 @@
 import json
 import keys { FakeKeys }
 import server/db { Schema }
-import server/scenarios { TestClient, as_user }
+import server/scenarios { Reply, TestClient, as_user }
 import server/test_db
 import /src/database
 import /src/main
@@ -31,6 +31,29 @@ fn signed_in(name: Str, id: Int) -> Person {
 
 pub fn add_teacher(name: Str) -> Person {
   signed_in(name, admin().post("/teachers", json.object().put("name", name).finish()).int_at("id"))
+}
+
+pub fn add_student(name: Str, teacher: Person) -> Person {
+  body = json.object().put("name", name).put("teacher_id", teacher.id).finish()
+  signed_in(name, admin().post("/students", body).int_at("id"))
+}
+
+// Where a student's kit, copies, routines and records are.
+pub fn Person.path(self) -> Text { "/students/{@id}" }
+
+pub fn Person.add_piece(self, instrument: Str) -> Reply {
+  @client.post("{@path()}/kit/pieces", json.object().put("instrument", instrument).finish())
+}
+
+pub fn Person.remove_piece(self, instrument: Str) -> Reply {
+  @client.delete("{@path()}/kit/pieces/{instrument}")
+}
+
+pub fn Person.replace_piece(self, instrument: Str, replacement: Str) -> Reply {
+  @client.put(
+    "{@path()}/kit/pieces/{instrument}",
+    json.object().put("instrument", replacement).finish(),
+  )
 }
 
 // A rock beat. Its snare is essential, and shares the second beat with the hi-hat. Both may move to

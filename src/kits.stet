@@ -1,0 +1,56 @@
+// The routes by which a student changes their kit.
+import error
+import json { AsText, Json }
+import server/db { Tx }
+import server/http
+import server/row
+import server/verbs { Verbs }
+import ./access { TheStudent, Viewer }
+import ./kit { Kit, Refusal }
+import ./score { Instrument }
+
+pub fn add_routes(edit router: http.Router<Text>) {
+  router.query("GET /students/:student_id/kit", show_kit)
+  router.change("PUT /students/:student_id/kit", set_kit)
+  router.change("POST /students/:student_id/kit/pieces", add_piece)
+  router.change("PUT /students/:student_id/kit/pieces/:piece", replace_piece)
+  router.change("DELETE /students/:student_id/kit/pieces/:piece", remove_piece)
+}
+
+fn show_kit(viewer: Viewer, edit tx: Tx) -> Kit {
+  row.required(tx.one<AsText<Kit>>("select kit from {access.viewed_student(viewer)}")).value
+}
+
+fn set_kit(student: TheStudent, edit tx: Tx, new: Kit) { change_kit(student, edit tx, _ => new) }
+
+data NewPiece is Json { instrument: Instrument }
+
+fn add_piece(student: TheStudent, edit tx: Tx, new: NewPiece) {
+  change_kit(student, edit tx, current => current.adding(new.instrument))
+}
+
+fn replace_piece(student: TheStudent, edit tx: Tx, piece: Str, new: NewPiece) {
+  change_kit(student, edit tx, current => current.replacing(piece, new.instrument))
+}
+
+fn remove_piece(student: TheStudent, edit tx: Tx, piece: Str) {
+  change_kit(student, edit tx, current => current.removing(piece))
+}
+
+fn change_kit(student: TheStudent, edit tx: Tx, change: fn(Kit) -> Kit fails Refusal) {
+  current = show_kit(student.viewer, edit tx)
+  changed = change(current) catch refusal { fail explain(refusal) }
+  tx.must_change("update {access.own_student(student)} set kit = {AsText(changed)} where true")
+}
+
+fn explain(refusal: Refusal) -> error.Error {
+  match refusal {
+    :no_such_piece => error.not_found("the kit has no such piece")
+    :already_in_kit => error.conflict("the kit already has that piece", code: "already_in_kit")
+    :kit_full => error.conflict("a kit has at most {kit.max_pieces} pieces", code: "kit_full")
+    :replaced_too_often => error.conflict(
+      "a piece stands in for at most {kit.max_pieces} others, so remove it and add the new one",
+      code: "replaced_too_often",
+    )
+  }
+}
