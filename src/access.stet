@@ -8,8 +8,10 @@ import sql { Row }
 import server/auth
 import server/db { Tx }
 import server/http { SignedIn, Staff }
+import server/row
 import server/tables
 import server/verbs
+import ./kit { Kit }
 
 // ## Callers
 
@@ -87,6 +89,18 @@ pub TheStudent is verbs.Caller<Text> {
   }
 }
 
+pub check TheirTeacher { pub readonly viewer: Viewer, pub readonly teacher: Teacher }
+
+pub TheirTeacher is verbs.Caller<Text> {
+  checks = ["student or their teacher", "teacher"]
+
+  fn admit(take by: SignedIn<Text>, given: AboutStudent, edit tx: Tx) -> TheirTeacher {
+    viewer = viewer_of(by, given.student_id, edit tx)
+    if account_id(by) != viewer.teacher_id { fail error.forbidden("only the teacher may do that") }
+    TheirTeacher { viewer, teacher: Teacher { id: viewer.teacher_id } }
+  }
+}
+
 // ## Accounts
 
 pub type Accounts {}
@@ -149,8 +163,36 @@ fn student_of(viewer: Viewer) -> sql.Writable<Students, sql.Everyone> {
   Students.rows().where("id = {viewer.student_id}")
 }
 
-pub fn viewed_student(viewer: Viewer) -> sql.Rows<Students> { student_of(viewer).read_only() }
+pub fn kit_of(viewer: Viewer, edit tx: Tx) -> Kit {
+  row.required(tx.one<json.AsText<Kit>>("select kit from {student_of(viewer)}")).value
+}
 
 pub fn own_student(student: TheStudent) -> sql.Writable<Students, sql.Everyone> {
   student_of(student.viewer)
+}
+
+// ## Copies
+
+pub type Copies {}
+
+Copies is tables.OfParent {
+  Parent = Students
+  name = "exercise_copy"
+  parent_column = "student_id"
+}
+
+pub fn copies(viewer: Viewer) -> sql.Rows<Copies> {
+  Copies.under(student_of(viewer).as_parents()).readable()
+}
+
+// Either party's change can rewrite a copy. package.stet lets only copies.stet call this.
+pub fn copies_to_write(viewer: Viewer) -> sql.Writable<Copies, sql.Children> {
+  Copies.under(student_of(viewer).as_parents()).writable()
+}
+
+// The originals that the student has copies of.
+pub fn linked_exercises(viewer: Viewer) -> sql.Rows<Exercises> {
+  Exercises.rows()
+    .where("id in (select exercise_copy.exercise_id from {copies(viewer)})")
+    .read_only()
 }

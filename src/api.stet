@@ -15,6 +15,7 @@ pub type Paging = owned.Wanted<100>
 pub table Quota         | most: Int {
   exercises_per_teacher | 10_000
   students_per_teacher  | 200
+  copies_per_student    | 200
 }
 
 // Fails unless there's room for one more.

@@ -15,6 +15,8 @@ pub type Outcome =
   | loses_essential_notes(List<Obstacle>)
   | loses_every_note
 
+pub Outcome is Json
+
 // ## What the claims mean
 
 spec fn kept(arranged: ArrangedBeat) -> [Note] { arranged.notes.map(note => note.written) }

@@ -43,5 +43,18 @@ pub Migrations is db.Schema {
         create index student_by_teacher on student (teacher_id, id)
         """,
     ),
+    // A copy has an arrangement if it's playable.
+    db.step(
+      "create_exercise_copy",
+      """
+        create table exercise_copy (
+          student_id bigint not null references student,
+          exercise_id bigint not null references exercise,
+          outcome jsonb not null,
+          arrangement_id text,
+          primary key (student_id, exercise_id));
+        create index copy_by_exercise on exercise_copy (exercise_id)
+        """,
+    ),
   ]
 }

@@ -3,7 +3,6 @@ import error
 import json { AsText, Json }
 import server/db { Tx }
 import server/http
-import server/row
 import server/verbs { Verbs }
 import ./access { TheStudent, Viewer }
 import ./kit { Kit, Refusal }
@@ -17,9 +16,7 @@ pub fn add_routes(edit router: http.Router<Text>) {
   router.change("DELETE /students/:student_id/kit/pieces/:piece", remove_piece)
 }
 
-fn show_kit(viewer: Viewer, edit tx: Tx) -> Kit {
-  row.required(tx.one<AsText<Kit>>("select kit from {access.viewed_student(viewer)}")).value
-}
+fn show_kit(viewer: Viewer, edit tx: Tx) -> Kit { access.kit_of(viewer, edit tx) }
 
 fn set_kit(student: TheStudent, edit tx: Tx, new: Kit) { change_kit(student, edit tx, _ => new) }
 
@@ -38,7 +35,7 @@ fn remove_piece(student: TheStudent, edit tx: Tx, piece: Str) {
 }
 
 fn change_kit(student: TheStudent, edit tx: Tx, change: fn(Kit) -> Kit fails Refusal) {
-  current = show_kit(student.viewer, edit tx)
+  current = access.kit_of(student.viewer, edit tx)
   changed = change(current) catch refusal { fail explain(refusal) }
   tx.must_change("update {access.own_student(student)} set kit = {AsText(changed)} where true")
 }

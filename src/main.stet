@@ -10,6 +10,7 @@ import server/db { Db, Tx }
 import server/http
 import ./access { Role }
 import ./accounts
+import ./copies
 import ./database
 import ./exercises
 import ./kits
@@ -18,6 +19,7 @@ fn add_routes(edit router: http.Router<Text>) {
   accounts.add_routes(edit router)
   exercises.add_routes(edit router)
   kits.add_routes(edit router)
+  copies.add_routes(edit router)
   router.health("/healthz", () => true)
 }
 

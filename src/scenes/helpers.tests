@@ -5,6 +5,7 @@ import keys { FakeKeys }
 import server/db { Schema }
 import server/scenarios { Reply, TestClient, as_user }
 import server/test_db
+import /src/arrangement { ArrangedBeat }
 import /src/database
 import /src/main
 
@@ -69,4 +70,21 @@ pub const groove: Str = `
 
 pub fn add_exercise(teacher: Person, body: Str = groove) -> Int {
   teacher.client.post("/exercises", body).int_at("id")
+}
+
+pub fn link(teacher: Person, student: Person, exercise_id: Int) -> Reply {
+  teacher.client.put("{student.path()}/copies/{exercise_id}", "")
+}
+
+pub fn Person.copy_of(self, exercise_id: Int) -> Reply {
+  @client.get("{@path()}/copies/{exercise_id}")
+}
+
+// The instruments that a copy has the student strike, as in "kick hi_hat | snare", or else why it's
+// unplayable.
+pub fn Person.plays(self, exercise_id: Int) -> Text {
+  reply = @copy_of(exercise_id)
+  if reply.json_at("playable") == "false" { return reply.text_at("reason") }
+  beats = json.decode<List<ArrangedBeat>>(reply.json_at("beats")) catch e { panic("{e}") }
+  beats.map(beat => beat.notes.map(note => note.played.instrument).join(" ")).join(" | ")
 }

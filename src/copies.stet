@@ -1,0 +1,105 @@
+// A student's copies of their teacher's exercises. Each is stored as it's arranged for their kit.
+import error
+import json { AsText, Json }
+import sql { Row }
+import server/db { Page, Tx }
+import server/http
+import server/verbs { Verbs }
+import ./access { TheirTeacher, Viewer }
+import ./api { Paging, Quota }
+import ./arrangement { ArrangedBeat, Obstacle, Outcome }
+import ./pattern { Pattern }
+import ./score { Score }
+
+pub fn add_routes(edit router: http.Router<Text>) {
+  router.query("GET /students/:student_id/copies", list_copies)
+  router.query("GET /students/:student_id/copies/:exercise_id", show_copy)
+  router.change("PUT /students/:student_id/copies/:exercise_id", link)
+  router.change("DELETE /students/:student_id/copies/:exercise_id", unlink)
+}
+
+// ## Reading
+
+data Summary is Json, Row { exercise_id: Int, title: Text, playable: Bool, arrangement_id: Text? }
+
+fn list_copies(viewer: Viewer, edit tx: Tx, paging: Paging) -> Page<Summary> {
+  summaries: sql.Rows<Summary> = """
+    select exercise_id, title, arrangement_id is not null as playable, arrangement_id
+    from {access.copies(viewer)} join {access.linked_exercises(viewer)} on exercise.id = exercise_id
+    """
+  tx.page<Summary>(summaries, "exercise_id", paging.page())
+}
+
+data Stored is Row {
+  title: Text,
+  score: AsText<Score>,
+  outcome: AsText<Outcome>,
+  arrangement_id: Text?,
+}
+
+data CopyView is Json {
+  exercise_id: Int,
+  title: Text,
+  playable: Bool,
+  arrangement_id: Text?,
+  beats: List<ArrangedBeat>? = none,
+  reason: Text? = none,
+  obstacles: List<Obstacle>? = none,
+  original: Score,
+}
+
+fn show_copy(viewer: Viewer, edit tx: Tx, exercise_id: Int) -> CopyView {
+  stored = error.found(tx.one<Stored>("""
+    select title, score, outcome, arrangement_id
+    from {access.copies(viewer)} join {access.linked_exercises(viewer)} on exercise.id = exercise_id
+    where exercise_id = {exercise_id}
+    """))
+  view = CopyView {
+    exercise_id,
+    title: stored.title,
+    playable: stored.outcome.value is :playable(_),
+    arrangement_id: stored.arrangement_id,
+    original: stored.score.value,
+  }
+
+  match stored.outcome.value {
+    :playable(beats) => CopyView { ..view, beats }
+    :loses_essential_notes(obstacles) => CopyView {
+      ..view,
+      reason: "loses_essential_notes",
+      obstacles,
+    }
+    :loses_every_note => CopyView { ..view, reason: "loses_every_note" }
+  }
+}
+
+// ## Linking
+
+// Linking an exercise a second time changes nothing.
+fn link(caller: TheirTeacher, edit tx: Tx, exercise_id: Int) {
+  original = error.found(
+    tx.one<AsText<Score>>(
+      "select score from {access.own_exercises(caller.teacher)} where id = {exercise_id}"
+    )
+  )
+  linked = tx.all<Int>("select exercise_id from {access.copies(caller.viewer)}")
+  if linked.has(exercise_id) { return }
+  Quota.copies_per_student.check_room(linked.size)
+
+  outcome = arrangement.arrange(original.value, access.kit_of(caller.viewer, edit tx))
+  copies = access.copies_to_write(caller.viewer).under_parent(caller.viewer.student_id)
+  tx.execute("""
+    insert into {copies} (exercise_id, outcome, arrangement_id)
+    values ({exercise_id}, {AsText(outcome)}, {arrangement_id_of(outcome)})
+    """)
+}
+
+fn unlink(caller: TheirTeacher, edit tx: Tx, exercise_id: Int) {
+  tx.must_change(
+    "delete from {access.copies_to_write(caller.viewer)} where exercise_id = {exercise_id}"
+  )
+}
+
+fn arrangement_id_of(outcome: Outcome) -> Text? {
+  if outcome is :playable(beats) { Pattern.of(beats).id() } else { none }
+}
