@@ -8,4 +8,5 @@ limits src/main.stet
   // One file says which rows a statement can reach. Plain SQL can reach any (stet doc POSTGRES).
   only src/access may use server/tables
   only src/copies may use src/access.copies_to_write
+  only src/kits may use src/access.own_student
   nobody may use db.unchecked

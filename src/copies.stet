@@ -4,10 +4,12 @@ import json { AsText, Json }
 import sql { Row }
 import server/db { Page, Tx }
 import server/http
+import server/row
 import server/verbs { Verbs }
 import ./access { TheirTeacher, Viewer }
 import ./api { Paging, Quota }
 import ./arrangement { ArrangedBeat, Obstacle, Outcome }
+import ./kit { Kit }
 import ./pattern { Pattern }
 import ./score { Score }
 
@@ -98,6 +100,50 @@ fn unlink(caller: TheirTeacher, edit tx: Tx, exercise_id: Int) {
   tx.must_change(
     "delete from {access.copies_to_write(caller.viewer)} where exercise_id = {exercise_id}"
   )
+}
+
+// ## Rewriting
+// Whatever changes a kit or an original rewrites the copies in the same transaction. A copy is
+// always made from the original, so a note that was dropped comes back when there's room for it.
+
+// What a change to a kit did to the student's copies. Each list has the ids of exercises.
+pub data Impact is Json {
+  rearranged: List<Int> = [],  // These can be played, and not as they were before.
+  unplayable: List<Int> = [],  // These can't be played, whether or not they could before.
+}
+
+data Current is Row { exercise_id: Int, arrangement_id: Text? }
+
+pub fn rewrite_for_kit(viewer: Viewer, edit tx: Tx, kit: Kit) -> Impact {
+  var impact = Impact {}
+  for current in tx.all<Current>(
+    "select exercise_id, arrangement_id from {access.copies(viewer)} order by exercise_id"
+  ) {
+    // Scores can be large, so they're read one at a time.
+    original = row.required(
+      tx.one<AsText<Score>>(
+        "select score from {access.linked_exercises(viewer)} where id = {current.exercise_id}"
+      )
+    )
+    match rewrite(viewer, edit tx, current.exercise_id, original.value, kit) {
+      some(id) => if id != current.arrangement_id { impact.rearranged.push(current.exercise_id) }
+      none => impact.unplayable.push(current.exercise_id)
+    }
+  }
+
+  impact
+}
+
+// Returns the id of the copy's arrangement, or none if it's unplayable.
+fn rewrite(viewer: Viewer, edit tx: Tx, exercise_id: Int, original: Score, kit: Kit) -> Text? {
+  outcome = arrangement.arrange(original, kit)
+  arrangement_id = arrangement_id_of(outcome)
+  tx.must_change("""
+    update {access.copies_to_write(viewer)}
+    set outcome = {AsText(outcome)}, arrangement_id = {arrangement_id}
+    where exercise_id = {exercise_id}
+    """)
+  arrangement_id
 }
 
 fn arrangement_id_of(outcome: Outcome) -> Text? {

@@ -5,6 +5,7 @@ import server/db { Tx }
 import server/http
 import server/verbs { Verbs }
 import ./access { TheStudent, Viewer }
+import ./copies { Impact }
 import ./kit { Kit, Refusal }
 import ./score { Instrument }
 
@@ -18,26 +19,29 @@ pub fn add_routes(edit router: http.Router<Text>) {
 
 fn show_kit(viewer: Viewer, edit tx: Tx) -> Kit { access.kit_of(viewer, edit tx) }
 
-fn set_kit(student: TheStudent, edit tx: Tx, new: Kit) { change_kit(student, edit tx, _ => new) }
+fn set_kit(student: TheStudent, edit tx: Tx, new: Kit) -> Impact {
+  change_kit(student, edit tx, _ => new)
+}
 
 data NewPiece is Json { instrument: Instrument }
 
-fn add_piece(student: TheStudent, edit tx: Tx, new: NewPiece) {
+fn add_piece(student: TheStudent, edit tx: Tx, new: NewPiece) -> Impact {
   change_kit(student, edit tx, current => current.adding(new.instrument))
 }
 
-fn replace_piece(student: TheStudent, edit tx: Tx, piece: Str, new: NewPiece) {
+fn replace_piece(student: TheStudent, edit tx: Tx, piece: Str, new: NewPiece) -> Impact {
   change_kit(student, edit tx, current => current.replacing(piece, new.instrument))
 }
 
-fn remove_piece(student: TheStudent, edit tx: Tx, piece: Str) {
+fn remove_piece(student: TheStudent, edit tx: Tx, piece: Str) -> Impact {
   change_kit(student, edit tx, current => current.removing(piece))
 }
 
-fn change_kit(student: TheStudent, edit tx: Tx, change: fn(Kit) -> Kit fails Refusal) {
+fn change_kit(student: TheStudent, edit tx: Tx, change: fn(Kit) -> Kit fails Refusal) -> Impact {
   current = access.kit_of(student.viewer, edit tx)
   changed = change(current) catch refusal { fail explain(refusal) }
   tx.must_change("update {access.own_student(student)} set kit = {AsText(changed)} where true")
+  copies.rewrite_for_kit(student.viewer, edit tx, changed)
 }
 
 fn explain(refusal: Refusal) -> error.Error {

@@ -1,6 +1,6 @@
 import keys
 import server/scenarios
-import ./helpers { add_student, add_teacher, admin, with_server }
+import ./helpers { add_exercise, add_student, add_teacher, admin, link, with_server }
 
 with scenarios
 with Keys, keys.KeyChecks = helpers.fake_keys()
@@ -34,5 +34,46 @@ test "the teacher sees a kit but can't change it, and nobody else sees it" {
       expect other.get("{sam.path()}/kit").status() == 404
       expect other.delete("{sam.path()}/kit/pieces/snare").status() == 404
     }
+  })
+}
+
+test "each change to a kit rewrites the student's copies, and says what it did" {
+  with_server(() => {
+    tess = add_teacher("tess")
+    (sam, id) = (add_student("sam", tess), add_exercise(tess))
+    _ = link(tess, sam, id)
+
+    expect sam.remove_piece("ride").body == `{"rearranged":[],"unplayable":[]}`
+    expect sam.replace_piece("snare", "pad").body == `{"rearranged":[1],"unplayable":[]}`
+    expect sam.plays(id) == "kick hi_hat | hi_hat pad"
+
+    // The hi-hat's notes land on the pad too, where the essential one wins.
+    _ = sam.remove_piece("hi_hat")
+    expect sam.plays(id) == "kick pad | pad"
+
+    expect sam.remove_piece("pad").body == `{"rearranged":[],"unplayable":[1]}`
+    expect sam.plays(id) == "loses_essential_notes"
+
+    _ = sam.add_piece("snare")
+    expect sam.plays(id) == "kick | snare"
+    _ = sam.client.put(
+      "{sam.path()}/kit",
+      `{"pieces":[{"instrument":"snare"},{"instrument":"hi_hat"}]}`,
+    )
+    expect sam.plays(id) == "hi_hat | snare hi_hat"
+  })
+}
+
+test "a change to a kit leaves the original and other students' copies as they were" {
+  with_server(() => {
+    tess = add_teacher("tess")
+    (sam, sue, id) = (add_student("sam", tess), add_student("sue", tess), add_exercise(tess))
+    for student in [sam, sue] { _ = link(tess, student, id) }
+    (original, sues) = (tess.client.get("/exercises/{id}").body, sue.copy_of(id).body)
+
+    expect sam.replace_piece("snare", "pad").int_at("rearranged.0") == id
+    expect sam.remove_piece("pad").int_at("unplayable.0") == id
+    expect tess.client.get("/exercises/{id}").body == original and sue.copy_of(id).body == sues
+    expect sue.client.get("{sue.path()}/kit").int_at("pieces.size") == 9
   })
 }
