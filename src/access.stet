@@ -196,3 +196,11 @@ pub fn linked_exercises(viewer: Viewer) -> sql.Rows<Exercises> {
     .where("id in (select exercise_copy.exercise_id from {copies(viewer)})")
     .read_only()
 }
+
+// The teacher's students who have a copy of the exercise.
+pub fn holders_of(teacher: Teacher, edit tx: Tx, exercise_id: Int) -> List<Viewer> {
+  all_copies = Copies.under(students_of(teacher).as_parents()).readable()
+  tx.all<Int>(
+    "select student_id from {all_copies} where exercise_id = {exercise_id} order by student_id"
+  ).map(student_id => Viewer { student_id, teacher_id: teacher.id })
+}

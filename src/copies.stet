@@ -6,7 +6,7 @@ import server/db { Page, Tx }
 import server/http
 import server/row
 import server/verbs { Verbs }
-import ./access { TheirTeacher, Viewer }
+import ./access { Teacher, TheirTeacher, Viewer }
 import ./api { Paging, Quota }
 import ./arrangement { ArrangedBeat, Obstacle, Outcome }
 import ./kit { Kit }
@@ -132,6 +132,12 @@ pub fn rewrite_for_kit(viewer: Viewer, edit tx: Tx, kit: Kit) -> Impact {
   }
 
   impact
+}
+
+pub fn rewrite_for_original(teacher: Teacher, edit tx: Tx, exercise_id: Int, original: Score) {
+  for viewer in access.holders_of(teacher, edit tx, exercise_id) {
+    _ = rewrite(viewer, edit tx, exercise_id, original, access.kit_of(viewer, edit tx))
+  }
 }
 
 // Returns the id of the copy's arrangement, or none if it's unplayable.

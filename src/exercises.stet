@@ -8,6 +8,7 @@ import server/row
 import server/verbs { Verbs }
 import ./access { Teacher }
 import ./api { Added, Name, Paging, Quota }
+import ./copies
 import ./score { Score }
 
 pub fn add_routes(edit router: http.Router<Text>) {
@@ -17,6 +18,7 @@ pub fn add_routes(edit router: http.Router<Text>) {
   // The longest score fits in this, even if it's indented.
   router.with(http.Options { max_body: 1 << 20 }, group => {
     group.change("POST /exercises", add_exercise)
+    group.change("PUT /exercises/:id", revise_exercise)
   })
 }
 
@@ -44,4 +46,12 @@ fn add_exercise(teacher: Teacher, edit tx: Tx, draft: Draft) -> Created<Added> {
     values ({teacher.id}, {draft.title}, {AsText(draft.score)}) returning id
     """))
   Created(Added { id })
+}
+
+fn revise_exercise(teacher: Teacher, edit tx: Tx, id: Int, draft: Draft) {
+  tx.must_change("""
+    update {access.own_exercises(teacher)}
+    set title = {draft.title}, score = {AsText(draft.score)} where id = {id}
+    """)
+  copies.rewrite_for_original(teacher, edit tx, id, draft.score)
 }

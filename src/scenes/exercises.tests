@@ -1,6 +1,6 @@
 import keys
 import server/scenarios
-import ./helpers { add_exercise, add_teacher, admin, groove, with_server }
+import ./helpers { add_exercise, add_student, add_teacher, admin, groove, link, with_server }
 
 with scenarios
 with Keys, keys.KeyChecks = helpers.fake_keys()
@@ -24,5 +24,27 @@ test "an exercise that gives one limb two notes at once is refused" {
     reply = add_teacher("tess").client.post("/exercises", groove.replace("left_hand", "right_hand"))
     expect reply.status() == 400 and reply.text_at("field") == "score.beats[1]"
     expect reply.contains("can't use a limb or an instrument twice")
+  })
+}
+
+test "revising an exercise rewrites each of its copies, for that student's kit" {
+  with_server(() => {
+    (tess, tom) = (add_teacher("tess"), add_teacher("tom"))
+    (sam, sue) = (add_student("sam", tess), add_student("sue", tess))
+    (id, other) = (add_exercise(tess), add_exercise(tess))
+    _ = sue.remove_piece("snare")
+    for student in [sam, sue] {
+      for each_id in [id, other] { _ = link(tess, student, each_id) }
+    }
+
+    revised = groove.replace(`"to":"pad"`, `"to":"high_tom"`).replace("kick", "hi_hat_pedal")
+    expect tom.client.put("/exercises/{id}", revised).status() == 404
+    expect sue.client.put("/exercises/{id}", revised).status() == 403
+    expect sue.plays(id) == "loses_essential_notes"
+
+    expect tess.client.put("/exercises/{id}", revised).status() == 204
+    expect sam.plays(id) == "hi_hat_pedal hi_hat | snare hi_hat"
+    expect sue.plays(id) == "hi_hat_pedal hi_hat | hi_hat high_tom"
+    expect sue.plays(other) == "loses_essential_notes"
   })
 }
