@@ -204,3 +204,21 @@ pub fn holders_of(teacher: Teacher, edit tx: Tx, exercise_id: Int) -> List<Viewe
     "select student_id from {all_copies} where exercise_id = {exercise_id} order by student_id"
   ).map(student_id => Viewer { student_id, teacher_id: teacher.id })
 }
+
+// ## Routines
+
+pub type Routines {}
+
+Routines is tables.OfParent {
+  Parent = Students
+  name = "routine"
+  parent_column = "student_id"
+}
+
+pub fn routines(viewer: Viewer) -> sql.Rows<Routines> {
+  Routines.under(student_of(viewer).as_parents()).readable()
+}
+
+pub fn routines_to_write(caller: TheirTeacher) -> sql.Writable<Routines, sql.Children> {
+  Routines.under(student_of(caller.viewer).as_parents()).writable()
+}

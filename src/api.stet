@@ -16,6 +16,7 @@ pub table Quota         | most: Int {
   exercises_per_teacher | 10_000
   students_per_teacher  | 200
   copies_per_student    | 200
+  routines_per_student  | 1_000
 }
 
 // Fails unless there's room for one more.

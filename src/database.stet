@@ -56,5 +56,16 @@ pub Migrations is db.Schema {
         create index copy_by_exercise on exercise_copy (exercise_id)
         """,
     ),
+    db.step(
+      "create_routine",
+      """
+        create table routine (
+          id bigserial primary key,
+          student_id bigint not null references student,
+          title text not null,
+          exercise_ids bigint[] not null);
+        create index routine_by_student on routine (student_id, id)
+        """,
+    ),
   ]
 }

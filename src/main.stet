@@ -14,12 +14,14 @@ import ./copies
 import ./database
 import ./exercises
 import ./kits
+import ./routines
 
 fn add_routes(edit router: http.Router<Text>) {
   accounts.add_routes(edit router)
   exercises.add_routes(edit router)
   kits.add_routes(edit router)
   copies.add_routes(edit router)
+  routines.add_routes(edit router)
   router.health("/healthz", () => true)
 }
 

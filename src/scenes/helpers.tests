@@ -88,3 +88,13 @@ pub fn Person.plays(self, exercise_id: Int) -> Text {
   beats = json.decode<List<ArrangedBeat>>(reply.json_at("beats")) catch e { panic("{e}") }
   beats.map(beat => beat.notes.map(note => note.played.instrument).join(" ")).join(" | ")
 }
+
+pub fn add_routine(
+  teacher: Person,
+  student: Person,
+  exercise_ids: List<Int>,
+  title: Str = "Daily",
+) -> Reply {
+  body = json.object().put("title", title).put("exercise_ids", exercise_ids).finish()
+  teacher.client.post("{student.path()}/routines", body)
+}
