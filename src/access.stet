@@ -222,3 +222,40 @@ pub fn routines(viewer: Viewer) -> sql.Rows<Routines> {
 pub fn routines_to_write(caller: TheirTeacher) -> sql.Writable<Routines, sql.Children> {
   Routines.under(student_of(caller.viewer).as_parents()).writable()
 }
+
+// ## Speed records, and the arrangements that they were set on
+
+pub type Records {}
+
+Records is tables.OfParent {
+  Parent = Students
+  name = "speed_record"
+  parent_column = "student_id"
+  fixed = ["exercise_id", "arrangement_id"]
+  mentions = ["arrangement_id"]
+}
+
+pub type Arrangements {}
+
+Arrangements is tables.OfParent {
+  Parent = Students
+  name = "recorded_arrangement"
+  parent_column = "student_id"
+  fixed = ["id", "pattern"]
+}
+
+pub fn records(viewer: Viewer) -> sql.Rows<Records> {
+  Records.under(student_of(viewer).as_parents()).readable()
+}
+
+pub fn own_records(student: TheStudent) -> sql.Writable<Records, sql.Children> {
+  Records.under(student_of(student.viewer).as_parents()).writable()
+}
+
+pub fn arrangements(viewer: Viewer) -> sql.Rows<Arrangements> {
+  Arrangements.under(student_of(viewer).as_parents()).readable()
+}
+
+pub fn own_arrangements(student: TheStudent) -> sql.Writable<Arrangements, sql.Children> {
+  Arrangements.under(student_of(student.viewer).as_parents()).writable()
+}

@@ -17,6 +17,7 @@ pub table Quota         | most: Int {
   students_per_teacher  | 200
   copies_per_student    | 200
   routines_per_student  | 1_000
+  records_per_student   | 10_000
 }
 
 // Fails unless there's room for one more.

@@ -67,5 +67,26 @@ pub Migrations is db.Schema {
         create index routine_by_student on routine (student_id, id)
         """,
     ),
+    // A record refers to the exercise and not to the copy, so that it outlasts being unlinked.
+    db.step(
+      "create_speed_record",
+      """
+        create table recorded_arrangement (
+          student_id bigint not null references student,
+          id text not null,
+          pattern jsonb not null,
+          primary key (student_id, id));
+        create table speed_record (
+          id bigserial primary key,
+          student_id bigint not null references student,
+          exercise_id bigint not null references exercise,
+          arrangement_id text not null,
+          bpm integer not null,
+          set_at timestamptz not null default now(),
+          foreign key (student_id, arrangement_id) references recorded_arrangement);
+        create index record_by_student on speed_record (student_id, id);
+        create index record_by_arrangement on speed_record (student_id, arrangement_id)
+        """,
+    ),
   ]
 }

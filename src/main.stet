@@ -14,6 +14,7 @@ import ./copies
 import ./database
 import ./exercises
 import ./kits
+import ./records
 import ./routines
 
 fn add_routes(edit router: http.Router<Text>) {
@@ -22,6 +23,7 @@ fn add_routes(edit router: http.Router<Text>) {
   kits.add_routes(edit router)
   copies.add_routes(edit router)
   routines.add_routes(edit router)
+  records.add_routes(edit router)
   router.health("/healthz", () => true)
 }
 

@@ -98,3 +98,23 @@ pub fn add_routine(
   body = json.object().put("title", title).put("exercise_ids", exercise_ids).finish()
   teacher.client.post("{student.path()}/routines", body)
 }
+
+pub fn Person.arrangement_of(self, exercise_id: Int) -> Text {
+  @copy_of(exercise_id).text_at("arrangement_id")
+}
+
+pub fn Person.record(self, exercise_id: Int, arrangement_id: Str, bpm: Int) -> Reply {
+  body = json.object()
+    .put("exercise_id", exercise_id)
+    .put("arrangement_id", arrangement_id)
+    .put("bpm", bpm)
+  @client.post("{@path()}/records", body.finish())
+}
+
+// The student's records, as in "120 current".
+pub fn Person.records(self, query: Str = "") -> List<Text> {
+  reply = @client.get("{@path()}/records{query}")
+  List.filled_by(reply.int_at("items.size"), i => {
+    "{reply.int_at("items.{i}.bpm")} {reply.text_at("items.{i}.arrangement")}"
+  })
+}
