@@ -1,0 +1,86 @@
+// Who may see and change what. The searches find each route by themselves, even a new one.
+import keys
+import server/access_test { Customer }
+import server/request_search
+import server/scenarios
+import server/test_db
+import ./helpers { add_exercise, add_routine, add_student, add_teacher, groove, link, with_server }
+
+with scenarios
+with Keys, keys.KeyChecks = helpers.fake_keys()
+
+// A teacher with two students, who has used every route.
+fn set_up_studio(name: Str) -> Customer {
+  teacher = add_teacher(name)
+  (student, classmate) = (add_student("{name} one", teacher), add_student("{name} two", teacher))
+  exercise = groove.replace("Groove", "{name}'s groove")
+  (id, other) = (add_exercise(teacher, exercise), add_exercise(teacher, exercise))
+  _ = teacher.client.put("/exercises/{id}", exercise)
+  for each_student in [student, classmate] {
+    for each_id in [id, other] { _ = link(teacher, each_student, each_id) }
+    for bpm in [100, 120] {
+      _ = add_routine(teacher, each_student, [id, other], "{name}'s routine")
+      _ = each_student.record(id, each_student.arrangement_of(id), bpm)
+    }
+  }
+
+  _ = student.client.get("{student.path()}/arrangements/{student.arrangement_of(id)}")
+  _ = student.remove_piece("crash")
+  _ = student.replace_piece("ride", "pad")
+  mistake = student.record(id, student.arrangement_of(id), 1200).int_at("id")
+  _ = student.client.delete("{student.path()}/records/{mistake}")
+  lists = ["copies", "routines", "records"].map(list => "{student.path()}/{list}")
+  for list in lists + ["/students", "/exercises"] {
+    _ = teacher.client.get("{list}?after={teacher.client.get("{list}?limit=1").text_at("next")}")
+  }
+
+  Customer {
+    people: [teacher.client, student.client],
+    staff: [helpers.admin()],
+    staff_only: ["POST /teachers", "POST /students", "/accounts/*"],
+    never_changes: [
+      ([student.client], "select * from exercise"),
+      ([student.client], "select * from routine"),
+      ([student.client], "select * from student where id <> {student.id}"),
+      ([student.client], "select * from exercise_copy where student_id <> {student.id}"),
+      ([student.client], "select * from speed_record where student_id <> {student.id}"),
+      ([teacher.client], "select * from student"),
+      ([teacher.client], "select * from speed_record"),
+    ],
+  }
+}
+
+test "each route keeps teachers and students to what's theirs" {
+  set_time_limit(10m)
+  access_test.run(with_server, set_up_studio, read_rows: test_db.rows)
+}
+
+test "no request makes the server panic or answer 500" (seed: request_search.Seed) {
+  set_time_limit(10m)
+  request_search.run(with_server, seed, set_up_studio)
+}
+
+// To the search above, two students of one teacher are the same customer.
+test "a student can't see a classmate's practice" {
+  with_server(() => {
+    tess = add_teacher("tess")
+    (sam, sue, id) = (add_student("sam", tess), add_student("sue", tess), add_exercise(tess))
+    _ = link(tess, sam, id)
+    played = sam.arrangement_of(id)
+    record = sam.record(id, played, 120).int_at("id")
+    _ = add_routine(tess, sam, [id])
+
+    for part in ["kit", "copies", "copies/{id}", "routines", "records", "arrangements/{played}"] {
+      expect sam.client.get("{sam.path()}/{part}").status() == 200
+      expect sue.client.get("{sam.path()}/{part}").status() == 404
+    }
+
+    for list in ["copies", "routines", "records"] {
+      expect sue.client.get("{sue.path()}/{list}").int_at("items.size") == 0
+    }
+
+    expect sue.copy_of(id).status() == 404
+    expect sue.client.get("{sue.path()}/arrangements/{played}").status() == 404
+    expect sue.client.delete("{sue.path()}/records/{record}").status() == 404
+  })
+}
