@@ -15,8 +15,8 @@ pub fn add_routes(edit router: http.Router<Text>) {
   router.read("GET /exercises", list_exercises)
   router.query("GET /exercises/:id", show_exercise)
 
-  // The longest score fits in this, even if it's indented.
-  router.with(http.Options { max_body: 1 << 20 }, group => {
+  // The longest score fits in this body, even if it's indented.
+  router.with(http.Options { max_body: 1 << 20, time_limit: copies.rewrite_time_limit }, group => {
     group.change("POST /exercises", add_exercise)
     group.change("PUT /exercises/:id", revise_exercise)
   })

@@ -11,10 +11,12 @@ import ./score { Instrument }
 
 pub fn add_routes(edit router: http.Router<Text>) {
   router.query("GET /students/:student_id/kit", show_kit)
-  router.change("PUT /students/:student_id/kit", set_kit)
-  router.change("POST /students/:student_id/kit/pieces", add_piece)
-  router.change("PUT /students/:student_id/kit/pieces/:piece", replace_piece)
-  router.change("DELETE /students/:student_id/kit/pieces/:piece", remove_piece)
+  router.with(http.Options { time_limit: copies.rewrite_time_limit }, group => {
+    group.change("PUT /students/:student_id/kit", set_kit)
+    group.change("POST /students/:student_id/kit/pieces", add_piece)
+    group.change("PUT /students/:student_id/kit/pieces/:piece", replace_piece)
+    group.change("DELETE /students/:student_id/kit/pieces/:piece", remove_piece)
+  })
 }
 
 fn show_kit(viewer: Viewer, edit tx: Tx) -> Kit { access.kit_of(viewer, edit tx) }
