@@ -112,6 +112,8 @@ spec fn are_picked(picks: [Stroke], choices: [List<Stroke>]) -> Bool {
 // Extends `chosen` to a stroke from each list of choices, by backtracking.
 fn choose_rest(choices: [List<Stroke>], edit chosen: List<Stroke>) -> Bool {
   proved require are_picked(chosen, choices)
+  claim terminates
+  decreases choices.size - chosen.size
   claim if result {
     chosen.size == choices.size and are_picked(chosen, choices)
   } else {
@@ -141,6 +143,8 @@ fn choose_rest(choices: [List<Stroke>], edit chosen: List<Stroke>) -> Bool {
     }
 
     chosen.push(stroke)
+
+    // allow(deep-input): each level places a note, and a beat has at most four.
     if choose_rest(choices, edit chosen) { return true }
     _ = chosen.pop()
   }
