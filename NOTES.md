@@ -24,3 +24,27 @@ Each has the answer that the program gives today.
    teacher and I can see my practice.
 7. A speed record stays with the arrangement that I played, and never passes for a record on
    different notes.
+
+## Other rules
+- A student has one teacher, who can't be changed. The admin sees no exercises, kits or practice.
+- A new student's kit is kick, snare, hi_hat, hi_hat_pedal, high_tom, mid_tom, floor_tom, ride and
+  crash. Any other name of 1 to 32 lower-case letters, digits and underscores is an instrument too.
+- The service doesn't know which limb can reach which piece. The teacher's substitutes decide that.
+- A substitute's own substitutes don't count for the note that moved to it.
+- Of two notes that matter equally, one whose instrument is in the kit wins, and then the one that's
+  written first.
+- Notes whose instrument is in the kit choose their strokes before the others, most important
+  first. So none of them moves unless a missing piece's note would otherwise be lost.
+- A replacement also stands in for whatever the old piece stood in for.
+- A copy is always made from the original, so dropped notes come back when the kit has room again.
+- Two arrangements are the same if the same limbs strike the same pieces on the same beats. So a
+  record becomes current again when its arrangement comes back, and a new title or priority that
+  changes no stroke leaves it current.
+- A record can only be set on a copy's current arrangement. Every record is kept, not just the best.
+- Unlinking an exercise keeps its records, which are shown as earlier, and blocks the routines that
+  have it until it's linked again. Exercises and accounts can't be deleted.
+- A score has at most 512 beats and 64 substitutes, with 8 for any instrument. A kit has at most 32
+  pieces, each standing in for at most 32. A routine has 1 to 100 exercises, a speed is 1 to 5,000
+  bpm, and a name or a title has 1 to 100 characters.
+- A teacher may have 200 students and 10,000 exercises. A student may have 200 copies, 1,000 routines
+  and 10,000 records. One more gets 409.

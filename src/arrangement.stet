@@ -147,7 +147,7 @@ fn arrange_beat(beat: Beat, substitutes: [Substitute], kit: Kit) -> ArrangedBeat
     prove have_own_limbs(ranked)
     prove have_own_limbs(kept(arranged) + [note])
 
-    // Notes whose own instrument is still there choose first, so they only move to save a note.
+    // Notes whose own instrument is still there choose first, so that none is moved needlessly.
     wanted = (arranged.notes.map(placed => placed.written) + [note]).sorted_by(
       each => not kit.has(each.instrument)
     )
