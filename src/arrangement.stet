@@ -1,8 +1,12 @@
 // Rewrites a score for a kit. Each beat is arranged by itself, so no note can move in time.
+part proofs/arrangement
+
 import json { Json }
 import ./kit { Kit }
-import ./placement { Attempt, Placed, has_no_collision, have_own_limbs, is_acceptable, plays }
-import ./score { Beat, Note, Score, Substitute }
+import ./placement {
+  Attempt, Placed, Stroke, has_no_collision, have_own_limbs, is_acceptable, plays,
+}
+import ./score { Beat, Limb, Note, Score, Substitute }
 
 pub data ArrangedBeat is Json { notes: List<Placed>, dropped: List<Note> }
 
@@ -61,6 +65,32 @@ spec fn drops_only_what_it_must(
   }
 }
 
+// The essential notes of the beat with this number, apart from the obstacles.
+spec fn other_essentials(beat: [Note], number: Int, lost: [Obstacle]) -> [Note] {
+  beat.filter(
+    note => note.is_essential and not lost.any(each => each.beat == number and each.note == note)
+  )
+}
+
+// Each obstacle is an essential note that can't be played along with the others on its beat, and
+// without the obstacles, the others can all be played.
+spec fn are_the_obstacles(lost: [Obstacle], score: Score, kit: Kit) -> Bool {
+  are_in_the_way = every obstacle in lost {
+    1 <= obstacle.beat <= score.beats.size
+      and obstacle.note.is_essential
+      and score.beats[obstacle.beat - 1].has(obstacle.note)
+      and is_impossible(
+        other_essentials(score.beats[obstacle.beat - 1], obstacle.beat, lost) + [obstacle.note],
+        score.substitutes,
+        kit,
+      )
+  }
+
+  are_in_the_way and every i, beat in score.beats {
+    not is_impossible(other_essentials(beat, i + 1, lost), score.substitutes, kit)
+  }
+}
+
 // ## Arranging
 
 pub fn arrange(score: Score, kit: Kit) -> Outcome {
@@ -91,6 +121,10 @@ pub fn arrange(score: Score, kit: Kit) -> Outcome {
     }
   }
 
+  claim if result is :loses_essential_notes(lost) {
+    lost.size > 0 and are_the_obstacles(lost, score, kit)
+  }
+
   claim if result is :loses_every_note {
     every beat in score.beats {
       every note in beat { is_impossible([note], score.substitutes, kit) }
@@ -99,16 +133,35 @@ pub fn arrange(score: Score, kit: Kit) -> Outcome {
 
   beats = score.beats.map(beat => arrange_beat(beat, score.substitutes, kit))
   if beats.any(beat => beat.dropped.any(note => note.is_essential)) {
-    return :loses_essential_notes(obstacles(beats))
+    lost = obstacles(beats)
+    proof dropped_essentials_are_the_obstacles(beats, lost, score, kit)
+    return :loses_essential_notes(lost)
   }
 
   if beats.all(beat => beat.notes.is_empty()) { :loses_every_note } else { :playable(beats) }
 }
 
+spec fn is_dropped_essential(obstacle: Obstacle, beats: [ArrangedBeat]) -> Bool {
+  1 <= obstacle.beat <= beats.size
+    and obstacle.note.is_essential
+    and beats[obstacle.beat - 1].dropped.has(obstacle.note)
+}
+
 fn obstacles(beats: [ArrangedBeat]) -> List<Obstacle> {
+  claim every obstacle: Obstacle {
+    result.has(obstacle) == is_dropped_essential(obstacle, beats)
+  }
+
   var found = List<Obstacle>()
   for i, beat in beats {
-    for note in beat.dropped {
+    for done, note in beat.dropped {
+      invariant every obstacle: Obstacle {
+        found.has(obstacle)
+          == (is_dropped_essential(obstacle, beats)
+            and (obstacle.beat <= i
+              or (obstacle.beat == i + 1 and beat.dropped[..done].has(obstacle.note))))
+      }
+
       if note.is_essential { found.push(Obstacle { beat: i + 1, note }) }
     }
   }
@@ -185,9 +238,4 @@ fn arrange_beat(beat: Beat, substitutes: [Substitute], kit: Kit) -> ArrangedBeat
   }
 
   arranged
-}
-
-proof fn more_is_no_easier(few: [Note], more: [Note], substitutes: [Substitute], kit: Kit) {
-  require is_impossible(few, substitutes, kit), every note in few { more.has(note) }
-  claim is_impossible(more, substitutes, kit)
 }

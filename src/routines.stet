@@ -29,6 +29,14 @@ data RoutineView is Json {
 fn Routine.view(self, playable_ids: Set<Int>) -> RoutineView {
   claim result.playable == every id in @exercise_ids { playable_ids.has(id) }
 
+  // It's blocked by just those of its exercises that can't be played, and names each once.
+  claim every id: Int {
+    result.blocked_by.has(id) == (@exercise_ids.has(id) and not playable_ids.has(id))
+  }
+
+  claim every id in result.blocked_by { result.blocked_by.count_of(id) == 1 }
+  claim result.id == @id and result.title == @title and result.exercise_ids == @exercise_ids
+
   var blocked_by = List<Int>()
   for id in @exercise_ids {
     if not playable_ids.has(id) { blocked_by.push_unique(id) }
