@@ -4,7 +4,8 @@ part proofs/arrangement
 import json { Json }
 import ./kit { Kit }
 import ./placement {
-  Attempt, Placed, Stroke, has_no_collision, have_own_limbs, is_acceptable, plays,
+  Attempt, Placed, Stroke, has_no_collision, have_own_limbs, is_acceptable, is_as_written,
+  is_in_kit, plays,
 }
 import ./score { Beat, Limb, Note, Score, Substitute }
 
@@ -65,6 +66,38 @@ spec fn drops_only_what_it_must(
   }
 }
 
+// The notes whose instruments are in the kit stay as they're written, unless there's then no way to
+// play all of the kept notes.
+spec fn moves_only_what_it_must(
+  arranged: ArrangedBeat,
+  substitutes: [Substitute],
+  kit: Kit,
+) -> Bool {
+  every attempt: Attempt {
+    if plays(attempt, kept(arranged), substitutes, kit)
+        and leaves_in_place(attempt, kept(arranged), kit) {
+      every note in arranged.notes {
+        if is_in_kit(note.written.instrument, kit) { is_as_written(note.written, note.played) }
+      }
+    }
+  }
+}
+
+spec fn leaves_in_place(attempt: Attempt, notes: [Note], kit: Kit) -> Bool {
+  every note in notes {
+    if is_in_kit(note.instrument, kit) { is_as_written(note, attempt[Int(note.limb)]) }
+  }
+}
+
+spec fn has_every_instrument(kit: Kit, beat: [Note]) -> Bool {
+  every note in beat { is_in_kit(note.instrument, kit) }
+}
+
+spec fn is_untouched(arranged: ArrangedBeat) -> Bool {
+  arranged.dropped.is_empty()
+    and every note in arranged.notes { is_as_written(note.written, note.played) }
+}
+
 // The essential notes of the beat with this number, apart from the obstacles.
 spec fn other_essentials(beat: [Note], number: Int, lost: [Obstacle]) -> [Note] {
   beat.filter(
@@ -98,8 +131,19 @@ pub fn arrange(score: Score, kit: Kit) -> Outcome {
     beats.size == score.beats.size and every i, beat in beats {
       is_faithful(beat, score.beats[i], score.substitutes, kit)
         and drops_only_what_it_must(beat, score.substitutes, kit)
+        and moves_only_what_it_must(beat, score.substitutes, kit)
     }
   }
+
+  // A beat that needs no missing piece is played just as it's written, and a score that needs none
+  // is playable.
+  claim if result is :playable(beats) {
+    every i, beat in score.beats {
+      if has_every_instrument(kit, beat) { is_untouched(beats[i]) }
+    }
+  }
+
+  claim if every beat in score.beats { has_every_instrument(kit, beat) } { result is :playable(_) }
 
   // An essential note is never dropped, and a playable score has something to play.
   claim if result is :playable(beats) {
@@ -174,6 +218,11 @@ fn obstacles(beats: [ArrangedBeat]) -> List<Obstacle> {
 fn arrange_beat(beat: Beat, substitutes: [Substitute], kit: Kit) -> ArrangedBeat {
   claim is_faithful(result, beat, substitutes, kit)
   claim drops_only_what_it_must(result, substitutes, kit)
+  claim moves_only_what_it_must(result, substitutes, kit)
+  claim if has_every_instrument(kit, beat) { is_untouched(result) } by {
+    nothing_missing_changes_nothing(result, beat, substitutes, kit)
+  }
+
   claim if result.dropped.any(note => note.is_essential) {
     is_impossible(beat.filter(note => note.is_essential), substitutes, kit)
   } by {
@@ -193,6 +242,7 @@ fn arrange_beat(beat: Beat, substitutes: [Substitute], kit: Kit) -> ArrangedBeat
   for done, note in ranked {
     invariant is_faithful(arranged, ranked[..done], substitutes, kit)
     invariant drops_only_what_it_must(arranged, substitutes, kit)
+    invariant moves_only_what_it_must(arranged, substitutes, kit)
     invariant have_own_limbs(kept(arranged))
     invariant every each in kept(arranged) { ranked[..done].has(each) }
     invariant every each in arranged.dropped { beat.has(each) }
@@ -209,6 +259,14 @@ fn arrange_beat(beat: Beat, substitutes: [Substitute], kit: Kit) -> ArrangedBeat
       some(notes) => {
         spec before = kept(arranged)
         arranged.notes = notes
+        prove every k in 0..wanted.size {
+          every i in 0..=k {
+            if is_in_kit(wanted[k].instrument, kit) { is_in_kit(wanted[i].instrument, kit) }
+          }
+        }
+
+        prove kept(arranged) == wanted
+        prove moves_only_what_it_must(arranged, substitutes, kit)
         prove every lost in arranged.dropped {
           is_impossible(
             kept(arranged).filter(each => matters_as_much(each, lost)) + [lost],

@@ -10,18 +10,24 @@ pub data Placed is Json { written: Note, played: Stroke }
 
 // ## What the claims mean
 
+pub spec fn is_in_kit(instrument: Str, kit: Kit) -> Bool {
+  any piece in kit.pieces { piece.instrument == instrument }
+}
+
+pub spec fn is_as_written(note: Note, stroke: Stroke) -> Bool {
+  stroke.instrument == note.instrument and stroke.limb == note.limb
+}
+
 // The kit has the stroke's instrument, and the stroke is either the note itself or one of the
 // teacher's substitutes for it.
 pub spec fn is_acceptable(note: Note, stroke: Stroke, substitutes: [Substitute], kit: Kit) -> Bool {
-  is_as_written = stroke.instrument == note.instrument and stroke.limb == note.limb
   is_substitute = any substitute in substitutes {
     substitute.from == note.instrument
       and substitute.to == stroke.instrument
       and (substitute.limb else note.limb) == stroke.limb
   }
 
-  (is_as_written or is_substitute)
-    and any piece in kit.pieces { piece.instrument == stroke.instrument }
+  (is_as_written(note, stroke) or is_substitute) and is_in_kit(stroke.instrument, kit)
 }
 
 pub spec fn are_apart(a: Stroke, b: Stroke) -> Bool {
@@ -67,6 +73,18 @@ pub fn place(notes: [Note], substitutes: [Substitute], kit: Kit) -> List<Placed>
     every attempt: Attempt { not plays(attempt, notes, substitutes, kit) }
   }
 
+  // A note is played as it's written if that can be done for it and for all of those before it.
+  claim if result is some(placed) and have_own_limbs(notes) {
+    every attempt: Attempt {
+      every k in 0..notes.size {
+        if plays(attempt, notes, substitutes, kit)
+            and every i in 0..=k { is_as_written(notes[i], attempt[Int(notes[i].limb)]) } {
+          is_as_written(notes[k], placed[k].played)
+        }
+      }
+    }
+  }
+
   choices = notes.map(note => strokes_for(note, substitutes, kit))
   var chosen = List<Stroke>()
   if not choose_rest(choices, edit chosen) {
@@ -84,6 +102,25 @@ pub fn place(notes: [Note], substitutes: [Substitute], kit: Kit) -> List<Placed>
     return none
   }
 
+  prove every attempt: Attempt {
+    every k in 0..notes.size {
+      if have_own_limbs(notes)
+          and plays(attempt, notes, substitutes, kit)
+          and every i in 0..=k { is_as_written(notes[i], attempt[Int(notes[i].limb)]) } {
+        is_as_written(notes[k], chosen[k])
+      }
+    }
+  } by {
+    spec picks = notes.map(note => attempt[Int(note.limb)])
+    prove picks.size == choices.size and picks[..0] == []
+    prove every i in 0..notes.size { choices[i].has(picks[i]) }
+    prove are_picked(picks, choices)
+    prove every i in 0..=k { is_in_kit(notes[i].instrument, kit) }
+    prove every i in 0..=k { choices[i].first() == picks[i] }
+    prove are_first_choices(picks, choices, 0, k)
+    prove chosen[k] == picks[k]
+  }
+
   List.filled_by(notes.size, i => Placed { written: notes[i], played: chosen[i] })
 }
 
@@ -92,6 +129,10 @@ pub fn place(notes: [Note], substitutes: [Substitute], kit: Kit) -> List<Placed>
 fn strokes_for(note: Note, substitutes: [Substitute], kit: Kit) -> List<Stroke> {
   claim every stroke: Stroke {
     result.has(stroke) == is_acceptable(note, stroke, substitutes, kit)
+  }
+
+  claim if is_in_kit(note.instrument, kit) {
+    result.first() is some(best) and is_as_written(note, best)
   }
 
   moved = substitutes
@@ -107,6 +148,11 @@ spec fn are_picked(picks: [Stroke], choices: [List<Stroke>]) -> Bool {
   picks.size <= choices.size and every i in 0..picks.size {
     choices[i].has(picks[i]) and every j in 0..i { are_apart(picks[i], picks[j]) }
   }
+}
+
+spec fn are_first_choices(picks: [Stroke], choices: [List<Stroke>], from: Int, to: Int) -> Bool {
+  0 <= from <= to < picks.size <= choices.size
+    and every i in from..=to { choices[i].first() == picks[i] }
 }
 
 // Extends `chosen` to a stroke from each list of choices, by backtracking.
@@ -125,6 +171,18 @@ fn choose_rest(choices: [List<Stroke>], edit chosen: List<Stroke>) -> Bool {
         and are_picked(picks, choices)
         and picks[..(old chosen).size] == old chosen {
       result
+    }
+  }
+
+  claim chosen.size >= (old chosen).size and chosen[..(old chosen).size] == old chosen
+  claim every picks: List<Stroke> {
+    every k in 0..choices.size {
+      if picks.size == choices.size
+          and are_picked(picks, choices)
+          and picks[..(old chosen).size] == old chosen
+          and are_first_choices(picks, choices, (old chosen).size, k) {
+        result and chosen[k] == picks[k]
+      }
     }
   }
 

@@ -75,8 +75,6 @@ proof fn dropped_essentials_are_the_obstacles(
 
   prove every i, beat in beats {
     every note in beat.dropped { score.beats[i].has(note) }
-  } by {
-    prove (kept(beat) + beat.dropped).has(note)
   }
 
   prove lost.size > 0 by {
@@ -119,6 +117,48 @@ proof fn dropped_essentials_are_the_obstacles(
         + [obstacle.note],
       other_essentials(score.beats[obstacle.beat - 1], obstacle.beat, lost) + [obstacle.note],
       score.substitutes,
+      kit,
+    )
+  }
+}
+
+// A limb that has no note can be given any stroke.
+spec fn written_stroke(beat: [Note], limb: Limb) -> Stroke {
+  Stroke { limb, instrument: beat.first_where(note => note.limb == limb)?.instrument else "none" }
+}
+
+proof fn nothing_missing_changes_nothing(
+  arranged: ArrangedBeat,
+  beat: Beat,
+  substitutes: [Substitute],
+  kit: Kit,
+) {
+  require has_every_instrument(kit, beat)
+  require is_faithful(arranged, beat, substitutes, kit)
+  require drops_only_what_it_must(arranged, substitutes, kit)
+  require moves_only_what_it_must(arranged, substitutes, kit)
+  claim is_untouched(arranged)
+
+  spec attempt: Attempt = [
+    written_stroke(beat, :right_hand),
+    written_stroke(beat, :left_hand),
+    written_stroke(beat, :right_foot),
+    written_stroke(beat, :left_foot),
+  ]
+  prove have_own_limbs(beat)
+  prove every note in beat { is_as_written(note, written_stroke(beat, note.limb)) }
+  prove every note in beat { is_as_written(note, attempt[Int(note.limb)]) }
+  prove plays(attempt, beat, substitutes, kit)
+  prove every note in kept(arranged) + arranged.dropped { beat.has(note) }
+  prove every note in kept(arranged) { beat.has(note) }
+  prove plays(attempt, kept(arranged), substitutes, kit)
+  prove leaves_in_place(attempt, kept(arranged), kit)
+  if arranged.dropped.first() is some(lost) {
+    prove (kept(arranged) + arranged.dropped).has(lost)
+    more_is_no_easier(
+      kept(arranged).filter(note => matters_as_much(note, lost)) + [lost],
+      beat,
+      substitutes,
       kit,
     )
   }
