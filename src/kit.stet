@@ -43,18 +43,41 @@ pub fn Kit.has_replaced(self, instrument: Instrument, replacement: Str) -> Bool 
 }
 
 pub fn Kit.adding(self, instrument: Instrument) -> Kit {
+  claim succeeds == (not @has(instrument) and @pieces.size < max_pieces)
+  claim if succeeds {
+    every name: Text { result.has(name) == (@has(name) or name == instrument) }
+  }
+
   if @has(instrument) { fail Refusal.already_in_kit }
   if @pieces.size == max_pieces { fail Refusal.kit_full }
   Kit { pieces: @pieces + [Piece { instrument }] }
 }
 
 pub fn Kit.removing(self, instrument: Str) -> Kit {
+  claim succeeds == @has(instrument)
+  claim if succeeds {
+    every name: Text { result.has(name) == (@has(name) and name != instrument) }
+  }
+
   if not @has(instrument) { fail Refusal.no_such_piece }
   Kit { pieces: @pieces.filter(piece => piece.instrument != instrument) }
 }
 
 // The new piece also stands in for whatever the old one did.
 pub fn Kit.replacing(self, instrument: Str, replacement: Instrument) -> Kit {
+  claim if succeeds {
+    every name: Text {
+      result.has(name) == (name == replacement or (@has(name) and name != instrument))
+    }
+  }
+
+  // It's only refused for a reason.
+  claim if fails {
+    not @has(instrument)
+      or @has(replacement)
+      or @pieces.any(piece => piece.instrument == instrument and piece.replaces.size == max_pieces)
+  }
+
   at = @pieces.find_where(piece => piece.instrument == instrument) else fail Refusal.no_such_piece
   if @has(replacement) { fail Refusal.already_in_kit }
 
