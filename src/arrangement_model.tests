@@ -17,7 +17,7 @@ data DrawnPiece { drum: Drum, replaces: Drum? }
 type Choices = List<(Drum, Limb?)> where it.size <= 4
 
 // What becomes of each of a beat's notes, in the order that they're written. None is a drop.
-type Way = List<Stroke?>
+pub type Way = List<Stroke?>
 
 // A note's strokes, from the most preferred to the least.
 fn allowed_strokes(note: Note, substitutes: [Substitute], pieces: [Piece]) -> List<Stroke> {
@@ -54,7 +54,7 @@ fn every_way(allowed: [List<Stroke>]) -> List<Way> {
 }
 
 // Keeping a note counts for more than any note's choice of stroke.
-fn best_way(notes: [Note], substitutes: [Substitute], pieces: [Piece]) -> Way {
+pub fn best_way(notes: [Note], substitutes: [Substitute], pieces: [Piece]) -> Way {
   allowed = notes.map(note => allowed_strokes(note, substitutes, pieces))
   is_homeless = notes.map(note => pieces.all(piece => piece.instrument != note.instrument))
   positions = List.filled_by(notes.size, i => i)

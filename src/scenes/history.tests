@@ -1,119 +1,417 @@
-// Runs generated histories on the server and on a model that stores no copies. The model calls the
-// arranger, which has tests of its own, so this checks that what's stored is never out of date.
-import json
+// Runs generated histories on the server and on a model that stores no copies, and compares all
+// that each student can read after every step. The model calls none of the program's functions. It
+// arranges a beat by trying every way to play it.
+import json { Json }
 import keys
-import server/scenarios { kill, start }
-import /src/arrangement
-import /src/kit { Kit }
-import /src/placement { Stroke }
+import server/scenarios { Reply, kill, start }
+import /src/arrangement { ArrangedBeat, Obstacle }
+import /src/arrangement_model { best_way }
+import /src/kit { Kit, Piece }
+import /src/pattern { Pattern }
+import /src/placement { Placed, Stroke }
 import /src/score { Score }
-import ./helpers {
-  Person, add_exercise, add_routine, add_student, add_teacher, groove, link, with_server,
-}
+import ./helpers { Person, add_exercise, add_routine, add_student, add_teacher, link, with_server }
 
 with scenarios
 with Keys, keys.KeyChecks = helpers.fake_keys()
 
+// ## What can happen
+
 type Who = sam | sue
+type Which = first | second | third
 type Drum = kick | snare | hi_hat | pad
 
+// Picks from a list, counting round it if it's short.
+type Pick = Int where 0 <= it <= 3
+
 type Action =
-  | add(Who, Drum)
   | remove(Who, Drum)
   | replace(Who, Drum, Drum)
-  | toggle_link(Who)
-  | record(Who)
-  | revise
+  | add(Who, Drum)
+  | set_kit(Who, [Drum; 3], Drum)
+  | revise(Which, Version)
+  | toggle_link(Who, Which)
+  | add_routine(Who, [Which; 3])
+  | delete_routine(Who, Pick)
+  | record(Who, Which)
+  | record_on_any_arrangement(Who, Which, Pick)
+  | delete_record(Who, Pick)
   | crash
+
+// On a full kit, `relaxed` has the same strokes as `groove`, but none of its notes is essential.
+type Version = groove | relaxed | feet | on_pad
+
+fn Version.exercise(self) -> Text {
+  match self {
+    :groove => helpers.groove
+    :relaxed => helpers.groove.replace(`"essential":true`, `"priority":0`)
+    :on_pad => helpers.groove.replace("kick", "pad")
+    :feet => `
+      {"title":"Feet","score":{
+      "beats":[
+        [{"limb":"right_foot","instrument":"kick","essential":true}],
+        [],
+        [{"limb":"right_foot","instrument":"kick","priority":5},
+         {"limb":"left_hand","instrument":"snare"}]],
+      "substitutes":[
+        {"from":"kick","to":"snare","limb":"left_hand"},
+        {"from":"kick","to":"pad"},
+        {"from":"snare","to":"hi_hat"}]}}
+      `
+  }
+}
+
+fn Version.score(self) -> Score { json.parse(@exercise()).at("score").decode<Score>() }
+
+// ## The model
 
 // What's played on each beat.
 type Playing = List<Set<Stroke>>
 
-data Model { kit: Kit = Kit.full(), is_linked: Bool = true, records: List<Playing> = [] }
+data ExpectedBeat { notes: Set<Placed> = Set(), dropped: Set<score.Note> = Set() }
+data Expected { beats: List<ExpectedBeat> = [], obstacles: Set<Obstacle> = Set() }
 
-fn Model.playing(self, exercise: Str) -> Playing? {
-  score = json.parse(exercise).at("score").decode<Score>()
-  if @is_linked and arrangement.arrange(score, @kit) is :playable(beats) {
-    return beats.map(beat => Set.of(beat.notes.map(note => note.played)))
+fn Expected.of(original: Score, pieces: [Piece]) -> Expected {
+  var expected = Expected {}
+  for i, notes in original.beats {
+    var beat = ExpectedBeat {}
+    for at, stroke in best_way(notes, original.substitutes, pieces) {
+      note = notes[at]
+      if stroke is some(played) {
+        beat.notes.add(Placed { written: note, played })
+      } else {
+        beat.dropped.add(note)
+        if note.is_essential { expected.obstacles.add(Obstacle { beat: i + 1, note }) }
+      }
+    }
+
+    expected.beats.push(beat)
   }
 
-  none
+  expected
 }
 
-fn Model.change_kit(edit self, status: Int, change: fn(Kit) -> Kit fails kit.Refusal) {
-  @kit = change(@kit) catch refusal {
-    expect status == if refusal == :no_such_piece { 404 } else { 409 }
+fn Expected.playing(self) -> Playing? {
+  if not @obstacles.is_empty() or @beats.all(beat => beat.notes.is_empty()) { return none }
+  @beats.map(beat => Set.of(beat.notes.map(note => note.played)))
+}
+
+data Routine { id: Int, exercise_ids: List<Int> }
+data Record { id: Int, exercise_id: Int, bpm: Int, arrangement_id: Text }
+
+data Student {
+  person: Person,
+  pieces: List<Piece>,
+  linked: Set<Int> = Set(),
+  routines: List<Routine> = [],
+  records: List<Record> = [],
+}
+
+fn Student.has(self, drum: Drum) -> Bool { @pieces.any(piece => piece.instrument == drum.name) }
+
+fn Student.get(self, part: Str) -> Reply { @person.client.get("{@person.path()}/{part}") }
+
+data Studio {
+  teacher: Person,
+  students: List<Student> = [],
+  originals: Map<Int, Score> = Map(),
+  arrangements: Map<Text, Playing> = Map(),  // Each id that the server has shown.
+  next_bpm: Int = 60,
+}
+
+fn Studio.exercise_id(self, which: Which) -> Int { @originals.keys()[Int(which)] }
+
+fn Studio.playing(self, student: Student, id: Int) -> Playing? {
+  if student.linked.has(id) { Expected.of(@originals[id], student.pieces).playing() } else { none }
+}
+
+fn Studio.arrangement_id(self, student: Student, id: Int) -> Text? {
+  playing = try @playing(student, id)
+  @arrangements.keys().first_where(shown => @arrangements[shown] == playing)
+}
+
+// ## Taking a step on both
+
+data Impact is Json { rearranged: List<Int>, unplayable: List<Int> }
+
+fn Studio.change_kit(edit self, who: Who, reply: Reply, pieces: List<Piece>) {
+  before = copy @students[Int(who)]
+  after = Student { ..before, pieces }
+  ids = before.linked.keys().sorted()
+  expect reply.status() == 200
+  expect json.decode<Impact>(reply.body) == Impact {
+    rearranged: ids.filter(id => @playing(after, id) is some(now) and @playing(before, id) != now),
+    unplayable: ids.filter(id => @playing(after, id) is none),
+  }
+
+  @students[Int(who)] = after
+}
+
+fn Studio.record(edit self, who: Who, exercise_id: Int, arrangement_id: Text) {
+  student = copy @students[Int(who)]
+  bpm = @next_bpm
+  @next_bpm += 1
+  reply = student.person.record(exercise_id, arrangement_id, bpm)
+  if not student.linked.has(exercise_id) {
+    expect reply.status() == 404
+  } else if @playing(student, exercise_id) is none {
+    expect reply.text_at("code") == "unplayable"
+  } else if @arrangement_id(student, exercise_id) != arrangement_id {
+    expect reply.text_at("code") == "arrangement_changed"
+  } else {
+    @students[Int(who)].records.push(Record {
+      id: reply.int_at("id"),
+      exercise_id,
+      bpm,
+      arrangement_id,
+    })
+  }
+}
+
+fn Studio.act(edit self, action: Action) {
+  match action {
+    :remove(who, drum) => {
+      student = copy @students[Int(who)]
+      reply = student.person.remove_piece(drum.name)
+      if student.has(drum) {
+        @change_kit(who, reply, student.pieces.filter(piece => piece.instrument != drum.name))
+      } else {
+        expect reply.status() == 404
+      }
+    }
+    :replace(who, drum, new) => {
+      student = copy @students[Int(who)]
+      reply = student.person.replace_piece(drum.name, new.name)
+      if not student.has(drum) {
+        expect reply.status() == 404
+      } else if student.has(new) {
+        expect reply.status() == 409
+      } else {
+        @change_kit(who, reply, student.pieces.map(piece => {
+          if piece.instrument != drum.name { return piece }
+          var replaces = Set.of(piece.replaces)
+          replaces.add(drum.name)
+          Piece { instrument: new.name, replaces: replaces.filter(name => name != new.name).keys() }
+        }))
+      }
+    }
+    :add(who, drum) => {
+      student = copy @students[Int(who)]
+      reply = student.person.add_piece(drum.name)
+      if student.has(drum) {
+        expect reply.status() == 409
+      } else {
+        @change_kit(who, reply, student.pieces + [Piece { instrument: drum.name }])
+      }
+    }
+    :set_kit(who, drums, replaced) => {
+      pieces = Set.of(drums).map(drum => Piece {
+        instrument: drum.name,
+        replaces: if drum == :pad { [replaced.name] } else { [] },
+      })
+
+      person = copy @students[Int(who)].person
+      @change_kit(
+        who,
+        person.client.put("{person.path()}/kit", json.encode(Kit { pieces })),
+        pieces,
+      )
+    }
+    :revise(which, version) => {
+      id = @exercise_id(which)
+      expect @teacher.client.put("/exercises/{id}", version.exercise()).status() == 204
+      @originals[id] = version.score()
+    }
+    :toggle_link(who, which) => {
+      id = @exercise_id(which)
+      edit student = @students[Int(who)]
+      method = if student.linked.has(id) { "DELETE" } else { "PUT" }
+      expect @teacher.client.call(method, "{student.person.path()}/copies/{id}", "").status() == 204
+      if student.linked.has(id) {
+        _ = student.linked.swap_remove(id)
+      } else {
+        student.linked.add(id)
+      }
+    }
+    :add_routine(who, exercises) => {
+      exercise_ids = exercises.map(which => @exercise_id(which))
+      edit student = @students[Int(who)]
+      reply = add_routine(@teacher, student.person, exercise_ids)
+      if exercise_ids.all(id => student.linked.has(id)) {
+        student.routines.push(Routine { id: reply.int_at("id"), exercise_ids })
+      } else {
+        expect reply.text_at("code") == "not_linked"
+      }
+    }
+    :delete_routine(who, pick) => {
+      edit student = @students[Int(who)]
+      if student.routines.is_empty() { return }
+      routine = student.routines.remove(pick % student.routines.size)
+      expect @teacher.client.delete("{student.person.path()}/routines/{routine.id}").status() == 204
+    }
+    :record(who, which) => {
+      id = @exercise_id(which)
+      @record(who, id, @arrangement_id(@students[Int(who)], id) else "none")
+    }
+    :record_on_any_arrangement(who, which, pick) => {
+      @record(who, @exercise_id(which), @arrangements.keys()[pick % @arrangements.size])
+    }
+    :delete_record(who, pick) => {
+      edit student = @students[Int(who)]
+      if student.records.is_empty() { return }
+      record = student.records.remove(pick % student.records.size)
+      expect student.person.client.delete("{student.person.path()}/records/{record.id}").status()
+        == 204
+    }
+    :crash => {
+      kill()
+      start([])
+    }
+  }
+}
+
+// ## Comparing them
+
+data ShownCopy is Json {
+  playable: Bool,
+  arrangement_id: Text?,
+  beats: List<ArrangedBeat>?,
+  reason: Text?,
+  obstacles: List<Obstacle> = [],
+  original: Score,
+}
+
+fn Studio.compare_copy(edit self, student: Student, id: Int) {
+  reply = student.person.copy_of(id)
+  if not student.linked.has(id) {
+    expect reply.status() == 404
     return
   }
 
-  expect status == 200
-}
-
-fn expect_agreement(student: Person, model: Model, id: Int, exercise: Str) {
-  playing = model.playing(exercise)
-  reply = student.copy_of(id)
-  if playing is some(strokes) {
-    beats = json.decode<List<arrangement.ArrangedBeat>>(reply.json_at("beats"))
-    expect beats.map(beat => Set.of(beat.notes.map(note => note.played))) == strokes
-  } else if model.is_linked {
-    expect reply.json_at("playable") == "false"
-  } else {
-    expect reply.status() == 404
+  (shown, expected) =
+    (json.decode<ShownCopy>(reply.body), Expected.of(@originals[id], student.pieces))
+  expect shown.original == @originals[id] and Set.of(shown.obstacles) == expected.obstacles
+  playing = expected.playing() else {
+    expect not shown.playable and shown.beats is none and shown.arrangement_id is none
+    expect shown.reason
+      == if expected.obstacles.is_empty() { "loses_every_note" } else { "loses_essential_notes" }
+    return
   }
 
-  routines = student.client.get("{student.path()}/routines")
-  expect routines.json_at("items.0.playable") == "{playing is not none}"
-  expect student.records()
-    == model.records.map(played => "100 {if played == playing { "current" } else { "earlier" }}")
+  expect shown.playable and shown.reason is none
+  expect (shown.beats else []).map(beat => ExpectedBeat {
+    notes: Set.of(beat.notes),
+    dropped: Set.of(beat.dropped),
+  }) == expected.beats
+
+  // Two arrangements have the same id exactly when they have the same strokes.
+  arrangement_id = reply.text_at("arrangement_id")
+  expect @arrangements.all((other_id, other) => (other_id == arrangement_id) == (other == playing))
+  @arrangements[arrangement_id] = playing
 }
 
-test "copies, routines and records follow any history of changes" (actions: [Action; 12]) {
+data ListedCopy is Json { exercise_id: Int, playable: Bool, arrangement_id: Text? }
+
+data ListedRoutine is Json {
+  id: Int,
+  exercise_ids: List<Int>,
+  playable: Bool,
+  blocked_by: List<Int>,
+}
+
+data ListedRecord is Json {
+  id: Int,
+  exercise_id: Int,
+  bpm: Int,
+  arrangement_id: Text,
+  arrangement: Text,
+}
+
+fn Studio.compare_lists(self, student: Student) {
+  expect json.decode<List<ListedCopy>>(student.get("copies").json_at("items"))
+    == student.linked.keys().sorted().map(id => ListedCopy {
+      exercise_id: id,
+      playable: @playing(student, id) is not none,
+      arrangement_id: @arrangement_id(student, id),
+    })
+
+  expect json.decode<List<ListedRoutine>>(student.get("routines").json_at("items"))
+    == student.routines.map(routine => ListedRoutine {
+      id: routine.id,
+      exercise_ids: routine.exercise_ids,
+      playable: routine.exercise_ids.all(id => @playing(student, id) is not none),
+      blocked_by: Set.of(routine.exercise_ids).filter(id => @playing(student, id) is none).keys(),
+    })
+
+  expect json.decode<List<ListedRecord>>(student.get("records").json_at("items"))
+    == student.records.map(record => {
+      is_current = @playing(student, record.exercise_id) == @arrangements[record.arrangement_id]
+      ListedRecord {
+        id: record.id,
+        exercise_id: record.exercise_id,
+        bpm: record.bpm,
+        arrangement_id: record.arrangement_id,
+        arrangement: if is_current { "current" } else { "earlier" },
+      }
+    })
+}
+
+fn Studio.compare(edit self) {
+  for student in copy @students {
+    expect json.decode<Kit>(student.get("kit").body).pieces == student.pieces
+    for id in @originals.keys() { @compare_copy(student, id) }
+    @compare_lists(student)
+  }
+}
+
+// A student can look up the strokes of each arrangement that they have a record on, and no other.
+fn Studio.compare_arrangements(self) {
+  for student in @students {
+    for id, playing in @arrangements {
+      reply = student.get("arrangements/{id}")
+      if student.records.any(record => record.arrangement_id == id) {
+        expect json.decode<Pattern>(reply.body).beats.map(strokes => Set.of(strokes)) == playing
+      } else {
+        expect reply.status() == 404
+      }
+    }
+  }
+}
+
+const first_kit: Str = "kick snare hi_hat hi_hat_pedal high_tom mid_tom floor_tom ride crash"
+
+// Each student starts with all three exercises, a routine and two records.
+fn Studio.open() -> Studio {
+  var studio = Studio { teacher: add_teacher("tess") }
+  for version in [Version.groove, :relaxed, :feet] {
+    studio.originals[add_exercise(studio.teacher, version.exercise())] = version.score()
+  }
+
+  for who in Who.all {
+    pieces = first_kit.words().map(instrument => Piece { instrument })
+    studio.students.push(Student { person: add_student(who.name, studio.teacher), pieces })
+    for which in Which.all { studio.act(:toggle_link(who, which)) }
+  }
+
+  studio.compare()
+  for who in Who.all {
+    studio.act(:add_routine(who, [:third, :first, :third]))
+    studio.act(:record(who, :first))
+    studio.act(:record(who, :second))
+  }
+
+  studio
+}
+
+test "kits, copies, routines and records follow any history of changes" (actions: [Action; 12]) {
   set_time_limit(5m)
   with_server(() => {
-    tess = add_teacher("tess")
-    students = [add_student("sam", tess), add_student("sue", tess)]
-    id = add_exercise(tess)
-    for student in students {
-      _ = (link(tess, student, id), add_routine(tess, student, [id]))
+    var studio = Studio.open()
+    for action in actions {
+      studio.act(action)
+      studio.compare()
     }
 
-    var models = [Model {}, Model {}], exercise: Text = groove
-    first: List<Action> = [:record(:sam), :record(:sue)]
-    for action in first + actions {
-      match action {
-        :add(who, drum) => {
-          status = students[Int(who)].add_piece(drum.name).status()
-          models[Int(who)].change_kit(status, kit => kit.adding(drum.name))
-        }
-        :remove(who, drum) => {
-          status = students[Int(who)].remove_piece(drum.name).status()
-          models[Int(who)].change_kit(status, kit => kit.removing(drum.name))
-        }
-        :replace(who, drum, new) => {
-          status = students[Int(who)].replace_piece(drum.name, new.name).status()
-          models[Int(who)].change_kit(status, kit => kit.replacing(drum.name, new.name))
-        }
-        :toggle_link(who) => {
-          edit model = models[Int(who)]
-          method = if model.is_linked { "DELETE" } else { "PUT" }
-          _ = tess.client.call(method, "{students[Int(who)].path()}/copies/{id}", "")
-          model.is_linked = not model.is_linked
-        }
-        :record(who) => if models[Int(who)].playing(exercise) is some(playing) {
-          _ = students[Int(who)].record(id, students[Int(who)].arrangement_of(id), 100)
-          models[Int(who)].records.push(playing)
-        }
-        :revise => {
-          exercise = if exercise == groove { groove.replace("kick", "pad") } else { groove }
-          _ = tess.client.put("/exercises/{id}", exercise)
-        }
-        :crash => {
-          kill()
-          start([])
-        }
-      }
-
-      for i, student in students { expect_agreement(student, models[i], id, exercise) }
-    }
+    studio.compare_arrangements()
   })
 }
