@@ -74,6 +74,58 @@ test "whatever fails, a kit and its copies change together or not at all" {
   })
 }
 
+// A teacher, an exercise, and three students who each play it on a different kit.
+fn with_class(scene: fn(Person, [Person], Int)) {
+  with_lesson((tess, sam, id) => {
+    (sue, sid) = (add_student("sue", tess), add_student("sid", tess))
+    _ = (sue.replace_piece("snare", "pad"), sid.remove_piece("hi_hat_pedal"))
+    for student in [sam, sue, sid] { _ = link(tess, student, id) }
+    scene(tess, [sam, sue, sid], id)
+  })
+}
+
+const on_pedal = groove.replace("kick", "hi_hat_pedal")
+
+test "whatever fails, an original and all of its copies change together or not at all" {
+  set_time_limit(5m)
+  with_class((tess, students, id) => {
+    sam = students[0]
+    _ = sam.record(id, sam.arrangement_of(id), 120)
+    reply = simulate(() => tess.client.put("/exercises/{id}", on_pedal))
+
+    is_revised = tess.client.get("/exercises/{id}").contains("hi_hat_pedal")
+    if reply.end is :status(204) { expect is_revised }
+    expect students.map(student => student.plays(id))
+      == if is_revised {
+        [
+          "hi_hat_pedal hi_hat | snare hi_hat",
+          "hi_hat_pedal hi_hat | hi_hat pad",
+          "hi_hat | snare hi_hat",
+        ]
+      } else {
+        ["kick hi_hat | snare hi_hat", "kick hi_hat | hi_hat pad", "kick hi_hat | snare hi_hat"]
+      }
+
+    expect sam.records() == [if is_revised { "120 earlier" } else { "120 current" }]
+  })
+}
+
+test "a revision and each student's kit change at once all reach the copies" {
+  set_time_limit(5m)
+  with_class((tess, students, id) => {
+    statuses = simulate(only: [], () => tasks.map_index(4, i => match i {
+      0 => students[0].remove_piece("snare").status()
+      1 => students[1].remove_piece("hi_hat").status()
+      2 => students[2].add_piece("hi_hat_pedal").status()
+      else => tess.client.put("/exercises/{id}", on_pedal).status()
+    }))
+
+    expect statuses == [200, 200, 200, 204]
+    expect students.map(student => student.plays(id))
+      == ["loses_essential_notes", "hi_hat_pedal pad | pad", "hi_hat_pedal hi_hat | snare hi_hat"]
+  })
+}
+
 test "a retry doesn't set a record twice, even if a reply is lost" {
   set_time_limit(5m)
   with_lesson((tess, sam, id) => {
