@@ -1,7 +1,10 @@
 // Helpers for tests that run the real server beside an empty database, on a simulated network and
 // clock.
+import codec
 import json
 import keys { FakeKeys }
+import sha256
+import sql
 import server/db { Schema }
 import server/scenarios { Reply, TestClient, as_user }
 import server/test_db
@@ -30,13 +33,37 @@ pub fn signed_in(name: Str, id: Int) -> Person {
   Person { id, client: with_token(name, admin().post("/accounts/{id}/token", "").text_at("token")) }
 }
 
-pub fn add_teacher(name: Str) -> Person {
-  signed_in(name, admin().post("/teachers", json.object().put("name", name).finish()).int_at("id"))
+// Sends a statement straight to the scene's database, in a transaction of its own.
+pub fn execute(statement: sql.Statement) {
+  with db.Pool = db.new_pool(), db.Db = test_db.of_scene() {
+    db.transaction(tx => tx.execute(statement))
+  }
 }
 
-pub fn add_student(name: Str, teacher: Person) -> Person {
+// Stores a token without a request for it. The request search replays the requests of its set-up,
+// and one for a token would sign that person out for the rest of the run.
+pub fn with_stored_token(name: Str, id: Int) -> Person {
+  token = codec.hex(sha256.sha256("{name} {id}"))
+  execute("update account set token_hash = {sha256.sha256(token)} where id = {id}") catch e {
+    panic("{e}")
+  }
+
+  Person { id, client: with_token(name, token) }
+}
+
+pub fn new_teacher_id(name: Str) -> Int {
+  admin().post("/teachers", json.object().put("name", name).finish()).int_at("id")
+}
+
+pub fn new_student_id(name: Str, teacher: Person) -> Int {
   body = json.object().put("name", name).put("teacher_id", teacher.id).finish()
-  signed_in(name, admin().post("/students", body).int_at("id"))
+  admin().post("/students", body).int_at("id")
+}
+
+pub fn add_teacher(name: Str) -> Person { signed_in(name, new_teacher_id(name)) }
+
+pub fn add_student(name: Str, teacher: Person) -> Person {
+  signed_in(name, new_student_id(name, teacher))
 }
 
 // Where a student's kit, copies, routines and records are.

@@ -1,18 +1,24 @@
 // Who may see and change what. The searches find each route by themselves, even a new one.
+import json
 import keys
 import server/access_test { Customer }
 import server/request_search
 import server/scenarios
 import server/test_db
-import ./helpers { add_exercise, add_routine, add_student, add_teacher, groove, link, with_server }
+import /src/kit { Kit }
+import ./helpers {
+  add_exercise, add_routine, add_student, add_teacher, groove, link, new_student_id, new_teacher_id,
+  with_server, with_stored_token,
+}
 
 with scenarios
 with Keys, keys.KeyChecks = helpers.fake_keys()
 
 // A teacher with two students, who has used every route.
 fn set_up_studio(name: Str) -> Customer {
-  teacher = add_teacher(name)
-  (student, classmate) = (add_student("{name} one", teacher), add_student("{name} two", teacher))
+  teacher = with_stored_token(name, new_teacher_id(name))
+  student = with_stored_token("{name} one", new_student_id("{name} one", teacher))
+  classmate = add_student("{name} two", teacher)
   exercise = groove.replace("Groove", "{name}'s groove")
   (id, other) = (add_exercise(teacher, exercise), add_exercise(teacher, exercise))
   _ = teacher.client.put("/exercises/{id}", exercise)
@@ -25,6 +31,9 @@ fn set_up_studio(name: Str) -> Customer {
   }
 
   _ = student.client.get("{student.path()}/arrangements/{student.arrangement_of(id)}")
+
+  // These work again when they're replayed in order.
+  _ = student.client.put("{student.path()}/kit", json.encode(Kit.full()))
   _ = student.remove_piece("crash")
   _ = student.replace_piece("ride", "pad")
   mistake = student.record(id, student.arrangement_of(id), 1200).int_at("id")
