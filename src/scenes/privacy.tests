@@ -69,7 +69,8 @@ test "no request makes the server panic or answer 500" (seed: request_search.See
   request_search.run(with_server, seed, set_up_studio)
 }
 
-// To the search above, two students of one teacher are the same customer.
+// To the searches above, two students of one teacher are the same customer. Those in
+// classmates.tests tell them apart.
 test "a student can't see a classmate's practice" {
   with_server(() => {
     tess = add_teacher("tess")
