@@ -41,6 +41,8 @@ Each has the answer that the program gives today.
   record becomes current again when its arrangement comes back, and a new title or priority that
   changes no stroke leaves it current.
 - A record can only be set on a copy's current arrangement. Every record is kept, not just the best.
+- Each student's routines and records have ids of their own, and no id is used twice. The ids of
+  accounts and exercises are shared, so they do show how many of those there are.
 - Unlinking an exercise keeps its records, which are shown as earlier, and blocks the routines that
   have it until it's linked again. Exercises and accounts can't be deleted.
 - A score has at most 512 beats and 64 substitutes, with 8 for any instrument. A kit has at most 32

@@ -88,5 +88,41 @@ pub Migrations is db.Schema {
         create index record_by_arrangement on speed_record (student_id, arrangement_id)
         """,
     ),
+    // Each student's routines and records are numbered apart, since the gaps in shared ids would
+    // count what other students have done. Existing students go on from the last shared id.
+    db.step(
+      "create_id_counter",
+      """
+        create table id_counter (
+          student_id bigint not null references student,
+          series text not null,
+          last_id bigint not null,
+          primary key (student_id, series));
+        insert into id_counter
+          select id, 'routines', (select last_value from routine_id_seq) from student
+          union all
+          select id, 'records', (select last_value from speed_record_id_seq) from student
+        """,
+    ).block_rollback(),
+    db.step(
+      "key_routine_by_student",
+      """
+        alter table routine
+          alter column id drop default,
+          drop constraint routine_pkey,
+          add primary key (student_id, id);
+        drop index routine_by_student
+        """,
+    ),
+    db.step(
+      "key_speed_record_by_student",
+      """
+        alter table speed_record
+          alter column id drop default,
+          drop constraint speed_record_pkey,
+          add primary key (student_id, id);
+        drop index record_by_student
+        """,
+    ),
   ]
 }

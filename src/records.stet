@@ -73,11 +73,12 @@ fn add_record(student: TheStudent, edit tx: Tx, new: NewRecord) -> Created<Added
     insert into {access.own_arrangements(student).under_parent(viewer.student_id)} (id, pattern)
     values ({new.arrangement_id}, {AsText(played)}) on conflict (student_id, id) do nothing
     """)
-  id = row.required(tx.execute_one<Int>("""
+  id = access.next_id(viewer, edit tx, :records)
+  tx.execute("""
     insert into {access.own_records(student).under_parent(viewer.student_id)}
-      (exercise_id, arrangement_id, bpm)
-    values ({new.exercise_id}, {new.arrangement_id}, {new.bpm}) returning id
-    """))
+      (id, exercise_id, arrangement_id, bpm)
+    values ({id}, {new.exercise_id}, {new.arrangement_id}, {new.bpm})
+    """)
   Created(Added { id })
 }
 

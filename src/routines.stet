@@ -73,10 +73,12 @@ fn add_routine(caller: TheirTeacher, edit tx: Tx, new: NewRoutine) -> Created<Ad
   Quota.routines_per_student.check_room(
     row.required(tx.one<Int>("select count(*) from {access.routines(viewer)}"))
   )
-  id = row.required(tx.execute_one<Int>("""
-    insert into {access.routines_to_write(caller).under_parent(viewer.student_id)} (title, exercise_ids)
-    values ({new.title}, {new.exercise_ids}::bigint[]) returning id
-    """))
+  id = access.next_id(viewer, edit tx, :routines)
+  tx.execute("""
+    insert into {access.routines_to_write(caller).under_parent(viewer.student_id)}
+      (id, title, exercise_ids)
+    values ({id}, {new.title}, {new.exercise_ids}::bigint[])
+    """)
   Created(Added { id })
 }
 

@@ -5,9 +5,10 @@ import keys
 import server/access_test { Customer }
 import server/scenarios
 import server/test_db
+import server/two_worlds
 import /src/kit { Kit }
 import ./helpers {
-  add_exercise, add_routine, add_student, groove, link, new_teacher_id, with_server,
+  add_exercise, add_routine, add_student, add_teacher, groove, link, new_teacher_id, with_server,
   with_stored_token,
 }
 
@@ -69,4 +70,51 @@ fn set_up_student(name: Str) -> Customer {
 test "each route keeps a student from their classmate's practice" {
   set_time_limit(10m)
   access_test.run(with_studio, set_up_student)
+}
+
+test "no reply to a student depends on a classmate's practice" {
+  set_time_limit(10m)
+  is_adding = each(true, false)
+  two_worlds.run(with_server, worlds => {
+    tess = add_teacher("tess")
+    (sam, sue) = (add_student("sam", tess), add_student("sue", tess))
+    (id, other) = (add_exercise(tess), add_exercise(tess))
+    for student in [sam, sue] { _ = link(tess, student, id) }
+    played = sam.arrangement_of(id)
+    (record, routine) = (sam.record(id, played, 100), add_routine(tess, sam, [id]))
+
+    _ = worlds.secretly(owner: sam.client, outsiders: [sue.client], () => if is_adding {
+      _ = (link(tess, sam, other), add_routine(tess, sam, [other]), sam.record(id, played, 120))
+      sam.replace_piece("snare", "pad")
+    } else {
+      _ = sam.client.delete("{sam.path()}/records/{record.int_at("id")}")
+      _ = tess.client.delete("{sam.path()}/routines/{routine.int_at("id")}")
+      tess.client.delete("{sam.path()}/copies/{id}")
+    })
+
+    // The search changes one input at a time, so it wouldn't find a record that's accepted.
+    _ = sue.client.get("{sue.path()}/arrangements/{played}")
+    for bpm in [90, 95] {
+      expect sue.record(id, played, bpm).status() == 201
+      expect add_routine(tess, sue, [id]).status() == 201
+    }
+
+    worlds.also_get(["routines", "records"].map(list => "{sue.path()}/{list}?limit=1"))
+  })
+}
+
+test "each student's routines and records are numbered from 1, and no id comes back" {
+  with_server(() => {
+    tess = add_teacher("tess")
+    id = add_exercise(tess)
+    for student in [add_student("sam", tess), add_student("sue", tess)] {
+      _ = link(tess, student, id)
+      for number in 1..=2 {
+        expect student.record(id, student.arrangement_of(id), 100).int_at("id") == number
+        expect add_routine(tess, student, [id]).int_at("id") == number
+        expect student.client.delete("{student.path()}/records/{number}").status() == 204
+        expect tess.client.delete("{student.path()}/routines/{number}").status() == 204
+      }
+    }
+  })
 }

@@ -18,11 +18,12 @@ const nearly_full: Sql = `
   insert into exercise (teacher_id, title, score)
     select 2, 'Old', '{"beats":[[{"limb":"left_hand","instrument":"snare"}]]}'
     from generate_series(1, 9999);
-  insert into routine (student_id, title, exercise_ids)
-    select 3, 'Old', '{1}' from generate_series(1, 999);
+  insert into routine (id, student_id, title, exercise_ids)
+    select n, 3, 'Old', '{1}' from generate_series(1, 999) n;
   insert into recorded_arrangement values (3, 'old', '{"beats":[]}');
-  insert into speed_record (student_id, exercise_id, arrangement_id, bpm)
-    select 3, 1, 'old', 60 from generate_series(1, 9999)
+  insert into speed_record (id, student_id, exercise_id, arrangement_id, bpm)
+    select n, 3, 1, 'old', 60 from generate_series(1, 9999) n;
+  insert into id_counter values (3, 'routines', 999), (3, 'records', 9999)
   `
 
 test "exercises, routines and records are accepted up to their quotas, and then refused" {

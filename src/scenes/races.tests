@@ -61,6 +61,16 @@ test "deleting an arrangement's last record doesn't lose one that's set at the s
   })
 }
 
+test "a student's first records, set at once, each get an id of their own" {
+  set_time_limit(5m)
+  with_lesson((tess, sam, id) => {
+    _ = link(tess, sam, id)
+    played = sam.arrangement_of(id)
+    replies = simulate(only: [], () => tasks.map_index(3, _ => sam.record(id, played, 120)))
+    expect replies.map(reply => reply.int_at("id")).sorted() == [1, 2, 3]
+  })
+}
+
 test "whatever fails, a kit and its copies change together or not at all" {
   set_time_limit(5m)
   with_lesson((tess, sam, id) => {
