@@ -32,10 +32,10 @@ fn set_up_studio(name: Str) -> Customer {
 
   _ = student.client.get("{student.path()}/arrangements/{student.arrangement_of(id)}")
 
-  // These work again when they're replayed in order.
-  _ = student.client.put("{student.path()}/kit", json.encode(Kit.full()))
+  // The pieces are put back, so that these work again when they're replayed.
   _ = student.remove_piece("crash")
   _ = student.replace_piece("ride", "pad")
+  _ = student.client.put("{student.path()}/kit", json.encode(Kit.full()))
   mistake = student.record(id, student.arrangement_of(id), 1200).int_at("id")
   _ = student.client.delete("{student.path()}/records/{mistake}")
   lists = ["copies", "routines", "records"].map(list => "{student.path()}/{list}")
