@@ -124,5 +124,32 @@ pub Migrations is db.Schema {
         drop index record_by_student
         """,
     ),
+    // Works out an id as Pattern.id does. `strokes` says where they are in each beat. The id of an
+    // unplayable outcome, which has no beats, is null.
+    db.step(
+      "create_arrangement_id_of",
+      `
+        create function arrangement_id_of(beats jsonb, strokes jsonpath) returns text immutable
+        return (
+          select left(encode(sha256(convert_to(
+            '{"beats":[' || string_agg('[' || coalesce((
+              select string_agg(
+                '{"limb":' || (stroke -> 'limb')::text
+                  || ',"instrument":' || (stroke -> 'instrument')::text || '}',
+                ',' order by array_position(
+                  array['right_hand', 'left_hand', 'right_foot', 'left_foot'], stroke ->> 'limb'))
+              from jsonb_path_query(beat, strokes) stroke
+            ), '') || ']', ',' order by number) || ']}', 'UTF8')), 'hex'), 32)
+          from jsonb_array_elements(beats) with ordinality numbered (beat, number))
+        `,
+    ),
+    // Routines and records go by a copy's id, and its own reply by its outcome.
+    db.step(
+      "copy_id_matches_outcome",
+      `
+        alter table exercise_copy add constraint copy_id_matches_outcome check (arrangement_id
+          is not distinct from arrangement_id_of(outcome -> 'playable', '$.notes[*].played'))
+        `,
+    ),
   ]
 }

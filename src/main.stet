@@ -10,6 +10,7 @@ import server/db { Db, Tx }
 import server/http
 import ./access { Role }
 import ./accounts
+import ./api
 import ./copies
 import ./database
 import ./exercises
@@ -57,7 +58,7 @@ pub fn main() {
         port,
         http_config,
         request => access.sign_in(request, admin_token),
-        http.json_errors,
+        api.render_error,
         add_routes,
       )
     }

@@ -1,0 +1,62 @@
+// Sends the database the writes that a faulty route might, and expects it to refuse each one.
+import keys
+import sql
+import server/scenarios
+import ./helpers { Person, add_exercise, add_student, add_teacher, execute, link, with_server }
+
+with scenarios
+with Keys, keys.KeyChecks = helpers.fake_keys()
+
+// Teacher 2 has linked exercise 1 to students 3 and 4. Student 4 can't play it.
+fn with_copies(scene: fn(Person, Person)) {
+  with_server(() => {
+    tess = add_teacher("tess")
+    (sam, sue, id) = (add_student("sam", tess), add_student("sue", tess), add_exercise(tess))
+    _ = (sue.remove_piece("snare"), link(tess, sam, id), link(tess, sue, id))
+    scene(tess, sam)
+  })
+}
+
+fn is_refused_by(rule: Str, statement: sql.Statement) -> Bool {
+  execute(statement) catch e {
+    return if e.cause is :constraint(name) | :foreign_key(name) {
+      name == rule
+    } else {
+      "{e.detail()}".contains(rule)
+    }
+  }
+
+  false
+}
+
+test "a copy's arrangement id can't differ from its outcome's" {
+  with_copies((_, _) => {
+    rule = "copy_id_matches_outcome"
+    expect is_refused_by(
+      rule,
+      "update exercise_copy set arrangement_id = null where student_id = 3",
+    )
+    expect is_refused_by(rule, "update exercise_copy set arrangement_id = 'x' where student_id = 3")
+    expect is_refused_by(rule, "update exercise_copy set arrangement_id = 'x' where student_id = 4")
+    expect is_refused_by(rule, """
+      update exercise_copy set outcome = to_jsonb('loses_every_note'::text) where student_id = 3
+      """)
+    expect is_refused_by(rule, """
+      update exercise_copy set outcome = replace(outcome::text, 'kick', 'ride')::jsonb
+      where student_id = 3
+      """)
+  })
+}
+
+test "a request that would break a constraint is the server's fault, and changes nothing" {
+  with_copies((tess, sam) => {
+    execute("alter table exercise_copy add check (outcome::text not like '%pad%')")
+    expect sam.replace_piece("snare", "pad").status() == 500
+    expect sam.plays(1) == "kick hi_hat | snare hi_hat"
+    expect not sam.client.get("{sam.path()}/kit").contains("pad")
+
+    // Postgres refuses this too, but here the caller is at fault.
+    expect tess.client.post("/exercises", helpers.groove.replace("Groove", `\u0000`)).status()
+      == 400
+  })
+}
