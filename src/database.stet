@@ -1,5 +1,6 @@
 // The tables. Every statement in the program is checked against them when it's tested.
 import server/db
+import server/db_rules
 import server/idempotency_sql
 
 pub type Migrations {}
@@ -150,6 +151,30 @@ pub Migrations is db.Schema {
         alter table exercise_copy add constraint copy_id_matches_outcome check (arrangement_id
           is not distinct from arrangement_id_of(outcome -> 'playable', '$.notes[*].played'))
         `,
+    ),
+    // A record is set on what its student plays at the time, and stays with those strokes.
+    db.step(
+      "arrangement_id_matches_pattern",
+      `
+        alter table recorded_arrangement add constraint arrangement_id_matches_pattern
+          check (id is not distinct from arrangement_id_of(pattern -> 'beats', '$[*]'))
+        `,
+    ),
+    db_rules.on_insert(
+      "record_is_on_current_arrangement",
+      "speed_record",
+      """
+        new.arrangement_id = (select arrangement_id from exercise_copy
+          where student_id = new.student_id and exercise_id = new.exercise_id)
+        """,
+    ),
+    db_rules.on_update(
+      "record_stays_with_arrangement",
+      "speed_record",
+      """
+        new.student_id = old.student_id and new.exercise_id = old.exercise_id
+          and new.arrangement_id = old.arrangement_id
+        """,
     ),
   ]
 }

@@ -48,6 +48,43 @@ test "a copy's arrangement id can't differ from its outcome's" {
   })
 }
 
+test "a record can't be set on other notes, or moved to them" {
+  with_copies((tess, sam) => {
+    _ = link(tess, sam, add_exercise(tess))
+    earlier = sam.arrangement_of(1)
+    _ = sam.record(1, earlier, 120)
+    _ = sam.replace_piece("snare", "pad")
+    current = sam.arrangement_of(1)
+    _ = sam.record(1, current, 140)
+    _ = tess.client.delete("{sam.path()}/copies/2")
+
+    for (exercise_id, arrangement_id) in [(1, earlier), (2, current)] {
+      expect is_refused_by(
+        "record_is_on_current_arrangement",
+        """
+          insert into speed_record (student_id, id, exercise_id, arrangement_id, bpm)
+          values (3, 9, {exercise_id}, {arrangement_id}, 200)
+          """,
+      )
+    }
+
+    rule = "record_stays_with_arrangement"
+    expect is_refused_by(rule, "update speed_record set arrangement_id = {current}")
+    expect is_refused_by(rule, "update speed_record set exercise_id = 2")
+    expect is_refused_by(
+      "arrangement_id_matches_pattern",
+      """
+        update recorded_arrangement set pattern = replace(pattern::text, 'kick', 'ride')::jsonb
+        """,
+    )
+    expect is_refused_by(
+      "speed_record_student_id_arrangement_id_fkey",
+      "delete from recorded_arrangement",
+    )
+    expect sam.records() == ["120 earlier", "140 current"]
+  })
+}
+
 test "a request that would break a constraint is the server's fault, and changes nothing" {
   with_copies((tess, sam) => {
     execute("alter table exercise_copy add check (outcome::text not like '%pad%')")
