@@ -2,7 +2,7 @@
 // functions, so a handler can't forget whose the rows are.
 
 import error
-import json { Json }
+import json { AsText, Json }
 import keys
 import sql { Row }
 import server/auth
@@ -12,6 +12,7 @@ import server/row
 import server/tables
 import server/verbs
 import ./kit { Kit }
+import ./score { Score }
 
 // ## Callers
 
@@ -133,6 +134,18 @@ pub fn own_exercises(teacher: Teacher) -> sql.Writable<Exercises, sql.Everyone> 
   Exercises.rows().restrict_to("teacher_id = {teacher.id}")
 }
 
+// An original as it was read. Only this module makes one, so its version belongs to its score.
+pub check Original { pub readonly id: Int, pub readonly score: Score, pub readonly version: Int }
+
+data ScoreRow is Row { score: AsText<Score>, score_version: Int }
+
+// Fails with 404 unless it's one of these exercises.
+pub fn original_in(exercises: sql.Rows<Exercises>, edit tx: Tx, id: Int) -> Original {
+  found =
+    error.found(tx.one<ScoreRow>("select score, score_version from {exercises} where id = {id}"))
+  Original { id, score: found.score.value, version: found.score_version }
+}
+
 // ## Students
 
 pub type Students {}
@@ -163,8 +176,18 @@ fn student_of(viewer: Viewer) -> sql.Writable<Students, sql.Everyone> {
   Students.rows().where("id = {viewer.student_id}")
 }
 
-pub fn kit_of(viewer: Viewer, edit tx: Tx) -> Kit {
-  row.required(tx.one<json.AsText<Kit>>("select kit from {student_of(viewer)}")).value
+// A student's kit as it was read. Only this module makes one, so its version belongs to its pieces.
+pub check StoredKit {
+  pub readonly viewer: Viewer,
+  pub readonly kit: Kit,
+  pub readonly version: Int,
+}
+
+data KitRow is Row { kit: AsText<Kit>, kit_version: Int }
+
+pub fn kit_of(viewer: Viewer, edit tx: Tx) -> StoredKit {
+  found = row.required(tx.one<KitRow>("select kit, kit_version from {student_of(viewer)}"))
+  StoredKit { viewer, kit: found.kit.value, version: found.kit_version }
 }
 
 pub fn own_student(student: TheStudent) -> sql.Writable<Students, sql.Everyone> {

@@ -4,12 +4,10 @@ import json { AsText, Json }
 import sql { Row }
 import server/db { Page, Tx }
 import server/http
-import server/row
 import server/verbs { Verbs }
-import ./access { Teacher, TheirTeacher, Viewer }
+import ./access { Original, StoredKit, Teacher, TheirTeacher, Viewer }
 import ./api { Paging, Quota }
 import ./arrangement { ArrangedBeat, Obstacle, Outcome }
-import ./kit { Kit }
 import ./pattern { Pattern }
 import ./score { Score }
 
@@ -75,25 +73,49 @@ fn show_copy(viewer: Viewer, edit tx: Tx, exercise_id: Int) -> CopyView {
   }
 }
 
+// ## Storing
+
+// All that's stored for a copy comes from one of these.
+type Arranged { original: Original, stored_kit: StoredKit, outcome: Outcome, arrangement_id: Text? }
+  claim @outcome == arrangement.arrange(@original.score, @stored_kit.kit)
+  claim (@arrangement_id is not none) == (@outcome is :playable(_))
+
+fn Arranged.of(original: Original, stored_kit: StoredKit) -> Arranged {
+  outcome = arrangement.arrange(original.score, stored_kit.kit)
+  arrangement_id = if outcome is :playable(beats) { some(Pattern.of(beats).id()) } else { none }
+  Arranged { original, stored_kit, outcome, arrangement_id }
+}
+
+fn Arranged.insert(self, edit tx: Tx) {
+  viewer = @stored_kit.viewer
+  tx.execute("""
+    insert into {access.copies_to_write(viewer).under_parent(viewer.student_id)}
+      (exercise_id, outcome, arrangement_id, kit_version, score_version)
+    values ({@original.id}, {AsText(@outcome)}, {@arrangement_id},
+      {@stored_kit.version}, {@original.version})
+    """)
+}
+
+fn Arranged.update(self, edit tx: Tx) {
+  tx.must_change("""
+    update {access.copies_to_write(@stored_kit.viewer)}
+    set outcome = {AsText(@outcome)}, arrangement_id = {@arrangement_id},
+      kit_version = {@stored_kit.version}, score_version = {@original.version}
+    where exercise_id = {@original.id}
+    """)
+}
+
 // ## Linking
 
 // Linking an exercise a second time changes nothing.
 fn link(caller: TheirTeacher, edit tx: Tx, exercise_id: Int) {
-  original = error.found(
-    tx.one<AsText<Score>>(
-      "select score from {access.own_exercises(caller.teacher)} where id = {exercise_id}"
-    )
-  )
+  original =
+    access.original_in(access.own_exercises(caller.teacher).read_only(), edit tx, exercise_id)
   linked = tx.all<Int>("select exercise_id from {access.copies(caller.viewer)}")
   if linked.has(exercise_id) { return }
   Quota.copies_per_student.check_room(linked.size)
 
-  outcome = arrangement.arrange(original.value, access.kit_of(caller.viewer, edit tx))
-  copies = access.copies_to_write(caller.viewer).under_parent(caller.viewer.student_id)
-  tx.execute("""
-    insert into {copies} (exercise_id, outcome, arrangement_id)
-    values ({exercise_id}, {AsText(outcome)}, {arrangement_id_of(outcome)})
-    """)
+  Arranged.of(original, access.kit_of(caller.viewer, edit tx)).insert(edit tx)
 }
 
 fn unlink(caller: TheirTeacher, edit tx: Tx, exercise_id: Int) {
@@ -118,18 +140,17 @@ pub data Impact is Json {
 
 data Current is Row { exercise_id: Int, arrangement_id: Text? }
 
-pub fn rewrite_for_kit(viewer: Viewer, edit tx: Tx, kit: Kit) -> Impact {
+pub fn rewrite_for_kit(viewer: Viewer, edit tx: Tx) -> Impact {
+  stored_kit = access.kit_of(viewer, edit tx)
   var impact = Impact {}
   for current in tx.all<Current>(
     "select exercise_id, arrangement_id from {access.copies(viewer)} order by exercise_id"
   ) {
     // Scores can be large, so they're read one at a time.
-    original = row.required(
-      tx.one<AsText<Score>>(
-        "select score from {access.linked_exercises(viewer)} where id = {current.exercise_id}"
-      )
-    )
-    match rewrite(viewer, edit tx, current.exercise_id, original.value, kit) {
+    original = access.original_in(access.linked_exercises(viewer), edit tx, current.exercise_id)
+    arranged = Arranged.of(original, stored_kit)
+    arranged.update(edit tx)
+    match arranged.arrangement_id {
       some(id) => if id != current.arrangement_id { impact.rearranged.push(current.exercise_id) }
       none => impact.unplayable.push(current.exercise_id)
     }
@@ -138,24 +159,9 @@ pub fn rewrite_for_kit(viewer: Viewer, edit tx: Tx, kit: Kit) -> Impact {
   impact
 }
 
-pub fn rewrite_for_original(teacher: Teacher, edit tx: Tx, exercise_id: Int, original: Score) {
+pub fn rewrite_for_original(teacher: Teacher, edit tx: Tx, exercise_id: Int) {
+  original = access.original_in(access.own_exercises(teacher).read_only(), edit tx, exercise_id)
   for viewer in access.holders_of(teacher, edit tx, exercise_id) {
-    _ = rewrite(viewer, edit tx, exercise_id, original, access.kit_of(viewer, edit tx))
+    Arranged.of(original, access.kit_of(viewer, edit tx)).update(edit tx)
   }
-}
-
-// Returns the id of the copy's arrangement, or none if it's unplayable.
-fn rewrite(viewer: Viewer, edit tx: Tx, exercise_id: Int, original: Score, kit: Kit) -> Text? {
-  outcome = arrangement.arrange(original, kit)
-  arrangement_id = arrangement_id_of(outcome)
-  tx.must_change("""
-    update {access.copies_to_write(viewer)}
-    set outcome = {AsText(outcome)}, arrangement_id = {arrangement_id}
-    where exercise_id = {exercise_id}
-    """)
-  arrangement_id
-}
-
-fn arrangement_id_of(outcome: Outcome) -> Text? {
-  if outcome is :playable(beats) { Pattern.of(beats).id() } else { none }
 }

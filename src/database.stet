@@ -176,5 +176,48 @@ pub Migrations is db.Schema {
           and new.arrangement_id = old.arrangement_id
         """,
     ),
+    // A copy names the versions of the kit and the original that it was made from, and those have
+    // to be the current ones at each commit. So neither can change unless its copies are rewritten.
+    db.step(
+      "add_kit_version",
+      """
+        alter table student
+          add column kit_version bigint not null default 0,
+          add unique (id, kit_version)
+        """,
+    ),
+    db.step(
+      "add_score_version",
+      """
+        alter table exercise
+          add column score_version bigint not null default 0,
+          add unique (id, score_version)
+        """,
+    ),
+    db.step(
+      "add_versions_to_copy",
+      """
+        alter table exercise_copy
+          add column kit_version bigint not null default 0,
+          add column score_version bigint not null default 0,
+          add constraint copy_is_for_current_kit foreign key (student_id, kit_version)
+            references student (id, kit_version) deferrable initially deferred,
+          add constraint copy_is_of_current_score foreign key (exercise_id, score_version)
+            references exercise (id, score_version) deferrable initially deferred
+        """,
+    ).block_rollback(),
+    db_rules.on_update(
+      "changed_kit_has_new_version",
+      "student",
+      "new.kit_version > old.kit_version or (new.kit_version = old.kit_version and new.kit = old.kit)",
+    ),
+    db_rules.on_update(
+      "changed_score_has_new_version",
+      "exercise",
+      """
+        new.score_version > old.score_version
+          or (new.score_version = old.score_version and new.score = old.score)
+        """,
+    ),
   ]
 }

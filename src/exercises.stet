@@ -51,7 +51,8 @@ fn add_exercise(teacher: Teacher, edit tx: Tx, draft: Draft) -> Created<Added> {
 fn revise_exercise(teacher: Teacher, edit tx: Tx, id: Int, draft: Draft) {
   tx.must_change("""
     update {access.own_exercises(teacher)}
-    set title = {draft.title}, score = {AsText(draft.score)} where id = {id}
+    set title = {draft.title}, score = {AsText(draft.score)}, score_version = score_version + 1
+    where id = {id}
     """)
-  copies.rewrite_for_original(teacher, edit tx, id, draft.score)
+  copies.rewrite_for_original(teacher, edit tx, id)
 }

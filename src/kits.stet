@@ -19,7 +19,7 @@ pub fn add_routes(edit router: http.Router<Text>) {
   })
 }
 
-fn show_kit(viewer: Viewer, edit tx: Tx) -> Kit { access.kit_of(viewer, edit tx) }
+fn show_kit(viewer: Viewer, edit tx: Tx) -> Kit { access.kit_of(viewer, edit tx).kit }
 
 fn set_kit(student: TheStudent, edit tx: Tx, new: Kit) -> Impact {
   change_kit(student, edit tx, _ => new)
@@ -40,10 +40,13 @@ fn remove_piece(student: TheStudent, edit tx: Tx, piece: Str) -> Impact {
 }
 
 fn change_kit(student: TheStudent, edit tx: Tx, change: fn(Kit) -> Kit fails Refusal) -> Impact {
-  current = access.kit_of(student.viewer, edit tx)
+  current = access.kit_of(student.viewer, edit tx).kit
   changed = change(current) catch refusal { fail explain(refusal) }
-  tx.must_change("update {access.own_student(student)} set kit = {AsText(changed)} where true")
-  copies.rewrite_for_kit(student.viewer, edit tx, changed)
+  tx.must_change("""
+    update {access.own_student(student)}
+    set kit = {AsText(changed)}, kit_version = kit_version + 1 where true
+    """)
+  copies.rewrite_for_kit(student.viewer, edit tx)
 }
 
 fn explain(refusal: Refusal) -> error.Error {

@@ -48,6 +48,43 @@ test "a copy's arrangement id can't differ from its outcome's" {
   })
 }
 
+test "a kit or an original can't change unless each of its copies is rewritten" {
+  with_copies((_, _) => {
+    (kit, score) = (`{"pieces":[]}`, `{"beats":[[{"limb":"left_hand","instrument":"ride"}]]}`)
+    expect is_refused_by(
+      "changed_kit_has_new_version",
+      "update student set kit = {kit}::text::jsonb where id = 3",
+    )
+    expect is_refused_by(
+      "changed_score_has_new_version",
+      "update exercise set score = {score}::text::jsonb",
+    )
+    expect is_refused_by(
+      "copy_is_for_current_kit",
+      """
+        update student set kit = {kit}::text::jsonb, kit_version = kit_version + 1 where id = 3
+        """,
+    )
+
+    // This one misses student 4's copy.
+    expect is_refused_by(
+      "copy_is_of_current_score",
+      """
+        with rewritten as (update exercise_copy set score_version = 1 where student_id = 3)
+        update exercise set score = {score}::text::jsonb, score_version = 1
+        """,
+    )
+  })
+}
+
+test "a copy can't be made from an earlier kit or an earlier original" {
+  with_copies((tess, sam) => {
+    _ = (sam.remove_piece("kick"), tess.client.put("/exercises/1", helpers.groove))
+    expect is_refused_by("copy_is_for_current_kit", "update exercise_copy set kit_version = 0")
+    expect is_refused_by("copy_is_of_current_score", "update exercise_copy set score_version = 0")
+  })
+}
+
 test "a record can't be set on other notes, or moved to them" {
   with_copies((tess, sam) => {
     _ = link(tess, sam, add_exercise(tess))
