@@ -126,12 +126,12 @@ pub Migrations is db.Schema {
         """,
     ),
     // Works out an id as Pattern.id does. `strokes` says where they are in each beat. The id of an
-    // unplayable outcome, which has no beats, is null.
+    // unplayable outcome, which has no beats, is null. As PL/pgSQL, it isn't planned at each write.
     db.step(
       "create_arrangement_id_of",
       `
-        create function arrangement_id_of(beats jsonb, strokes jsonpath) returns text immutable
-        return (
+        create function arrangement_id_of(beats jsonb, strokes jsonpath) returns text
+        language plpgsql immutable as $$ begin return (
           select left(encode(sha256(convert_to(
             '{"beats":[' || string_agg('[' || coalesce((
               select string_agg(
@@ -141,7 +141,8 @@ pub Migrations is db.Schema {
                   array['right_hand', 'left_hand', 'right_foot', 'left_foot'], stroke ->> 'limb'))
               from jsonb_path_query(beat, strokes) stroke
             ), '') || ']', ',' order by number) || ']}', 'UTF8')), 'hex'), 32)
-          from jsonb_array_elements(beats) with ordinality numbered (beat, number))
+          from jsonb_array_elements(beats) with ordinality numbered (beat, number));
+        end $$
         `,
     ),
     // Routines and records go by a copy's id, and its own reply by its outcome.
@@ -160,12 +161,19 @@ pub Migrations is db.Schema {
           check (id is not distinct from arrangement_id_of(pattern -> 'beats', '$[*]'))
         `,
     ),
-    db_rules.on_insert(
+    // As one of db_rules, this would slow every write to a copy.
+    db.step(
       "record_is_on_current_arrangement",
-      "speed_record",
       """
-        new.arrangement_id = (select arrangement_id from exercise_copy
-          where student_id = new.student_id and exercise_id = new.exercise_id)
+        create function check_new_record() returns trigger language plpgsql as $$ begin
+          if new.arrangement_id is distinct from (select arrangement_id from exercise_copy
+              where student_id = new.student_id and exercise_id = new.exercise_id) then
+            raise check_violation using constraint = 'record_is_on_current_arrangement';
+          end if;
+          return new;
+        end $$;
+        create trigger record_is_on_current_arrangement before insert on speed_record
+          for each row execute function check_new_record()
         """,
     ),
     db_rules.on_update(
