@@ -42,6 +42,8 @@ pub fn sign_in(request: http.SignInRequest, admin_token: keys.Key) -> auth.SignI
   })
 }
 
+spec fn is_account(caller: SignedIn<Text>, id: Int) -> Bool { caller.id.to_int() == id }
+
 fn account_id(caller: SignedIn<Text>) -> Int {
   caller.id.to_int() else panic("sign_in only gives out the ids of accounts")
 }
@@ -52,6 +54,8 @@ pub Teacher is verbs.Caller<Text> {
   checks = ["teacher"]
 
   fn admit(take by: SignedIn<Text>, _given: (), edit _tx: verbs.NoDatabase) -> Teacher {
+    claim if succeeds { by.role == Int(Role.teacher) and is_account(by, result.id) }
+
     if by.role != Int(Role.teacher) { fail error.forbidden("only a teacher may do that") }
     Teacher { id: account_id(by) }
   }
@@ -74,6 +78,11 @@ pub Viewer is verbs.Caller<Text> {
   checks = ["student or their teacher"]
 
   fn admit(take by: SignedIn<Text>, given: AboutStudent, edit tx: Tx) -> Viewer {
+    claim if succeeds {
+      result.student_id == given.student_id
+        and (is_account(by, result.student_id) or is_account(by, result.teacher_id))
+    }
+
     viewer_of(by, given.student_id, edit tx)
   }
 }
@@ -84,6 +93,10 @@ pub TheStudent is verbs.Caller<Text> {
   checks = ["student or their teacher", "student"]
 
   fn admit(take by: SignedIn<Text>, given: AboutStudent, edit tx: Tx) -> TheStudent {
+    claim if succeeds {
+      result.viewer.student_id == given.student_id and is_account(by, given.student_id)
+    }
+
     viewer = viewer_of(by, given.student_id, edit tx)
     if account_id(by) != viewer.student_id { fail error.forbidden("only the student may do that") }
     TheStudent { viewer }
@@ -96,6 +109,12 @@ pub TheirTeacher is verbs.Caller<Text> {
   checks = ["student or their teacher", "teacher"]
 
   fn admit(take by: SignedIn<Text>, given: AboutStudent, edit tx: Tx) -> TheirTeacher {
+    claim if succeeds {
+      result.viewer.student_id == given.student_id
+        and is_account(by, result.viewer.teacher_id)
+        and is_account(by, result.teacher.id)
+    }
+
     viewer = viewer_of(by, given.student_id, edit tx)
     if account_id(by) != viewer.teacher_id { fail error.forbidden("only the teacher may do that") }
     TheirTeacher { viewer, teacher: Teacher { id: viewer.teacher_id } }

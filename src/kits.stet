@@ -40,6 +40,10 @@ fn remove_piece(student: TheStudent, edit tx: Tx, piece: Str) -> Impact {
 }
 
 fn change_kit(student: TheStudent, edit tx: Tx, change: fn(Kit) -> Kit fails Refusal) -> Impact {
+  // Changing a kit writes no original, and no other student's copy.
+  claim never uses access.own_exercises except [change]
+  claim before access.copies_to_write(viewer) { viewer.student_id == student.viewer.student_id }
+
   current = access.kit_of(student.viewer, edit tx).kit
   changed = change(current) catch refusal { fail explain(refusal) }
   tx.must_change("""

@@ -18,6 +18,16 @@ import ./kits
 import ./records
 import ./routines
 
+// No route writes a copy except from the arranger's outcome, or to unlink it.
+claim never uses access.copies_to_write except [
+  copies.Arranged.insert,
+  copies.Arranged.update,
+  copies.unlink,
+]
+
+// A kit is only written by the one function that leaves everyone else's practice alone.
+claim never uses access.own_student except [kits.change_kit]
+
 fn add_routes(edit router: http.Router<Text>) {
   accounts.add_routes(edit router)
   exercises.add_routes(edit router)
