@@ -24,6 +24,7 @@ Each has the answer that the program gives today.
    teacher and I can see my practice.
 7. A speed record stays with the arrangement that I played, and never passes for a record on
    different notes.
+8. The copy that I'm shown is made from today's original, for the kit that I have today.
 
 ## Other rules
 - A student has one teacher, who can't be changed. The admin sees no exercises, kits or practice.

@@ -128,7 +128,7 @@ fn unlink(caller: TheirTeacher, edit tx: Tx, exercise_id: Int) {
 // Whatever changes a kit or an original rewrites the copies in the same transaction. A copy is
 // always made from the original, so a note that was dropped comes back when there's room for it.
 
-// For the routes that rewrite. The most copies of the hardest score take about six seconds, which
+// For the routes that rewrite. The most copies of the hardest score take up to 12 seconds, which
 // is too near the usual limit for a busy machine.
 pub const rewrite_time_limit = 2m
 

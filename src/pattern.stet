@@ -23,7 +23,7 @@ pub fn Pattern.of(beats: [ArrangedBeat]) -> Pattern {
 }
 
 // The id of an arrangement. These are stored, so a change to how one is worked out would turn every
-// speed record into an earlier arrangement's.
+// speed record into an earlier arrangement's. The database's arrangement_id_of has to agree too.
 pub fn Pattern.id(self) -> Text { codec.hex(sha256.sha256(json.encode(self))[..16]) }
 
 // What's hashed leaves nothing out, so two patterns can only share an id if their hashes collide.
