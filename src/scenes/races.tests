@@ -1,7 +1,8 @@
 // A copy has to match its original and its student's kit, however requests overlap or fail.
 import keys
 import tasks
-import server/scenarios
+import server/scenarios { Reply, wait }
+import /src/copies
 import ./helpers { Person, add_exercise, add_student, add_teacher, groove, link, with_server }
 
 with scenarios
@@ -71,12 +72,18 @@ test "a student's first records, set at once, each get an id of their own" {
   })
 }
 
+// A write goes on after its client is cut off, so it could commit between two of a test's reads.
+fn wait_for_end_of(reply: Reply) {
+  if reply.end is not :status(_) { wait(copies.rewrite_time_limit) }
+}
+
 test "whatever fails, a kit and its copies change together or not at all" {
   set_time_limit(5m)
   with_lesson((tess, sam, id) => {
     other = add_exercise(tess)
     for each_id in [id, other] { _ = link(tess, sam, each_id) }
     reply = simulate(() => sam.remove_piece("kick"))
+    wait_for_end_of(reply)
 
     has_kick = sam.client.get("{sam.path()}/kit").contains("kick")
     if reply.end is :status(200) { expect not has_kick }
@@ -102,6 +109,7 @@ test "whatever fails, an original and all of its copies change together or not a
     sam = students[0]
     _ = sam.record(id, sam.arrangement_of(id), 120)
     reply = simulate(() => tess.client.put("/exercises/{id}", on_pedal))
+    wait_for_end_of(reply)
 
     is_revised = tess.client.get("/exercises/{id}").contains("hi_hat_pedal")
     if reply.end is :status(204) { expect is_revised }
