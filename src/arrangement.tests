@@ -62,6 +62,21 @@ test "a note leaves its own instrument to save another" {
     and describe(beats[0]) == "snare>pad tom>snare"
 }
 
+test "a note that makes room doesn't push a third off its instrument, if it can go elsewhere" {
+  score = Score {
+    beats: [[snare, tom, note(:right_foot, "kick")]],
+    substitutes: [
+      Substitute { from: "kick", to: "snare" },
+      Substitute { from: "snare", to: "tom" },
+      Substitute { from: "snare", to: "pad" },
+      Substitute { from: "tom", to: "ride" },
+    ],
+  }
+
+  expect arrange(score, Kit.of(["snare", "tom", "ride", "pad"])) is :playable(beats)
+    and describe(beats[0]) == "snare>pad tom>tom kick>snare"
+}
+
 test "an essential note outranks any priority" {
   beat: Beat = [note(:right_hand, "tom", 100), note(:left_hand, "snare", essential: true)]
   expect arranged([beat], ["pad"]) == "snare>pad -tom"
