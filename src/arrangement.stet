@@ -5,7 +5,7 @@ import json { Json }
 import ./kit { Kit }
 import ./placement {
   Attempt, Placed, Stroke, has_no_collision, have_own_limbs, is_acceptable, is_as_written,
-  is_in_kit, plays,
+  is_in_kit, moves_only_what_it_must, plays,
 }
 import ./score { Beat, Limb, Note, Score, Substitute }
 
@@ -66,29 +66,6 @@ spec fn drops_only_what_it_must(
   }
 }
 
-// The notes whose instruments are in the kit stay as they're written, unless there's then no way to
-// play all of the kept notes.
-spec fn moves_only_what_it_must(
-  arranged: ArrangedBeat,
-  substitutes: [Substitute],
-  kit: Kit,
-) -> Bool {
-  every attempt: Attempt {
-    if plays(attempt, kept(arranged), substitutes, kit)
-        and leaves_in_place(attempt, kept(arranged), kit) {
-      every note in arranged.notes {
-        if is_in_kit(note.written.instrument, kit) { is_as_written(note.written, note.played) }
-      }
-    }
-  }
-}
-
-spec fn leaves_in_place(attempt: Attempt, notes: [Note], kit: Kit) -> Bool {
-  every note in notes {
-    if is_in_kit(note.instrument, kit) { is_as_written(note, attempt[Int(note.limb)]) }
-  }
-}
-
 spec fn has_every_instrument(kit: Kit, beat: [Note]) -> Bool {
   every note in beat { is_in_kit(note.instrument, kit) }
 }
@@ -131,7 +108,7 @@ pub fn arrange(score: Score, kit: Kit) -> Outcome {
     beats.size == score.beats.size and every i, beat in beats {
       is_faithful(beat, score.beats[i], score.substitutes, kit)
         and drops_only_what_it_must(beat, score.substitutes, kit)
-        and moves_only_what_it_must(beat, score.substitutes, kit)
+        and moves_only_what_it_must(beat.notes, score.substitutes, kit)
     }
   }
 
@@ -218,7 +195,7 @@ fn obstacles(beats: [ArrangedBeat]) -> List<Obstacle> {
 fn arrange_beat(beat: Beat, substitutes: [Substitute], kit: Kit) -> ArrangedBeat {
   claim is_faithful(result, beat, substitutes, kit)
   claim drops_only_what_it_must(result, substitutes, kit)
-  claim moves_only_what_it_must(result, substitutes, kit)
+  claim moves_only_what_it_must(result.notes, substitutes, kit)
   claim if has_every_instrument(kit, beat) { is_untouched(result) } by {
     nothing_missing_changes_nothing(result, beat, substitutes, kit)
   }
@@ -242,7 +219,7 @@ fn arrange_beat(beat: Beat, substitutes: [Substitute], kit: Kit) -> ArrangedBeat
   for done, note in ranked {
     invariant is_faithful(arranged, ranked[..done], substitutes, kit)
     invariant drops_only_what_it_must(arranged, substitutes, kit)
-    invariant moves_only_what_it_must(arranged, substitutes, kit)
+    invariant moves_only_what_it_must(arranged.notes, substitutes, kit)
     invariant have_own_limbs(kept(arranged))
     invariant every each in kept(arranged) { ranked[..done].has(each) }
     invariant every each in arranged.dropped { beat.has(each) }
@@ -266,7 +243,7 @@ fn arrange_beat(beat: Beat, substitutes: [Substitute], kit: Kit) -> ArrangedBeat
         }
 
         prove kept(arranged) == wanted
-        prove moves_only_what_it_must(arranged, substitutes, kit)
+        prove moves_only_what_it_must(arranged.notes, substitutes, kit)
         prove every lost in arranged.dropped {
           is_impossible(
             kept(arranged).filter(each => matters_as_much(each, lost)) + [lost],

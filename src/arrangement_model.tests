@@ -53,7 +53,8 @@ fn every_way(allowed: [List<Stroke>]) -> List<Way> {
   })
 }
 
-// Keeping a note counts for more than any note's choice of stroke.
+// Keeping a note counts for most, then leaving one as it's written, and then each one's choice of
+// stroke.
 pub fn best_way(notes: [Note], substitutes: [Substitute], pieces: [Piece]) -> Way {
   allowed = notes.map(note => allowed_strokes(note, substitutes, pieces))
   is_homeless = notes.map(note => pieces.all(piece => piece.instrument != note.instrument))
@@ -66,8 +67,11 @@ pub fn best_way(notes: [Note], substitutes: [Substitute], pieces: [Piece]) -> Wa
   ways = every_way(allowed)
   ways.min_by(way => {
     drops = keeping_order.map(i => way[i] is none)
+    moves = choosing_order.map(
+      i => way[i] != Stroke { limb: notes[i].limb, instrument: notes[i].instrument }
+    )
     ranks = choosing_order.filter_map(i => allowed[i].find(try way[i]))
-    (drops, ranks)
+    (drops, moves, ranks)
   }) else panic("dropping every note is always a way")
 }
 

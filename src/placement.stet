@@ -58,6 +58,22 @@ pub spec fn plays(attempt: Attempt, notes: [Note], substitutes: [Substitute], ki
   }
 }
 
+// No note that was moved could have stayed as it's written, along with those that did.
+pub spec fn moves_only_what_it_must(placed: [Placed], substitutes: [Substitute], kit: Kit) -> Bool {
+  every attempt: Attempt {
+    if plays(attempt, placed.map(note => note.written), substitutes, kit)
+        and every note in placed { if stays(note) { stays_in(attempt, note.written) } } {
+      every note in placed { if stays_in(attempt, note.written) { stays(note) } }
+    }
+  }
+}
+
+spec fn stays(note: Placed) -> Bool { is_as_written(note.written, note.played) }
+
+spec fn stays_in(attempt: Attempt, note: Note) -> Bool {
+  is_as_written(note, attempt[Int(note.limb)])
+}
+
 // ## The search
 
 // Places every note, or returns none if that can't be done. Each note gets the best stroke that

@@ -136,7 +136,7 @@ proof fn nothing_missing_changes_nothing(
   require has_every_instrument(kit, beat)
   require is_faithful(arranged, beat, substitutes, kit)
   require drops_only_what_it_must(arranged, substitutes, kit)
-  require moves_only_what_it_must(arranged, substitutes, kit)
+  require moves_only_what_it_must(arranged.notes, substitutes, kit)
   claim is_untouched(arranged)
 
   spec attempt: Attempt = [
@@ -152,7 +152,10 @@ proof fn nothing_missing_changes_nothing(
   prove every note in kept(arranged) + arranged.dropped { beat.has(note) }
   prove every note in kept(arranged) { beat.has(note) }
   prove plays(attempt, kept(arranged), substitutes, kit)
-  prove leaves_in_place(attempt, kept(arranged), kit)
+  prove every note in arranged.notes {
+    is_as_written(note.written, attempt[Int(note.written.limb)])
+  }
+
   if arranged.dropped.first() is some(lost) {
     prove (kept(arranged) + arranged.dropped).has(lost)
     more_is_no_easier(
