@@ -12,6 +12,9 @@ Each has the answer that the program gives today.
   there's nothing left to practice.
 - **What is a beat?** One step of the exercise's grid. An exercise in sixteenth notes has a beat for
   each sixteenth, and an empty beat is a rest.
+- **Should an upgrade rearrange the stored copies?** It doesn't, since that could make a record
+  earlier when nobody has changed anything. So a copy from an earlier release may have a note that
+  was moved needlessly, until its kit or its original is next saved.
 
 ## Rules that must always hold
 1. I'm never asked to play two notes at once with one limb, or on one surface.
@@ -34,8 +37,9 @@ Each has the answer that the program gives today.
 - A substitute's own substitutes don't count for the note that moved to it.
 - Of two notes that matter equally, one whose instrument is in the kit wins, and then the one that's
   written first.
-- Notes whose instrument is in the kit choose their strokes before the others, most important
-  first. So none of them moves unless a missing piece's note would otherwise be lost.
+- A note whose instrument is in the kit only moves if a missing piece's note would otherwise be
+  lost. If either of two could make room, the one that matters less moves. Those that move choose
+  their substitutes before the missing pieces' notes do, most important first.
 - A replacement also stands in for whatever the old piece stood in for.
 - A copy is always made from the original, so dropped notes come back when the kit has room again.
 - Two arrangements are the same if the same limbs strike the same pieces on the same beats. So a

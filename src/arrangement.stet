@@ -227,7 +227,7 @@ fn arrange_beat(beat: Beat, substitutes: [Substitute], kit: Kit) -> ArrangedBeat
     prove have_own_limbs(ranked)
     prove have_own_limbs(kept(arranged) + [note])
 
-    // Notes whose own instrument is still there choose first, so that none is moved needlessly.
+    // Notes whose own instrument is still there choose their strokes first.
     wanted = (arranged.notes.map(placed => placed.written) + [note]).sorted_by(
       each => not kit.has(each.instrument)
     )
@@ -236,13 +236,8 @@ fn arrange_beat(beat: Beat, substitutes: [Substitute], kit: Kit) -> ArrangedBeat
       some(notes) => {
         spec before = kept(arranged)
         arranged.notes = notes
-        prove every k in 0..wanted.size {
-          every i in 0..=k {
-            if is_in_kit(wanted[k].instrument, kit) { is_in_kit(wanted[i].instrument, kit) }
-          }
-        }
-
         prove kept(arranged) == wanted
+        prove every each in before { wanted.has(each) }
         prove moves_only_what_it_must(arranged.notes, substitutes, kit)
         prove every lost in arranged.dropped {
           is_impossible(
@@ -251,12 +246,7 @@ fn arrange_beat(beat: Beat, substitutes: [Substitute], kit: Kit) -> ArrangedBeat
             kit,
           )
         } by {
-          more_is_no_easier(
-            before.filter(each => matters_as_much(each, lost)) + [lost],
-            kept(arranged).filter(each => matters_as_much(each, lost)) + [lost],
-            substitutes,
-            kit,
-          )
+          more_rivals_are_no_easier(before, kept(arranged), lost, substitutes, kit)
         }
       }
       none => {

@@ -76,8 +76,8 @@ spec fn stays_in(attempt: Attempt, note: Note) -> Bool {
 
 // ## The search
 
-// Places every note, or returns none if that can't be done. Each note gets the best stroke that
-// still leaves room for those after it.
+// Places every note, or returns none if that can't be done. In turn, each stays as it's written if
+// it can. Then each of the rest gets the best stroke that still leaves room for those after it.
 pub fn place(notes: [Note], substitutes: [Substitute], kit: Kit) -> List<Placed>? {
   claim if result is some(placed) {
     placed.map(note => note.written) == notes
@@ -89,55 +89,40 @@ pub fn place(notes: [Note], substitutes: [Substitute], kit: Kit) -> List<Placed>
     every attempt: Attempt { not plays(attempt, notes, substitutes, kit) }
   }
 
-  // A note is played as it's written if that can be done for it and for all of those before it.
   claim if result is some(placed) and have_own_limbs(notes) {
-    every attempt: Attempt {
-      every k in 0..notes.size {
-        if plays(attempt, notes, substitutes, kit)
-            and every i in 0..=k { is_as_written(notes[i], attempt[Int(notes[i].limb)]) } {
-          is_as_written(notes[k], placed[k].played)
-        }
-      }
-    }
+    moves_only_what_it_must(placed, substitutes, kit)
   }
 
   choices = notes.map(note => strokes_for(note, substitutes, kit))
-  var chosen = List<Stroke>()
-  if not choose_rest(choices, edit chosen) {
-    prove every attempt: Attempt {
-      if have_own_limbs(notes) { not plays(attempt, notes, substitutes, kit) }
-    } by {
-      spec picks = notes.map(note => attempt[Int(note.limb)])
-      prove picks.size == choices.size and picks[..0] == []
-      prove not are_picked(picks, choices)
-      prove if plays(attempt, notes, substitutes, kit) {
-        every i in 0..notes.size { choices[i].has(picks[i]) }
-      }
-    }
-
-    return none
-  }
-
   prove every attempt: Attempt {
-    every k in 0..notes.size {
-      if have_own_limbs(notes)
-          and plays(attempt, notes, substitutes, kit)
-          and every i in 0..=k { is_as_written(notes[i], attempt[Int(notes[i].limb)]) } {
-        is_as_written(notes[k], chosen[k])
-      }
+    if have_own_limbs(notes) and plays(attempt, notes, substitutes, kit) {
+      is_way(notes.map(note => attempt[Int(note.limb)]), choices)
     }
   } by {
     spec picks = notes.map(note => attempt[Int(note.limb)])
-    prove picks.size == choices.size and picks[..0] == []
     prove every i in 0..notes.size { choices[i].has(picks[i]) }
-    prove are_picked(picks, choices)
-    prove every i in 0..=k { is_in_kit(notes[i].instrument, kit) }
-    prove every i in 0..=k { choices[i].first() == picks[i] }
-    prove are_first_choices(picks, choices, 0, k)
-    prove chosen[k] == picks[k]
   }
 
-  List.filled_by(notes.size, i => Placed { written: notes[i], played: chosen[i] })
+  written = notes.map(note => Stroke { limb: note.limb, instrument: note.instrument })
+  chosen = try choose_keeping(written, choices)
+  placed = List.filled_by(notes.size, i => Placed { written: notes[i], played: chosen[i] })
+  prove placed.map(note => note.written) == notes
+  prove every attempt: Attempt {
+    if have_own_limbs(notes)
+        and plays(attempt, notes, substitutes, kit)
+        and every note in placed { if stays(note) { stays_in(attempt, note.written) } } {
+      every note in placed { if stays_in(attempt, note.written) { stays(note) } }
+    }
+  } by {
+    spec picks = notes.map(note => attempt[Int(note.limb)])
+    prove is_way(picks, choices)
+    prove every i in 0..notes.size { stays(placed[i]) == (chosen[i] == written[i]) }
+    prove every i in 0..notes.size { stays_in(attempt, notes[i]) == (picks[i] == written[i]) }
+    prove keeps_as_many(picks, chosen, written, notes.size)
+    prove keeps_as_many(chosen, picks, written, notes.size)
+  }
+
+  placed
 }
 
 // The acceptable strokes for a note, from best to worst: as it's written, on the piece that
@@ -145,10 +130,6 @@ pub fn place(notes: [Note], substitutes: [Substitute], kit: Kit) -> List<Placed>
 fn strokes_for(note: Note, substitutes: [Substitute], kit: Kit) -> List<Stroke> {
   claim every stroke: Stroke {
     result.has(stroke) == is_acceptable(note, stroke, substitutes, kit)
-  }
-
-  claim if is_in_kit(note.instrument, kit) {
-    result.first() is some(best) and is_as_written(note, best)
   }
 
   moved = substitutes
@@ -166,9 +147,61 @@ spec fn are_picked(picks: [Stroke], choices: [List<Stroke>]) -> Bool {
   }
 }
 
-spec fn are_first_choices(picks: [Stroke], choices: [List<Stroke>], from: Int, to: Int) -> Bool {
-  0 <= from <= to < picks.size <= choices.size
-    and every i in from..=to { choices[i].first() == picks[i] }
+spec fn is_way(picks: [Stroke], choices: [List<Stroke>]) -> Bool {
+  picks.size == choices.size and are_picked(picks, choices)
+}
+
+// Of the first `count` written strokes, `picks` has each one that `other` has.
+spec fn keeps_as_many(picks: [Stroke], other: [Stroke], written: [Stroke], count: Int) -> Bool {
+  every i in 0..count { if other.get(i) == written.get(i) { picks.get(i) == written.get(i) } }
+}
+
+// Like `choose`, but first keeps each of the written strokes that it can, in turn.
+fn choose_keeping(written: [Stroke], choices: [List<Stroke>]) -> List<Stroke>? {
+  require written.size == choices.size
+  claim if result is none { every picks: List<Stroke> { not is_way(picks, choices) } }
+  claim if result is some(chosen) {
+    is_way(chosen, choices) and every picks: List<Stroke> {
+      if is_way(picks, choices) and keeps_as_many(picks, chosen, written, written.size) {
+        keeps_as_many(chosen, picks, written, written.size)
+      }
+    }
+  }
+
+  var chosen = try choose(choices)
+  for next, stroke in written {
+    invariant is_way(chosen, choices)
+    invariant every picks: List<Stroke> {
+      if is_way(picks, choices) and keeps_as_many(picks, chosen, written, next) {
+        keeps_as_many(chosen, picks, written, next)
+      }
+    }
+
+    if chosen[next] == stroke or not choices[next].has(stroke) { continue }
+    narrowed = List.filled_by(choices.size, i => {
+      if i == next or (i < next and chosen[i] == written[i]) { [written[i]] } else { choices[i] }
+    })
+
+    prove every picks: List<Stroke> {
+      is_way(picks, narrowed)
+        == (is_way(picks, choices)
+          and keeps_as_many(picks, chosen, written, next)
+          and picks[next] == stroke)
+    }
+
+    if choose(narrowed) is some(better) { chosen = better }
+  }
+
+  chosen
+}
+
+// A stroke from each list of choices, which is the first that leaves room for those after it.
+fn choose(choices: [List<Stroke>]) -> List<Stroke>? {
+  claim if result is some(chosen) { is_way(chosen, choices) }
+  claim if result is none { every picks: List<Stroke> { not is_way(picks, choices) } }
+
+  var chosen = List<Stroke>()
+  if choose_rest(choices, edit chosen) { chosen } else { none }
 }
 
 // Extends `chosen` to a stroke from each list of choices, by backtracking.
@@ -187,18 +220,6 @@ fn choose_rest(choices: [List<Stroke>], edit chosen: List<Stroke>) -> Bool {
         and are_picked(picks, choices)
         and picks[..(old chosen).size] == old chosen {
       result
-    }
-  }
-
-  claim chosen.size >= (old chosen).size and chosen[..(old chosen).size] == old chosen
-  claim every picks: List<Stroke> {
-    every k in 0..choices.size {
-      if picks.size == choices.size
-          and are_picked(picks, choices)
-          and picks[..(old chosen).size] == old chosen
-          and are_first_choices(picks, choices, (old chosen).size, k) {
-        result and chosen[k] == picks[k]
-      }
     }
   }
 

@@ -6,6 +6,25 @@ proof fn more_is_no_easier(few: [Note], more: [Note], substitutes: [Substitute],
   claim is_impossible(more, substitutes, kit)
 }
 
+proof fn more_rivals_are_no_easier(
+  few: [Note],
+  more: [Note],
+  lost: Note,
+  substitutes: [Substitute],
+  kit: Kit,
+) {
+  require is_impossible(few.filter(note => matters_as_much(note, lost)) + [lost], substitutes, kit)
+  require every note in few { more.has(note) }
+  claim is_impossible(more.filter(note => matters_as_much(note, lost)) + [lost], substitutes, kit)
+
+  more_is_no_easier(
+    few.filter(note => matters_as_much(note, lost)) + [lost],
+    more.filter(note => matters_as_much(note, lost)) + [lost],
+    substitutes,
+    kit,
+  )
+}
+
 proof fn other_essentials_are_kept(
   arranged: ArrangedBeat,
   beat: Beat,
