@@ -2,7 +2,9 @@
 import keys
 import tasks
 import server/scenarios { Reply, set_peer }
-import ./helpers { Person, add_exercise, add_student, add_teacher, groove, link, with_server }
+import ./helpers {
+  Person, add_exercise, add_routine, add_student, add_teacher, groove, link, with_server,
+}
 
 with scenarios
 with Keys, keys.KeyChecks = helpers.fake_keys()
@@ -18,6 +20,25 @@ fn Studio.open(name: Str, size: Int) -> Studio {
   for each_student in students { _ = link(teacher, each_student, ids[0]) }
   for id in ids { _ = link(teacher, student, id) }
   Studio { teacher, student, exercise_id: ids[0], played: student.arrangement_of(ids[0]) }
+}
+
+// None of these changes a stroke, so each can be done at any time.
+type Write = revise | change_kit | add_exercise | link | add_routine | record | add_student
+
+fn Studio.send(self, write: Write) -> Reply {
+  match write {
+    :revise => @teacher.client.put("/exercises/{@exercise_id}", groove)
+    :change_kit => @student.client.put(
+      "{@student.path()}/kit",
+      `{"pieces":[{"instrument":"kick"},{"instrument":"snare"},{"instrument":"hi_hat"}]}`,
+    )
+    :add_exercise => @teacher.client.post("/exercises", groove)
+    :link => link(@teacher, @student, @exercise_id)
+    :add_routine => add_routine(@teacher, @student, [@exercise_id])
+    :record => @student.record(@exercise_id, @played, 120)
+    :add_student =>
+      helpers.admin().post("/students", "\{\"name\":\"new\",\"teacher_id\":{@teacher.id}}")
+  }
 }
 
 // Sends one slow write, and repeats another for as long as that takes. All of them have to be
@@ -42,5 +63,16 @@ test "a slow revision is saved while a student keeps changing their kit" {
       () => studio.teacher.client.put("/exercises/{studio.exercise_id}", groove),
       () => studio.student.client.put("{studio.student.path()}/kit", `{"pieces":[]}`),
     )
+  })
+}
+
+test "a slow rewrite is saved, whoever else keeps writing" {
+  set_time_limit(10m)
+  (slow, other, is_same_studio) =
+    (each(Write.revise, :change_kit), each(Write.all), each(true, false))
+  with_server(() => {
+    studio = Studio.open("tess", 20)
+    busy = if is_same_studio { copy studio } else { Studio.open("tom", 1) }
+    expect_saved_despite(() => studio.send(slow), () => busy.send(other))
   })
 }
