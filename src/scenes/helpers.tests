@@ -33,6 +33,18 @@ pub fn signed_in(name: Str, id: Int) -> Person {
   Person { id, client: with_token(name, admin().post("/accounts/{id}/token", "").text_at("token")) }
 }
 
+const second_port = 9090
+
+// Starts another server on the same database. A server makes some requests wait for each other in
+// its own memory, so only a race between two servers tests the database's locks.
+pub fn start_second_server() {
+  scenarios.main_host().start_service("PORT={second_port} DATABASE_URL={test_db.url}")
+}
+
+pub fn Person.at_second_server(self) -> Person {
+  Person { id: @id, client: @client.with_port(second_port) }
+}
+
 // Sends a statement straight to the scene's database, in a transaction of its own.
 pub fn execute(statement: sql.Statement) {
   with db.Pool = db.new_pool(), db.Db = test_db.of_scene() {

@@ -1,0 +1,89 @@
+// Sends each pair of writes to two servers at once, and expects what one after the other would do.
+import keys
+import tasks
+import server/scenarios { set_peer }
+import ./helpers {
+  Person, add_exercise, add_routine, add_student, add_teacher, groove, link, with_server,
+}
+
+with scenarios
+with Keys, keys.KeyChecks = helpers.fake_keys()
+
+// The student has a copy of `linked`, with a record on it, and none of `other`.
+data Lesson { teacher: Person, student: Person, linked: Int, other: Int, played: Text }
+
+fn Lesson.open() -> Lesson {
+  teacher = add_teacher("tess")
+  (student, linked, other) =
+    (add_student("sam", teacher), add_exercise(teacher), add_exercise(teacher))
+  _ = link(teacher, student, linked)
+  played = student.arrangement_of(linked)
+  _ = student.record(linked, played, 100)
+  Lesson { teacher, student, linked, other, played }
+}
+
+fn Lesson.at_second_server(self) -> Lesson {
+  Lesson { ..self, teacher: @teacher.at_second_server(), student: @student.at_second_server() }
+}
+
+type Write =
+  | revise_linked
+  | revise_other
+  | link_other
+  | unlink
+  | add_routine
+  | replace_snare
+  | remove_hi_hat
+  | record
+  | delete_record
+
+fn Lesson.send(self, write: Write) -> Int {
+  revised = groove.replace("kick", "hi_hat_pedal")
+  reply = match write {
+    :revise_linked => @teacher.client.put("/exercises/{@linked}", revised)
+    :revise_other => @teacher.client.put("/exercises/{@other}", revised)
+    :link_other => link(@teacher, @student, @other)
+    :unlink => @teacher.client.delete("{@student.path()}/copies/{@linked}")
+    :add_routine => add_routine(@teacher, @student, [@linked])
+    :replace_snare => @student.replace_piece("snare", "pad")
+    :remove_hi_hat => @student.remove_piece("hi_hat")
+    :record => @student.record(@linked, @played, 120)
+    :delete_record => @student.client.delete("{@student.path()}/records/1")
+  }
+
+  reply.status()
+}
+
+// What the student sees, apart from the ids of exercises, which differ between lessons.
+fn Lesson.view(self) -> List<Text> {
+  bodies = ["kit", "arrangements/{@played}"].map(
+    part => @student.client.get("{@student.path()}/{part}").body
+  )
+  copies = [@linked, @other].map(id => {
+    if @student.copy_of(id).status() == 404 { "unlinked" } else { @student.plays(id) }
+  })
+
+  routines = @student.client.get("{@student.path()}/routines").int_at("items.size")
+  bodies + copies + @student.records() + ["{routines} routines"]
+}
+
+test "two writes at once do what they would one after the other" {
+  set_time_limit(10m)
+  (first, second) = (each(Write.all), each(Write.all))
+  with_server(() => {
+    (forward, backward, together) = (Lesson.open(), Lesson.open(), Lesson.open())
+    in_order: List<Int> = [forward.send(first), forward.send(second)]
+    in_reverse = [backward.send(second), backward.send(first)].reversed()
+
+    helpers.start_second_server()
+    set_peer("sql", :slow(100ms))  // So the two go step by step together.
+    statuses = tasks.map_index(2, i => {
+      if i == 0 { together.send(first) } else { together.at_second_server().send(second) }
+    })
+
+    set_peer("sql", :ok)
+    expect [(in_order, forward.view()), (in_reverse, backward.view())].has(
+      (statuses, together.view())
+    )
+  })
+}
