@@ -61,9 +61,12 @@ pub spec fn plays(attempt: Attempt, notes: [Note], substitutes: [Substitute], ki
 // No note that was moved could have stayed as it's written, along with those that did.
 pub spec fn moves_only_what_it_must(placed: [Placed], substitutes: [Substitute], kit: Kit) -> Bool {
   every attempt: Attempt {
-    if plays(attempt, placed.map(note => note.written), substitutes, kit)
-        and every note in placed { if stays(note) { stays_in(attempt, note.written) } } {
-      every note in placed { if stays_in(attempt, note.written) { stays(note) } }
+    if plays(attempt, placed.map(note => note.written), substitutes, kit) and every note in placed {
+      if stays(note) { stays_in(attempt, note.written) }
+    } {
+      every note in placed {
+        if stays_in(attempt, note.written) { stays(note) }
+      }
     }
   }
 }
@@ -108,10 +111,12 @@ pub fn place(notes: [Note], substitutes: [Substitute], kit: Kit) -> List<Placed>
   placed = List.filled_by(notes.size, i => Placed { written: notes[i], played: chosen[i] })
   prove placed.map(note => note.written) == notes
   prove every attempt: Attempt {
-    if have_own_limbs(notes)
-        and plays(attempt, notes, substitutes, kit)
-        and every note in placed { if stays(note) { stays_in(attempt, note.written) } } {
-      every note in placed { if stays_in(attempt, note.written) { stays(note) } }
+    if have_own_limbs(notes) and plays(attempt, notes, substitutes, kit) and every note in placed {
+      if stays(note) { stays_in(attempt, note.written) }
+    } {
+      every note in placed {
+        if stays_in(attempt, note.written) { stays(note) }
+      }
     }
   } by {
     spec picks = notes.map(note => attempt[Int(note.limb)])
@@ -153,13 +158,18 @@ spec fn is_way(picks: [Stroke], choices: [List<Stroke>]) -> Bool {
 
 // Of the first `count` written strokes, `picks` has each one that `other` has.
 spec fn keeps_as_many(picks: [Stroke], other: [Stroke], written: [Stroke], count: Int) -> Bool {
-  every i in 0..count { if other.get(i) == written.get(i) { picks.get(i) == written.get(i) } }
+  every i in 0..count {
+    if other.get(i) == written.get(i) { picks.get(i) == written.get(i) }
+  }
 }
 
 // Like `choose`, but first keeps each of the written strokes that it can, in turn.
 fn choose_keeping(written: [Stroke], choices: [List<Stroke>]) -> List<Stroke>? {
   require written.size == choices.size
-  claim if result is none { every picks: List<Stroke> { not is_way(picks, choices) } }
+  claim if result is none {
+    every picks: List<Stroke> { not is_way(picks, choices) }
+  }
+
   claim if result is some(chosen) {
     is_way(chosen, choices) and every picks: List<Stroke> {
       if is_way(picks, choices) and keeps_as_many(picks, chosen, written, written.size) {
@@ -198,7 +208,9 @@ fn choose_keeping(written: [Stroke], choices: [List<Stroke>]) -> List<Stroke>? {
 // A stroke from each list of choices, which is the first that leaves room for those after it.
 fn choose(choices: [List<Stroke>]) -> List<Stroke>? {
   claim if result is some(chosen) { is_way(chosen, choices) }
-  claim if result is none { every picks: List<Stroke> { not is_way(picks, choices) } }
+  claim if result is none {
+    every picks: List<Stroke> { not is_way(picks, choices) }
+  }
 
   var chosen = List<Stroke>()
   if choose_rest(choices, edit chosen) { chosen } else { none }
