@@ -50,6 +50,8 @@ Each has the answer that the program gives today.
   accounts and exercises are shared, so they do show how many of those there are.
 - Unlinking an exercise keeps its records, which are shown as earlier, and blocks the routines that
   have it until it's linked again. Exercises and accounts can't be deleted.
+- Writes to one student's practice take turns, and so do one teacher's writes. A revision has the
+  turn of every student who has a copy, so their writes wait for it. Reads don't wait.
 - A score has at most 512 beats and 64 substitutes, with 8 for any instrument. A kit has at most 32
   pieces, each standing in for at most 32. A routine has 1 to 100 exercises, a speed is 1 to 5,000
   bpm, and a name or a title has 1 to 100 characters.

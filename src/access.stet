@@ -1,5 +1,9 @@
 // Who is calling, and which rows they may reach. A statement takes each table from one of these
 // functions, so a handler can't forget whose the rows are.
+//
+// A caller who may write is only admitted with locks that keep what they read true until the
+// commit. The teacher's lock covers their originals and who has copies of them. A student's covers
+// their kit, copies, routines and records. The teacher's is always taken first.
 
 import error
 import json { AsText, Json }
@@ -22,7 +26,7 @@ pub Role is Json
 pub Role is Row
 
 // The first migration adds this account.
-const admin_id: Str = "1"
+const admin_id = 1
 
 data TokenOwner is Row { id: Int, role: Role }
 
@@ -33,7 +37,7 @@ pub fn sign_in(request: http.SignInRequest, admin_token: keys.Key) -> auth.SignI
   }
 
   if proof is not none {
-    return auth.by_proof_lookup(proof, _ => :found(copy admin_id, Int(Role.admin)))
+    return auth.by_proof_lookup(proof, _ => :found("{admin_id}", Int(Role.admin)))
   }
 
   auth.by_hash(request.bearer(), hash => {
@@ -48,16 +52,47 @@ fn account_id(caller: SignedIn<Text>) -> Int {
   caller.id.to_int() else panic("sign_in only gives out the ids of accounts")
 }
 
+// Waits for an account's lock, and keeps it until the commit. It isn't a lock on a row, since a
+// caller whose body is large is also admitted beforehand, in a transaction that can only read.
+fn lock(edit tx: Tx, account: Int) {
+  name = " account {account}"
+  _ = tx.one<Text>(
+    "select pg_advisory_xact_lock(hashtextextended(current_schema() || {name}, 0))::text"
+  )
+}
+
+fn teacher_of(caller: SignedIn<Text>) -> Teacher {
+  if caller.role != Int(Role.teacher) { fail error.forbidden("only a teacher may do that") }
+  Teacher { id: account_id(caller) }
+}
+
 pub check Teacher { pub readonly id: Int }
 
 pub Teacher is verbs.Caller<Text> {
   checks = ["teacher"]
+  may_write = false
 
   fn admit(take by: SignedIn<Text>, _given: (), edit _tx: verbs.NoDatabase) -> Teacher {
     claim if succeeds { by.role == Int(Role.teacher) and is_account(by, result.id) }
 
-    if by.role != Int(Role.teacher) { fail error.forbidden("only a teacher may do that") }
-    Teacher { id: account_id(by) }
+    teacher_of(by)
+  }
+}
+
+// A teacher who holds their lock.
+pub check Author { pub readonly teacher: Teacher }
+
+pub Author is verbs.Caller<Text> {
+  checks = ["teacher"]
+
+  fn admit(take by: SignedIn<Text>, _given: (), edit tx: Tx) -> Author {
+    claim if succeeds {
+      by.role == Int(Role.teacher) and is_account(by, result.teacher.id)
+    }
+
+    teacher = teacher_of(by)
+    lock(edit tx, teacher.id)
+    Author { teacher }
   }
 }
 
@@ -76,6 +111,7 @@ fn viewer_of(caller: SignedIn<Text>, student_id: Int, edit tx: Tx) -> Viewer {
 
 pub Viewer is verbs.Caller<Text> {
   checks = ["student or their teacher"]
+  may_write = false
 
   fn admit(take by: SignedIn<Text>, given: AboutStudent, edit tx: Tx) -> Viewer {
     claim if succeeds {
@@ -99,6 +135,7 @@ pub TheStudent is verbs.Caller<Text> {
 
     viewer = viewer_of(by, given.student_id, edit tx)
     if account_id(by) != viewer.student_id { fail error.forbidden("only the student may do that") }
+    lock(edit tx, viewer.student_id)
     TheStudent { viewer }
   }
 }
@@ -117,6 +154,8 @@ pub TheirTeacher is verbs.Caller<Text> {
 
     viewer = viewer_of(by, given.student_id, edit tx)
     if account_id(by) != viewer.teacher_id { fail error.forbidden("only the teacher may do that") }
+    lock(edit tx, viewer.teacher_id)
+    lock(edit tx, viewer.student_id)
     TheirTeacher { viewer, teacher: Teacher { id: viewer.teacher_id } }
   }
 }
@@ -174,7 +213,9 @@ Students is tables.Shared {
   fixed = ["id", "teacher_id"]
 }
 
-pub fn students_for_admin(admin: Staff<Text>) -> sql.Writable<Students, sql.Everyone> {
+// Only the admin adds students, so the admin's lock keeps a count of them true.
+pub fn students_for_admin(admin: Staff<Text>, edit tx: Tx) -> sql.Writable<Students, sql.Everyone> {
+  lock(edit tx, admin_id)
   Students.whole().for_staff(admin)
 }
 
@@ -239,12 +280,14 @@ pub fn linked_exercises(viewer: Viewer) -> sql.Rows<Exercises> {
     .read_only()
 }
 
-// The teacher's students who have a copy of the exercise.
-pub fn holders_of(teacher: Teacher, edit tx: Tx, exercise_id: Int) -> List<Viewer> {
+// Locks and returns the teacher's students who have a copy of the exercise.
+pub fn lock_holders(teacher: Teacher, edit tx: Tx, exercise_id: Int) -> List<Viewer> {
   all_copies = Copies.under(students_of(teacher).as_parents()).readable()
-  tx.all<Int>(
+  student_ids = tx.all<Int>(
     "select student_id from {all_copies} where exercise_id = {exercise_id} order by student_id"
-  ).map(student_id => Viewer { student_id, teacher_id: teacher.id })
+  )
+  for student_id in student_ids { lock(edit tx, student_id) }
+  student_ids.map(student_id => Viewer { student_id, teacher_id: teacher.id })
 }
 
 // ## The ids of a student's routines and records

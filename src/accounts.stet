@@ -39,7 +39,7 @@ fn add_student(admin: Staff<Text>, edit tx: Tx, new: NewStudent) -> Created<Adde
   teacher = tx.find<Account>(access.accounts_for_admin(admin), new.teacher_id)
   if teacher?.role != :teacher { fail error.not_found("there's no such teacher") }
 
-  students = access.students_for_admin(admin)
+  students = access.students_for_admin(admin, edit tx)
   Quota.students_per_teacher.check_room(
     row.required(tx.one<Int>("select count(*) from {students} where teacher_id = {new.teacher_id}"))
   )

@@ -159,9 +159,9 @@ pub fn rewrite_for_kit(viewer: Viewer, edit tx: Tx) -> Impact {
   impact
 }
 
-pub fn rewrite_for_original(teacher: Teacher, edit tx: Tx, exercise_id: Int) {
+pub fn rewrite_for_original(teacher: Teacher, edit tx: Tx, exercise_id: Int, holders: [Viewer]) {
   original = access.original_in(access.own_exercises(teacher).read_only(), edit tx, exercise_id)
-  for viewer in access.holders_of(teacher, edit tx, exercise_id) {
+  for viewer in holders {
     Arranged.of(original, access.kit_of(viewer, edit tx)).update(edit tx)
   }
 }

@@ -6,7 +6,7 @@ import server/db { Page, Tx }
 import server/http { Created }
 import server/row
 import server/verbs { Verbs }
-import ./access { Teacher }
+import ./access { Author, Teacher }
 import ./api { Added, Name, Paging, Quota }
 import ./copies
 import ./score { Score }
@@ -36,7 +36,8 @@ fn show_exercise(teacher: Teacher, edit tx: Tx, id: Int) -> Exercise {
 
 data Draft is Json { title: Name, score: Score }
 
-fn add_exercise(teacher: Teacher, edit tx: Tx, draft: Draft) -> Created<Added> {
+fn add_exercise(author: Author, edit tx: Tx, draft: Draft) -> Created<Added> {
+  teacher = author.teacher
   exercises = access.own_exercises(teacher)
   Quota.exercises_per_teacher.check_room(
     row.required(tx.one<Int>("select count(*) from {exercises}"))
@@ -48,11 +49,15 @@ fn add_exercise(teacher: Teacher, edit tx: Tx, draft: Draft) -> Created<Added> {
   Created(Added { id })
 }
 
-fn revise_exercise(teacher: Teacher, edit tx: Tx, id: Int, draft: Draft) {
+fn revise_exercise(author: Author, edit tx: Tx, id: Int, draft: Draft) {
+  teacher = author.teacher
+
+  // The students are locked first, since one who's setting a record waits for the exercise's row.
+  holders = access.lock_holders(teacher, edit tx, id)
   tx.must_change("""
     update {access.own_exercises(teacher)}
     set title = {draft.title}, score = {AsText(draft.score)}, score_version = score_version + 1
     where id = {id}
     """)
-  copies.rewrite_for_original(teacher, edit tx, id)
+  copies.rewrite_for_original(teacher, edit tx, id, holders)
 }
