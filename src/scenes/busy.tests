@@ -1,7 +1,7 @@
 // A rewrite of many long scores takes seconds. Here a slow database stands in for those scores.
 import keys
 import tasks
-import server/scenarios { Reply, set_peer }
+import server/scenarios { Reply, set_peer, wait }
 import ./helpers {
   Person, add_exercise, add_routine, add_student, add_teacher, groove, link, with_server,
 }
@@ -74,5 +74,40 @@ test "a slow rewrite is saved, whoever else keeps writing" {
     studio = Studio.open("tess", 20)
     busy = if is_same_studio { copy studio } else { Studio.open("tom", 1) }
     expect_saved_despite(() => studio.send(slow), () => busy.send(other))
+  })
+}
+
+// How long a request takes, which has to succeed.
+fn time_of(request: fn() -> Reply) -> Duration {
+  began = Clock.monotonic()
+  expect request().status() < 300
+  Clock.monotonic() - began
+}
+
+// Sends more requests at once than the server has connections to the database. They all have to
+// succeed, and a bystander's request mustn't wait for them.
+fn expect_no_wait_for(crowd: concurrent fn(Int) -> Reply, bystander: concurrent fn() -> Reply) {
+  set_peer("sql", :slow(100ms))
+  alone = time_of(bystander)
+  (replies, beside) = tasks.all(
+    () => tasks.map_index(20, crowd),
+    () => {
+      wait(1500ms)
+      time_of(bystander)
+    },
+  )
+
+  expect beside < alone + 500ms
+  expect replies.all(reply => reply.status() < 300)
+}
+
+test "a student's burst of kit changes doesn't hold up another teacher's student" {
+  set_time_limit(5m)
+  with_server(() => {
+    (studio, stranger) = (Studio.open("tess", 20), Studio.open("tom", 1).student)
+    expect_no_wait_for(
+      _ => studio.send(:change_kit),
+      () => stranger.client.get("{stranger.path()}/kit"),
+    )
   })
 }
