@@ -9,8 +9,14 @@ import ./helpers {
 with scenarios
 with Keys, keys.KeyChecks = helpers.fake_keys()
 
-// The student has every exercise, and is the last of those who have the first.
-data Studio { teacher: Person, student: Person, exercise_id: Int, played: Text }
+// All of the students have one exercise. `student` is the last of them, and has the others too.
+data Studio {
+  teacher: Person,
+  students: List<Person>,
+  student: Person,
+  exercise_id: Int,
+  played: Text,
+}
 
 fn Studio.open(name: Str, size: Int) -> Studio {
   teacher = add_teacher(name)
@@ -19,8 +25,10 @@ fn Studio.open(name: Str, size: Int) -> Studio {
   student = students[size - 1]
   for each_student in students { _ = link(teacher, each_student, ids[0]) }
   for id in ids { _ = link(teacher, student, id) }
-  Studio { teacher, student, exercise_id: ids[0], played: student.arrangement_of(ids[0]) }
+  Studio { teacher, students, student, exercise_id: ids[0], played: student.arrangement_of(ids[0]) }
 }
+
+fn Studio.with_student(self, n: Int) -> Studio { Studio { ..self, student: @students[n] } }
 
 // None of these changes a stroke, so each can be done at any time.
 type Write = revise | change_kit | add_exercise | link | add_routine | record | add_student
@@ -108,6 +116,35 @@ test "a student's burst of kit changes doesn't hold up another teacher's student
     expect_no_wait_for(
       _ => studio.send(:change_kit),
       () => stranger.client.get("{stranger.path()}/kit"),
+    )
+  })
+}
+
+test "whatever piles up behind a studio's slow rewrite, another studio doesn't wait" {
+  set_time_limit(10m)
+  (slow, other) = (each(Write.revise, :change_kit), each(Write.all))
+  is_whole_class = each(true, false)
+  with_server(() => {
+    (studio, stranger) = (Studio.open("tess", 20), Studio.open("tom", 1))
+    expect_no_wait_for(
+      n => {
+        if n == 0 { return studio.send(slow) }
+        wait(700ms)
+        if is_whole_class { studio.with_student(n).send(other) } else { studio.send(other) }
+      },
+      () => stranger.send(:record),
+    )
+  })
+}
+
+test "a student's burst of writes doesn't hold up a classmate" {
+  set_time_limit(5m)
+  other = each(Write.change_kit, :record)
+  with_server(() => {
+    studio = Studio.open("tess", 20)
+    expect_no_wait_for(
+      n => studio.send(if n == 0 { :change_kit } else { other }),
+      () => studio.with_student(0).send(:record),
     )
   })
 }
