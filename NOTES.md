@@ -52,6 +52,8 @@ Each has the answer that the program gives today.
   have it until it's linked again. Exercises and accounts can't be deleted.
 - Writes to one student's practice take turns, and so do one teacher's writes. A revision has the
   turn of every student who has a copy, so their writes wait for it. Reads don't wait.
+- A studio is a teacher and their students. Each server runs at most three of a studio's writes at
+  once, and one for each person. One that's waiting is still done if its token is ended meanwhile.
 - A score has at most 512 beats and 64 substitutes, with 8 for any instrument. A kit has at most 32
   pieces, each standing in for at most 32. A routine has 1 to 100 exercises, a speed is 1 to 5,000
   bpm, and a name or a title has 1 to 100 characters.

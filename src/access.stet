@@ -40,30 +40,36 @@ pub fn sign_in(request: http.SignInRequest, admin_token: keys.Key) -> auth.SignI
     return auth.by_proof_lookup(proof, _ => :found("{admin_id}", Int(Role.admin)))
   }
 
-  auth.by_hash(request.bearer(), hash => {
+  var studio = 0
+  signed_in = auth.by_hash(request.bearer(), hash => {
     owner = Accounts.whole().find_by_token<TokenOwner>("token_hash", hash) else return :unknown
+    studio = studio_of(owner.id)
     :found("{owner.id}", Int(owner.role))
   })
+
+  // A busy server gives each studio a share of its requests, however many students that has.
+  signed_in.limit_by_tenant(_ => "studio {studio}")
 }
 
 spec fn is_account(caller: SignedIn<Text>, id: Int) -> Bool { caller.id.to_int() == id }
 
-fn account_id(caller: SignedIn<Text>) -> Int {
-  caller.id.to_int() else panic("sign_in only gives out the ids of accounts")
+pub fn account_id(caller: Str) -> Int {
+  caller.to_int() else panic("sign_in only gives out the ids of accounts")
 }
 
-// Waits for an account's lock, and keeps it until the commit. It isn't a lock on a row, since a
-// caller whose body is large is also admitted beforehand, in a transaction that can only read.
-fn lock(edit tx: Tx, account: Int) {
-  name = " account {account}"
-  _ = tx.one<Text>(
-    "select pg_advisory_xact_lock(hashtextextended(current_schema() || {name}, 0))::text"
-  )
+// Waits for each account's lock in turn, and keeps them until the commit. They aren't locks on
+// rows, since a caller whose body is large is also admitted beforehand, in a transaction that only
+// reads.
+fn lock(edit tx: Tx, accounts: [Int]) {
+  _ = tx.all<Text>("""
+    select pg_advisory_xact_lock(hashtextextended(current_schema() || ' account ' || id, 0))::text
+    from unnest({accounts}::bigint[]) id
+    """)
 }
 
 fn teacher_of(caller: SignedIn<Text>) -> Teacher {
   if caller.role != Int(Role.teacher) { fail error.forbidden("only a teacher may do that") }
-  Teacher { id: account_id(caller) }
+  Teacher { id: account_id(caller.id) }
 }
 
 pub check Teacher { pub readonly id: Int }
@@ -91,7 +97,7 @@ pub Author is verbs.Caller<Text> {
     }
 
     teacher = teacher_of(by)
-    lock(edit tx, teacher.id)
+    lock(edit tx, [teacher.id])
     Author { teacher }
   }
 }
@@ -102,7 +108,7 @@ pub check Viewer { pub readonly student_id: Int, teacher_id: Int }
 pub data AboutStudent { student_id: Int }
 
 fn viewer_of(caller: SignedIn<Text>, student_id: Int, edit tx: Tx) -> Viewer {
-  me = account_id(caller)
+  me = account_id(caller.id)
   teacher_id =
     error.found(tx.one<Int>("select teacher_id from {Students.rows()} where id = {student_id}"))
   if me != student_id and me != teacher_id { fail error.not_found() }
@@ -134,8 +140,11 @@ pub TheStudent is verbs.Caller<Text> {
     }
 
     viewer = viewer_of(by, given.student_id, edit tx)
-    if account_id(by) != viewer.student_id { fail error.forbidden("only the student may do that") }
-    lock(edit tx, viewer.student_id)
+    if account_id(by.id) != viewer.student_id {
+      fail error.forbidden("only the student may do that")
+    }
+
+    lock(edit tx, [viewer.student_id])
     TheStudent { viewer }
   }
 }
@@ -153,9 +162,11 @@ pub TheirTeacher is verbs.Caller<Text> {
     }
 
     viewer = viewer_of(by, given.student_id, edit tx)
-    if account_id(by) != viewer.teacher_id { fail error.forbidden("only the teacher may do that") }
-    lock(edit tx, viewer.teacher_id)
-    lock(edit tx, viewer.student_id)
+    if account_id(by.id) != viewer.teacher_id {
+      fail error.forbidden("only the teacher may do that")
+    }
+
+    lock(edit tx, [viewer.teacher_id, viewer.student_id])
     TheirTeacher { viewer, teacher: Teacher { id: viewer.teacher_id } }
   }
 }
@@ -213,9 +224,14 @@ Students is tables.Shared {
   fixed = ["id", "teacher_id"]
 }
 
+// A studio is a teacher and their students, and has the teacher's id. The admin has one too.
+pub fn studio_of(id: Int) -> Int {
+  db.one<Int>("select teacher_id from {Students.rows()} where id = {id}") else id
+}
+
 // Only the admin adds students, so the admin's lock keeps a count of them true.
 pub fn students_for_admin(admin: Staff<Text>, edit tx: Tx) -> sql.Writable<Students, sql.Everyone> {
-  lock(edit tx, admin_id)
+  lock(edit tx, [admin_id])
   Students.whole().for_staff(admin)
 }
 
@@ -286,7 +302,7 @@ pub fn lock_holders(teacher: Teacher, edit tx: Tx, exercise_id: Int) -> List<Vie
   student_ids = tx.all<Int>(
     "select student_id from {all_copies} where exercise_id = {exercise_id} order by student_id"
   )
-  for student_id in student_ids { lock(edit tx, student_id) }
+  lock(edit tx, student_ids)
   student_ids.map(student_id => Viewer { student_id, teacher_id: teacher.id })
 }
 

@@ -4,6 +4,9 @@ import json { Json }
 import server/http
 import server/owned
 
+// In bytes, for every route that takes no score.
+pub const max_body = 65_536
+
 // A person's name, or a title.
 pub type Name = Text where 1 <= it.char_count() <= 100
 

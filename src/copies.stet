@@ -128,10 +128,6 @@ fn unlink(caller: TheirTeacher, edit tx: Tx, exercise_id: Int) {
 // Whatever changes a kit or an original rewrites the copies in the same transaction. A copy is
 // always made from the original, so a note that was dropped comes back when there's room for it.
 
-// For the routes that rewrite. The most copies of the hardest score take up to 12 seconds, which
-// is too near the usual limit for a busy machine.
-pub const rewrite_time_limit = 2m
-
 // What a change to a kit did to the student's copies. Each list has the ids of exercises.
 pub data Impact is Json {
   rearranged: List<Int> = [],  // These can be played, and not as they were before.

@@ -10,13 +10,14 @@ import ./access { Author, Teacher }
 import ./api { Added, Name, Paging, Quota }
 import ./copies
 import ./score { Score }
+import ./turns
 
 pub fn add_routes(edit router: http.Router<Text>) {
   router.read("GET /exercises", list_exercises)
   router.query("GET /exercises/:id", show_exercise)
 
   // The longest score fits in this body, even if it's indented.
-  router.with(http.Options { max_body: 1 << 20, time_limit: copies.rewrite_time_limit }, group => {
+  router.with(http.Options { max_body: 1 << 20, time_limit: turns.time_limit }, group => {
     group.change("POST /exercises", add_exercise)
     group.change("PUT /exercises/:id", revise_exercise)
   })

@@ -8,10 +8,13 @@ import ./access { TheStudent, Viewer }
 import ./copies { Impact }
 import ./kit { Kit, Refusal }
 import ./score { Instrument }
+import ./turns
 
 pub fn add_routes(edit router: http.Router<Text>) {
   router.query("GET /students/:student_id/kit", show_kit)
-  router.with(http.Options { time_limit: copies.rewrite_time_limit }, group => {
+
+  // With a time limit of their own, these may use more CPU time than other routes.
+  router.with(http.Options { time_limit: turns.time_limit }, group => {
     group.change("PUT /students/:student_id/kit", set_kit)
     group.change("POST /students/:student_id/kit/pieces", add_piece)
     group.change("PUT /students/:student_id/kit/pieces/:piece", replace_piece)

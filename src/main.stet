@@ -8,6 +8,7 @@ import system
 import server/config
 import server/db { Db, Tx }
 import server/http
+import server/slots { Slots }
 import ./access { Role }
 import ./accounts
 import ./api
@@ -17,6 +18,7 @@ import ./exercises
 import ./kits
 import ./records
 import ./routines
+import ./turns
 
 // No route writes a copy except from the arranger's outcome, or to unlink it.
 claim never uses access.copies_to_write except [
@@ -48,7 +50,11 @@ pub fn main() {
     fail config.invalid("ADMIN_TOKEN", "it's under 16 bytes, so it could be guessed")
   }
 
-  http_config = http.Config { max_body: 65_536, staff_role: Int(Role.admin) }
+  http_config = http.Config {
+    max_body: api.max_body,
+    time_limit: turns.time_limit,
+    staff_role: Int(Role.admin),
+  }
 
   // Check the settings first, since a migration can't be undone.
   http_config.validate(host)
@@ -61,16 +67,19 @@ pub fn main() {
   // Up to four cores serve requests. They share what's created above, and the database's
   // connections. Each has its own copy of anything that's created inside this call
   // (`stet doc SERVICE.cores`).
-  cores.each(config.core_count(port), _ => {
-    with Db = opened {
-      http.serve(
-        host,
-        port,
-        http_config,
-        request => access.sign_in(request, admin_token),
-        api.render_error,
-        add_routes,
-      )
-    }
-  })
+  with Slots = slots.SlotTable.new() {
+    cores.each(config.core_count(port), _ => {
+      with Db = opened {
+        http.serve(
+          host,
+          port,
+          http_config,
+          request => access.sign_in(request, admin_token),
+          api.render_error,
+          add_routes,
+          order: turns.WritesInTurn {},
+        )
+      }
+    })
+  }
 }

@@ -1,7 +1,10 @@
 #!/usr/bin/env python3
 """Runs the built server at its limits: the largest and hardest score, with the most copies."""
+import http.client
 import json
 import os
+import resource
+import select
 import subprocess
 import time
 import urllib.error
@@ -26,6 +29,13 @@ def call(token, method, path, body=None, expected=200):
     text = response.read()
     assert response.status == expected, (method, path, response.status, text[:300])
     return json.loads(text) if text else None
+
+
+def send(token, method, path, body=None):
+    """Sends a request, and returns its connection without waiting for the reply."""
+    connection = http.client.HTTPConnection("127.0.0.1", os.environ["PORT"], timeout=200)
+    connection.request(method, path, body and json.dumps(body), {"authorization": f"Bearer {token}"})
+    return connection
 
 
 def timed(label, *args, **options):
@@ -96,14 +106,29 @@ def one_exercise_with_the_most_students():
     teacher_id, teacher = add_account("/teachers", name="tom")
     simple = {"title": "One", "score": {"beats": [[{"limb": "left_hand", "instrument": "snare"}]]}}
     id = call(teacher, "POST", "/exercises", simple, 201)["id"]
-    for n in range(MOST_STUDENTS):
-        student_id, student = add_account("/students", name=f"{n}", teacher_id=teacher_id)
+    students = [add_account("/students", name=f"{n}", teacher_id=teacher_id) for n in range(MOST_STUDENTS)]
+    for student_id, student in students:
         call(student, "PUT", f"/students/{student_id}/kit", largest_kit())
         call(teacher, "PUT", f"/students/{student_id}/copies/{id}", expected=204)
     extra = {"name": "extra", "teacher_id": teacher_id}
     assert call(ADMIN_TOKEN, "POST", "/students", extra, 409)["code"] == "quota_reached"
 
-    timed("revise the exercise", teacher, "PUT", f"/exercises/{id}", hardest_exercise("One"), 204)
+    # While it's revised, the class sends more writes than the server runs at once, and they all wait.
+    _, stranger = add_account("/teachers", name="tim")
+    start = time.monotonic()
+    revision = send(teacher, "PUT", f"/exercises/{id}", hardest_exercise("One"))
+    time.sleep(0.5)
+    writes = [send(token, "DELETE", f"/students/{each}/records/1") for each, token in students * 10]
+    waits = []
+    while not select.select([revision.sock], [], [], 0.1)[0]:
+        asked = time.monotonic()
+        call(stranger, "GET", "/me")
+        waits.append(time.monotonic() - asked)
+    assert revision.getresponse().status == 204
+    taken = time.monotonic() - start
+    print(f"revise the exercise: {taken:.2f} s, and a stranger waited {max(waits):.2f} s", flush=True)
+    assert max(waits) < taken / 2
+    assert all(write.getresponse().status == 404 for write in writes)
     assert len(call(student, "GET", f"/students/{student_id}/copies/{id}")["beats"]) == 512
 
 
@@ -116,6 +141,8 @@ def wait_for_server():
     raise SystemExit("the server didn't start")
 
 
+_, most_files = resource.getrlimit(resource.RLIMIT_NOFILE)
+resource.setrlimit(resource.RLIMIT_NOFILE, (most_files, most_files))
 server = subprocess.Popen([os.environ["PROGRAM"]], env={**os.environ, "ADMIN_TOKEN": ADMIN_TOKEN})
 try:
     wait_for_server()

@@ -1,7 +1,7 @@
 // A rewrite of many long scores takes seconds. Here a slow database stands in for those scores.
 import keys
 import tasks
-import server/scenarios { Reply, set_peer, wait }
+import server/scenarios { Reply, kill, set_peer, start, wait }
 import ./helpers {
   Person, add_exercise, add_routine, add_student, add_teacher, groove, link, with_server,
 }
@@ -18,10 +18,14 @@ data Studio {
   played: Text,
 }
 
+fn patient(person: Person) -> Person {
+  Person { id: person.id, client: person.client.with_timeout(5m) }
+}
+
 fn Studio.open(name: Str, size: Int) -> Studio {
-  teacher = add_teacher(name)
+  teacher = patient(add_teacher(name))
   ids = List.filled_by(size, _ => add_exercise(teacher))
-  students = List.filled_by(size, n => add_student("{name} {n}", teacher))
+  students = List.filled_by(size, n => patient(add_student("{name} {n}", teacher)))
   student = students[size - 1]
   for each_student in students { _ = link(teacher, each_student, ids[0]) }
   for id in ids { _ = link(teacher, student, id) }
@@ -95,6 +99,9 @@ fn time_of(request: fn() -> Reply) -> Duration {
 // Sends more requests at once than the server has connections to the database. They all have to
 // succeed, and a bystander's request mustn't wait for them.
 fn expect_no_wait_for(crowd: concurrent fn(Int) -> Reply, bystander: concurrent fn() -> Reply) {
+  // The bystander may be given a new connection, which is slower. After a restart they all are new.
+  kill()
+  start([])
   set_peer("sql", :slow(100ms))
   alone = time_of(bystander)
   (replies, beside) = tasks.all(
@@ -146,5 +153,32 @@ test "a student's burst of writes doesn't hold up a classmate" {
       n => studio.send(if n == 0 { :change_kit } else { other }),
       () => studio.with_student(0).send(:record),
     )
+  })
+}
+
+test "students whose requests are slow to arrive don't hold up a classmate" {
+  with_server(() => {
+    studio = Studio.open("tess", 10)
+    expect_no_wait_for(
+      n => {
+        student = studio.students[n % 9]
+        slow = Person { id: student.id, client: student.client.with_slow_body(10s) }
+        slow.record(studio.exercise_id, studio.played, 120)
+      },
+      () => studio.send(:record),
+    )
+  })
+}
+
+test "a write that waits too long for its turn is refused, and isn't saved" {
+  with_server(() => {
+    studio = Studio.open("tess", 1)
+    set_peer("sql", :slow(500ms))
+    replies = tasks.map_index(40, _ => studio.send(:record))
+    set_peer("sql", :ok)
+
+    refused = replies.filter(reply => reply.status() != 201)
+    expect not refused.is_empty() and studio.student.records().size == 40 - refused.size
+    expect refused.all(reply => reply.status() == 429 and reply.header("retry-after") == "10")
   })
 }

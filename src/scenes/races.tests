@@ -2,7 +2,7 @@
 import keys
 import tasks
 import server/scenarios { Reply, wait }
-import /src/copies
+import /src/turns
 import ./helpers { Person, add_exercise, add_student, add_teacher, groove, link, with_server }
 
 with scenarios
@@ -74,7 +74,7 @@ test "a student's first records, set at once, each get an id of their own" {
 
 // A write goes on after its client is cut off, so it could commit between two of a test's reads.
 fn wait_for_end_of(reply: Reply) {
-  if reply.end is not :status(_) { wait(copies.rewrite_time_limit) }
+  if reply.end is not :status(_) { wait(turns.time_limit) }
 }
 
 test "whatever fails, a kit and its copies change together or not at all" {

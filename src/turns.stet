@@ -1,0 +1,45 @@
+// A write that waits for a lock holds one of the database's few connections, which every request
+// needs. So writes first wait here, where they hold nothing.
+import error
+import server/http
+import server/slots
+import ./access
+import ./api
+
+// How many of a studio's writes may run at once. Each person only has one of those places.
+const places_per_studio = 3
+
+// The most copies of the hardest score take under 20 seconds to rewrite, and a write may have to
+// wait for a few of those.
+const longest_wait = 2m
+pub const time_limit = longest_wait + 1m
+
+pub data WritesInTurn {}
+
+pub WritesInTurn is http.Order<Text> {
+  fn answer(self, edit arrived: http.Arrived<Text>, steps: http.OrderSteps<Text>) -> http.Response {
+    arrived.require_path()
+    route = arrived.require_route()
+    if not route.writes { return arrived.run(steps, route) }
+    caller = arrived.caller() else return arrived.run(steps, route)
+
+    // A body that's slow to arrive mustn't hold a place. `run` refuses one that's too large.
+    arrived.read_body(steps, api.max_body) catch error.Error { status: 413, .. } {}
+
+    deadline = Clock.monotonic() + longest_wait
+    in_turn("account {caller}", 1, deadline, () => {
+      studio = access.studio_of(access.account_id(caller))
+      in_turn("studio {studio}", places_per_studio, deadline, () => arrived.run(steps, route))
+    })
+  }
+}
+
+fn in_turn(
+  queue: Str,
+  places: Int,
+  deadline: MonotonicTime,
+  run: fn() -> http.Response fails error.Error,
+) -> http.Response {
+  slots.run_when_free(queue, () => places, deadline - Clock.monotonic(), run)
+    else fail error.with_retry_after(error.new(429, code: "busy"), 10s)
+}
