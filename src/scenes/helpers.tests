@@ -38,6 +38,9 @@ const second_port = 9090
 // Starts another server on the same database. A server makes some requests wait for each other in
 // its own memory, so only a race between two servers tests the database's locks.
 pub fn start_second_server() {
+  // The first starts afresh too. With its statements already prepared, it would win every race.
+  scenarios.kill()
+  scenarios.start([])
   scenarios.main_host().start_service("PORT={second_port} DATABASE_URL={test_db.url}")
 }
 
