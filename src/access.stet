@@ -107,10 +107,13 @@ pub check Viewer { pub readonly student_id: Int, teacher_id: Int }
 
 pub data AboutStudent { student_id: Int }
 
+fn find_teacher_id(edit tx: Tx, student_id: Int) -> Int {
+  error.found(tx.one<Int>("select teacher_id from {Students.rows()} where id = {student_id}"))
+}
+
 fn viewer_of(caller: SignedIn<Text>, student_id: Int, edit tx: Tx) -> Viewer {
   me = account_id(caller.id)
-  teacher_id =
-    error.found(tx.one<Int>("select teacher_id from {Students.rows()} where id = {student_id}"))
+  teacher_id = find_teacher_id(edit tx, student_id)
   if me != student_id and me != teacher_id { fail error.not_found() }
   Viewer { student_id, teacher_id }
 }
@@ -122,6 +125,7 @@ pub Viewer is verbs.Caller<Text> {
   fn admit(take by: SignedIn<Text>, given: AboutStudent, edit tx: Tx) -> Viewer {
     claim if succeeds {
       result.student_id == given.student_id
+        and find_teacher_id(student_id: given.student_id) returned result.teacher_id
         and (is_account(by, result.student_id) or is_account(by, result.teacher_id))
     }
 
@@ -157,6 +161,7 @@ pub TheirTeacher is verbs.Caller<Text> {
   fn admit(take by: SignedIn<Text>, given: AboutStudent, edit tx: Tx) -> TheirTeacher {
     claim if succeeds {
       result.viewer.student_id == given.student_id
+        and find_teacher_id(student_id: given.student_id) returned result.viewer.teacher_id
         and is_account(by, result.viewer.teacher_id)
         and is_account(by, result.teacher.id)
     }
