@@ -1,10 +1,8 @@
-#!/usr/bin/env python3
-"""Runs the built server at its limits: the largest and hardest score, with the most copies."""
+"""What the scripts share: the built server, and the largest and hardest score and kit."""
 import http.client
 import json
 import os
 import resource
-import select
 import subprocess
 import time
 import urllib.error
@@ -12,7 +10,6 @@ import urllib.request
 
 ADMIN_TOKEN = "the-admin-token-for-this-script"
 LIMBS = ["right_hand", "left_hand", "right_foot", "left_foot"]
-MOST_COPIES = MOST_STUDENTS = 200
 
 
 def call(token, method, path, body=None, expected=200):
@@ -73,65 +70,6 @@ def largest_kit():
     return {"pieces": [{"instrument": long_name(f"pad_{n:02}"), "replaces": replaces} for n in range(32)]}
 
 
-def one_student_with_the_most_copies():
-    teacher_id, teacher = add_account("/teachers", name="tess")
-    student_id, student = add_account("/students", name="sam", teacher_id=teacher_id)
-    path = f"/students/{student_id}"
-    ids = [
-        call(teacher, "POST", "/exercises", hardest_exercise(f"{n}"), 201)["id"]
-        for n in range(MOST_COPIES + 1)
-    ]
-    extra = ids.pop()
-    for id in ids:
-        call(teacher, "PUT", f"{path}/copies/{id}", expected=204)
-    assert call(teacher, "PUT", f"{path}/copies/{extra}", expected=409)["code"] == "quota_reached"
-
-    impact = timed("set the kit", student, "PUT", f"{path}/kit", largest_kit())
-    assert impact == {"rearranged": ids, "unplayable": []}
-
-    copy = timed("show a copy", student, "GET", f"{path}/copies/{ids[0]}")
-    assert [(len(beat["notes"]), len(beat["dropped"])) for beat in copy["beats"]] == [(3, 1)] * 512
-    record = {"exercise_id": ids[0], "arrangement_id": copy["arrangement_id"], "bpm": 120}
-    timed("set a record", student, "POST", f"{path}/records", record, 201)
-    call(teacher, "POST", f"{path}/routines", {"title": "All", "exercise_ids": ids[:100]}, 201)
-
-    impact = timed("empty the kit", student, "PUT", f"{path}/kit", {"pieces": []})
-    assert impact == {"rearranged": [], "unplayable": ids}
-    assert call(teacher, "GET", f"{path}/routines")["items"][0]["blocked_by"] == ids[:100]
-    assert call(teacher, "GET", f"{path}/records")["items"][0]["arrangement"] == "earlier"
-    assert len(call(teacher, "GET", f"{path}/arrangements/{copy['arrangement_id']}")["beats"]) == 512
-
-
-def one_exercise_with_the_most_students():
-    teacher_id, teacher = add_account("/teachers", name="tom")
-    simple = {"title": "One", "score": {"beats": [[{"limb": "left_hand", "instrument": "snare"}]]}}
-    id = call(teacher, "POST", "/exercises", simple, 201)["id"]
-    students = [add_account("/students", name=f"{n}", teacher_id=teacher_id) for n in range(MOST_STUDENTS)]
-    for student_id, student in students:
-        call(student, "PUT", f"/students/{student_id}/kit", largest_kit())
-        call(teacher, "PUT", f"/students/{student_id}/copies/{id}", expected=204)
-    extra = {"name": "extra", "teacher_id": teacher_id}
-    assert call(ADMIN_TOKEN, "POST", "/students", extra, 409)["code"] == "quota_reached"
-
-    # While it's revised, the class sends more writes than the server runs at once, and they all wait.
-    _, stranger = add_account("/teachers", name="tim")
-    start = time.monotonic()
-    revision = send(teacher, "PUT", f"/exercises/{id}", hardest_exercise("One"))
-    time.sleep(0.5)
-    writes = [send(token, "DELETE", f"/students/{each}/records/1") for each, token in students * 10]
-    waits = []
-    while not select.select([revision.sock], [], [], 0.1)[0]:
-        asked = time.monotonic()
-        call(stranger, "GET", "/me")
-        waits.append(time.monotonic() - asked)
-    assert revision.getresponse().status == 204
-    taken = time.monotonic() - start
-    print(f"revise the exercise: {taken:.2f} s, and a stranger waited {max(waits):.2f} s", flush=True)
-    assert max(waits) < taken / 2
-    assert all(write.getresponse().status == 404 for write in writes)
-    assert len(call(student, "GET", f"/students/{student_id}/copies/{id}")["beats"]) == 512
-
-
 def wait_for_server():
     for _ in range(600):
         try:
@@ -141,13 +79,13 @@ def wait_for_server():
     raise SystemExit("the server didn't start")
 
 
-_, most_files = resource.getrlimit(resource.RLIMIT_NOFILE)
-resource.setrlimit(resource.RLIMIT_NOFILE, (most_files, most_files))
-server = subprocess.Popen([os.environ["PROGRAM"]], env={**os.environ, "ADMIN_TOKEN": ADMIN_TOKEN})
-try:
-    wait_for_server()
-    one_student_with_the_most_copies()
-    one_exercise_with_the_most_students()
-finally:
-    server.terminate()
-    server.wait()
+def with_server(scene):
+    _, most_files = resource.getrlimit(resource.RLIMIT_NOFILE)
+    resource.setrlimit(resource.RLIMIT_NOFILE, (most_files, most_files))
+    server = subprocess.Popen([os.environ["PROGRAM"]], env={**os.environ, "ADMIN_TOKEN": ADMIN_TOKEN})
+    try:
+        wait_for_server()
+        scene()
+    finally:
+        server.terminate()
+        server.wait()

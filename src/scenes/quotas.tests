@@ -1,4 +1,4 @@
-// test/largest.py reaches the quotas on students and copies.
+// The scripts in test/ reach the quotas on students and copies.
 import keys
 import sql
 import tasks
