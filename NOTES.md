@@ -12,6 +12,22 @@ Each has the answer that the program gives today.
   there's nothing left to practice.
 - **What is a beat?** One step of the exercise's grid. An exercise in sixteenth notes has a beat for
   each sixteenth, and an empty beat is a rest.
+- **May a note leave a drum that the student still has?** Yes, if that saves a missing piece's note.
+  Even an essential snare note goes to its substitute to make room for a kick note of priority 0.
+  The alternative is to move only the missing piece's notes, and drop more of them.
+- **Which limb can reach which piece?** The service doesn't know. If a teacher lets the kick go to the
+  snare and names no limb, the student is told to play the snare with a foot. The alternative is to
+  mark each piece as for hands or feet.
+- **May a drum be replaced by a piece that's already in the kit?** No, that gets 409. To have one pad
+  stand in for two drums, the student removes the second, or sends the whole kit.
+- **May a record be set on an arrangement that has just been rewritten?** No, that gets 409, even if
+  the student played it a moment ago. The alternative is to keep every arrangement, and accept it.
+- **May people learn how many accounts and exercises there are?** They can, since those ids are shared
+  by all teachers. The gaps in one's own ids count what others have added, but show nothing more.
+  The alternative is random ids.
+- **Should there be a limit on how often an account writes?** There's none. Each write that has an
+  `Idempotency-Key` keeps about 450 bytes for a day, so one account that never pauses can store
+  several GB. A limit would have to allow for a teacher who links 200 exercises to 200 students.
 - **Should an upgrade rearrange the stored copies?** It doesn't, since that could make a record
   earlier when nobody has changed anything. So a copy from an earlier release may have a note that
   was moved needlessly, until its kit or its original is next saved.
@@ -33,7 +49,6 @@ Each has the answer that the program gives today.
 - A student has one teacher, who can't be changed. The admin sees no exercises, kits or practice.
 - A new student's kit is kick, snare, hi_hat, hi_hat_pedal, high_tom, mid_tom, floor_tom, ride and
   crash. Any other name of 1 to 32 lower-case letters, digits and underscores is an instrument too.
-- The service doesn't know which limb can reach which piece. The teacher's substitutes decide that.
 - A substitute's own substitutes don't count for the note that moved to it.
 - Of two notes that matter equally, one whose instrument is in the kit wins, and then the one that's
   written first.
@@ -45,9 +60,8 @@ Each has the answer that the program gives today.
 - Two arrangements are the same if the same limbs strike the same pieces on the same beats. So a
   record becomes current again when its arrangement comes back, and a new title or priority that
   changes no stroke leaves it current.
-- A record can only be set on a copy's current arrangement. Every record is kept, not just the best.
-- Each student's routines and records have ids of their own, and no id is used twice. The ids of
-  accounts and exercises are shared, so they do show how many of those there are.
+- Every record is kept, not just the best.
+- Each student's routines and records have ids of their own, and no id is used twice.
 - Unlinking an exercise keeps its records, which are shown as earlier, and blocks the routines that
   have it until it's linked again. Exercises and accounts can't be deleted.
 - Writes to one student's practice take turns, and so do one teacher's writes. A revision has the
