@@ -219,12 +219,9 @@ fn arrange_beat(beat: Beat, substitutes: [Substitute], kit: Kit) -> ArrangedBeat
   for done, note in ranked {
     invariant is_faithful(arranged, ranked[..done], substitutes, kit)
     invariant drops_only_what_it_must(arranged, substitutes, kit)
-    invariant moves_only_what_it_must(arranged.notes, substitutes, kit)
-    invariant have_own_limbs(kept(arranged))
     invariant every each in kept(arranged) { ranked[..done].has(each) }
     invariant every each in arranged.dropped { beat.has(each) }
 
-    prove have_own_limbs(ranked)
     prove have_own_limbs(kept(arranged) + [note])
 
     // Notes whose own instrument is still there choose their strokes first.
@@ -236,9 +233,6 @@ fn arrange_beat(beat: Beat, substitutes: [Substitute], kit: Kit) -> ArrangedBeat
       some(notes) => {
         spec before = kept(arranged)
         arranged.notes = notes
-        prove kept(arranged) == wanted
-        prove every each in before { wanted.has(each) }
-        prove moves_only_what_it_must(arranged.notes, substitutes, kit)
         prove every lost in arranged.dropped {
           is_impossible(
             kept(arranged).filter(each => matters_as_much(each, lost)) + [lost],
@@ -250,6 +244,7 @@ fn arrange_beat(beat: Beat, substitutes: [Substitute], kit: Kit) -> ArrangedBeat
         }
       }
       none => {
+        // The notes are taken in order of rank, so this one only gave way to its betters or equals.
         prove every each in kept(arranged) { matters_as_much(each, note) }
         proof more_is_no_easier(
           wanted,

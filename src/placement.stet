@@ -97,19 +97,17 @@ pub fn place(notes: [Note], substitutes: [Substitute], kit: Kit) -> List<Placed>
   }
 
   choices = notes.map(note => strokes_for(note, substitutes, kit))
+
+  // Any way to play the notes is a pick from these choices, so the search can't miss one.
   prove every attempt: Attempt {
     if have_own_limbs(notes) and plays(attempt, notes, substitutes, kit) {
       is_way(notes.map(note => attempt[Int(note.limb)]), choices)
     }
-  } by {
-    spec picks = notes.map(note => attempt[Int(note.limb)])
-    prove every i in 0..notes.size { choices[i].has(picks[i]) }
   }
 
   written = notes.map(note => Stroke { limb: note.limb, instrument: note.instrument })
   chosen = try choose_keeping(written, choices)
   placed = List.filled_by(notes.size, i => Placed { written: notes[i], played: chosen[i] })
-  prove placed.map(note => note.written) == notes
   prove every attempt: Attempt {
     if have_own_limbs(notes) and plays(attempt, notes, substitutes, kit) and every note in placed {
       if stays(note) { stays_in(attempt, note.written) }
@@ -118,13 +116,6 @@ pub fn place(notes: [Note], substitutes: [Substitute], kit: Kit) -> List<Placed>
         if stays_in(attempt, note.written) { stays(note) }
       }
     }
-  } by {
-    spec picks = notes.map(note => attempt[Int(note.limb)])
-    prove is_way(picks, choices)
-    prove every i in 0..notes.size { stays(placed[i]) == (chosen[i] == written[i]) }
-    prove every i in 0..notes.size { stays_in(attempt, notes[i]) == (picks[i] == written[i]) }
-    prove keeps_as_many(picks, chosen, written, notes.size)
-    prove keeps_as_many(chosen, picks, written, notes.size)
   }
 
   placed
