@@ -1,4 +1,5 @@
-// Rewrites a score for a kit. Each beat is arranged by itself, so no note can move in time.
+// Rewrites a score for a student's kit and standing list. Each beat is arranged by itself, so no
+// note can move in time.
 part proofs/arrangement
 
 import json { Json }
@@ -7,7 +8,7 @@ import ./placement {
   Attempt, Placed, Stroke, has_no_collision, have_own_limbs, is_acceptable, is_as_written,
   is_in_kit, moves_only_what_it_must, plays,
 }
-import ./score { Beat, Limb, Note, Score, Substitute }
+import ./score { Beat, Limb, Note, Score, StandingList, Substitute }
 
 pub data ArrangedBeat is Json { notes: List<Placed>, dropped: List<Note> }
 
@@ -84,31 +85,36 @@ spec fn other_essentials(beat: [Note], number: Int, lost: [Obstacle]) -> [Note] 
 
 // Each obstacle is an essential note that can't be played along with the others on its beat, and
 // without the obstacles, the others can all be played.
-spec fn are_the_obstacles(lost: [Obstacle], score: Score, kit: Kit) -> Bool {
+spec fn are_the_obstacles(
+  lost: [Obstacle],
+  score: Score,
+  substitutes: [Substitute],
+  kit: Kit,
+) -> Bool {
   are_in_the_way = every obstacle in lost {
     1 <= obstacle.beat <= score.beats.size
       and obstacle.note.is_essential
       and score.beats[obstacle.beat - 1].has(obstacle.note)
       and is_impossible(
         other_essentials(score.beats[obstacle.beat - 1], obstacle.beat, lost) + [obstacle.note],
-        score.substitutes,
+        substitutes,
         kit,
       )
   }
 
   are_in_the_way and every i, beat in score.beats {
-    not is_impossible(other_essentials(beat, i + 1, lost), score.substitutes, kit)
+    not is_impossible(other_essentials(beat, i + 1, lost), substitutes, kit)
   }
 }
 
 // ## Arranging
 
-pub fn arrange(score: Score, kit: Kit) -> Outcome {
+pub fn arrange(score: Score, kit: Kit, standing: StandingList) -> Outcome {
   claim if result is :playable(beats) {
     beats.size == score.beats.size and every i, beat in beats {
-      is_faithful(beat, score.beats[i], score.substitutes, kit)
-        and drops_only_what_it_must(beat, score.substitutes, kit)
-        and moves_only_what_it_must(beat.notes, score.substitutes, kit)
+      is_faithful(beat, score.beats[i], score.substitutes_with(standing), kit)
+        and drops_only_what_it_must(beat, score.substitutes_with(standing), kit)
+        and moves_only_what_it_must(beat.notes, score.substitutes_with(standing), kit)
     }
   }
 
@@ -138,24 +144,25 @@ pub fn arrange(score: Score, kit: Kit) -> Outcome {
   // A score is only called unplayable if nobody could play it.
   claim if result is :loses_essential_notes(_) {
     any beat in score.beats {
-      is_impossible(beat.filter(note => note.is_essential), score.substitutes, kit)
+      is_impossible(beat.filter(note => note.is_essential), score.substitutes_with(standing), kit)
     }
   }
 
   claim if result is :loses_essential_notes(lost) {
-    lost.size > 0 and are_the_obstacles(lost, score, kit)
+    lost.size > 0 and are_the_obstacles(lost, score, score.substitutes_with(standing), kit)
   }
 
   claim if result is :loses_every_note {
     every beat in score.beats {
-      every note in beat { is_impossible([note], score.substitutes, kit) }
+      every note in beat { is_impossible([note], score.substitutes_with(standing), kit) }
     }
   }
 
-  beats = score.beats.map(beat => arrange_beat(beat, score.substitutes, kit))
+  substitutes = score.substitutes_with(standing)
+  beats = score.beats.map(beat => arrange_beat(beat, substitutes, kit))
   if beats.any(beat => beat.dropped.any(note => note.is_essential)) {
     lost = obstacles(beats)
-    proof dropped_essentials_are_the_obstacles(beats, lost, score, kit)
+    proof dropped_essentials_are_the_obstacles(beats, lost, score, substitutes, kit)
     return :loses_essential_notes(lost)
   }
 

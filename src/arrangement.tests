@@ -1,3 +1,4 @@
+import ./kit { Piece }
 import ./score { Instrument, Limb }
 
 fn note(
@@ -17,7 +18,7 @@ fn arranged(beats: List<Beat>, instruments: [Instrument]) -> Text {
     Substitute { from: "tom", to: "pad" },
     Substitute { from: "snare", to: "pad" },
   ]
-  match arrange(Score { beats, substitutes }, Kit.of(instruments)) {
+  match arrange(Score { beats, substitutes }, Kit.of(instruments), []) {
     :playable(rewritten) => rewritten.map(beat => describe(beat)).join(" | ")
     :loses_essential_notes(lost) =>
       lost.map(each => "no {each.note.instrument} on {each.beat}").join(", ")
@@ -58,7 +59,7 @@ test "a note leaves its own instrument to save another" {
     substitutes: [Substitute { from: "tom", to: "snare" }, Substitute { from: "snare", to: "pad" }],
   }
 
-  expect arrange(score, Kit.of(["snare", "pad"])) is :playable(beats)
+  expect arrange(score, Kit.of(["snare", "pad"]), []) is :playable(beats)
     and describe(beats[0]) == "snare>pad tom>snare"
 }
 
@@ -73,7 +74,7 @@ test "a note that makes room doesn't push a third off its instrument, if it can 
     ],
   }
 
-  expect arrange(score, Kit.of(["snare", "tom", "ride", "pad"])) is :playable(beats)
+  expect arrange(score, Kit.of(["snare", "tom", "ride", "pad"]), []) is :playable(beats)
     and describe(beats[0]) == "snare>pad tom>tom kick>snare"
 }
 
@@ -95,4 +96,43 @@ test "a score that can't keep its essential notes is unplayable, and says which"
 test "a score with nothing left to play is unplayable" {
   expect arranged([[tom], [snare]], []) == "nothing left"
   expect arranged([[tom], [note(:right_foot, "kick")]], ["kick"]) == "-tom | kick>kick"
+}
+
+fn tom_to(instruments: [Instrument]) -> List<Substitute> {
+  instruments.map(to => Substitute { from: "tom", to })
+}
+
+fn first_beat(score: Score, kit: Kit, standing: StandingList) -> Text {
+  if arrange(score, kit, standing) is :playable(beats) { describe(beats[0]) } else { "unplayable" }
+}
+
+test "the standing list's order comes before the exercise's, and none of twelve is ignored" {
+  pads: List<Instrument> = List.filled_by(12, i => "pad_{i}")
+  score = Score { beats: [[tom]], substitutes: tom_to(pads[4..]) }
+  first = each(0..12)
+  expect first_beat(score, Kit.of(pads[first..].reversed()), tom_to(pads[..4])) == "tom>pad_{first}"
+}
+
+test "a replacement comes first if either list has it, and the standing list's before the exercise's" {
+  kit = Kit {
+    pieces: [
+      Piece { instrument: "snare" },
+      Piece { instrument: "pad", replaces: ["tom"] },
+      Piece { instrument: "pad_2", replaces: ["tom"] },
+    ],
+  }
+
+  score = Score { beats: [[tom]], substitutes: tom_to(["pad"]) }
+  expect first_beat(score, kit, tom_to(["snare"])) == "tom>pad"
+  expect first_beat(score, kit, tom_to(["snare", "pad_2"])) == "tom>pad_2"
+  expect first_beat(Score { beats: [[tom]] }, kit, tom_to(["snare"])) == "tom>snare"
+}
+
+test "only the notes that are written for own_substitutes_only ignore the standing list" {
+  score = Score { beats: [[tom, snare]], own_substitutes_only: ["tom", "pad_2"] }
+  standing = tom_to(["pad"]) + [Substitute { from: "snare", to: "pad_2" }]
+  kit = Kit.of(["pad", "pad_2", "ride"])
+  expect first_beat(score, kit, standing) == "snare>pad_2 -tom"
+  expect first_beat(Score { ..score, substitutes: tom_to(["ride"]) }, kit, standing)
+    == "tom>ride snare>pad_2"
 }

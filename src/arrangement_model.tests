@@ -4,7 +4,7 @@ import random
 import ./arrangement
 import ./kit { Kit, Piece }
 import ./placement { Stroke }
-import ./score { Limb, Note, Score, Substitute }
+import ./score { Limb, Note, Score, StandingList, Substitute }
 
 // There are so few of these that notes often collide.
 type Drum = kick | snare | tom | ride | pad
@@ -20,12 +20,20 @@ type Choices = List<(Drum, Limb?)> where it.size <= 4
 pub type Way = List<Stroke?>
 
 // A note's strokes, from the most preferred to the least.
-fn allowed_strokes(note: Note, substitutes: [Substitute], pieces: [Piece]) -> List<Stroke> {
+fn allowed_strokes(
+  note: Note,
+  score: Score,
+  standing: [Substitute],
+  pieces: [Piece],
+) -> List<Stroke> {
   var own = List<Stroke>(), replacements = List<Stroke>(), others = List<Stroke>()
   if pieces.any(piece => piece.instrument == note.instrument) {
     own.push(Stroke { limb: note.limb, instrument: note.instrument })
   }
 
+  var substitutes = List<Substitute>()
+  if not score.own_substitutes_only.has(note.instrument) { substitutes.extend(standing) }
+  substitutes.extend(score.substitutes)
   for substitute in substitutes {
     if substitute.from != note.instrument { continue }
     piece = pieces.first_where(each => each.instrument == substitute.to) else continue
@@ -55,8 +63,8 @@ fn every_way(allowed: [List<Stroke>]) -> List<Way> {
 
 // Keeping a note counts for most, then leaving one as it's written, and then each one's choice of
 // stroke.
-pub fn best_way(notes: [Note], substitutes: [Substitute], pieces: [Piece]) -> Way {
-  allowed = notes.map(note => allowed_strokes(note, substitutes, pieces))
+pub fn best_way(notes: [Note], score: Score, standing: [Substitute], pieces: [Piece]) -> Way {
+  allowed = notes.map(note => allowed_strokes(note, score, standing, pieces))
   is_homeless = notes.map(note => pieces.all(piece => piece.instrument != note.instrument))
   positions = List.filled_by(notes.size, i => i)
   keeping_order =
@@ -75,12 +83,14 @@ pub fn best_way(notes: [Note], substitutes: [Substitute], pieces: [Piece]) -> Wa
   }) else panic("dropping every note is always a way")
 }
 
-fn expect_agreement(notes: List<Note>, substitutes: List<Substitute>, pieces: List<Piece>) {
-  way = best_way(notes, substitutes, pieces)
+// The score is a rest and then one beat.
+fn expect_agreement(score: Score, standing: StandingList, pieces: List<Piece>) {
+  notes = score.beats[1]
+  way = best_way(notes, score, standing, pieces)
   lost = List.filled_by(notes.size, i => i).filter(i => way[i] is none).map(i => notes[i])
   essential = lost.filter(note => note.is_essential)
 
-  match arrangement.arrange(Score { beats: [[], notes], substitutes }, Kit { pieces }) {
+  match arrangement.arrange(score, Kit { pieces }, standing) {
     :playable(beats) => {
       expect essential.is_empty() and lost.size < notes.size
       expect notes.map(note => beats[1].notes.first_where(each => each.written == note)?.played)
@@ -94,12 +104,27 @@ fn expect_agreement(notes: List<Note>, substitutes: List<Substitute>, pieces: Li
   }
 }
 
+fn substitutes_of(choices: [Choices; 5]) -> List<Substitute> {
+  var substitutes = List<Substitute>()
+  for from in Drum.all {
+    for (to, limb) in choices[Int(from)] {
+      if to != from {
+        substitutes.push(Substitute { from: from.name, to: to.name, limb })
+      }
+    }
+  }
+
+  substitutes
+}
+
 test "the arranger agrees with trying every way" (
   drawn_notes: [DrawnNote; 8],
   drawn_choices: [Choices; 5],
+  drawn_standing: [Choices; 5],
+  own_only: Set<Drum>,
   drawn_pieces: List<DrawnPiece>,
 ) {
-  var notes = List<Note>(), substitutes = List<Substitute>(), pieces = List<Piece>()
+  var notes = List<Note>(), pieces = List<Piece>()
   for drawn in drawn_notes {
     if notes.any(note => note.limb == drawn.limb or note.instrument == drawn.drum.name) { continue }
     notes.push(Note {
@@ -110,14 +135,6 @@ test "the arranger agrees with trying every way" (
     })
   }
 
-  for from in Drum.all {
-    for (to, limb) in drawn_choices[Int(from)] {
-      if to != from {
-        substitutes.push(Substitute { from: from.name, to: to.name, limb })
-      }
-    }
-  }
-
   for drawn in drawn_pieces {
     if pieces.any(piece => piece.instrument == drawn.drum.name) { continue }
     pieces.push(Piece {
@@ -126,7 +143,14 @@ test "the arranger agrees with trying every way" (
     })
   }
 
-  expect_agreement(notes, substitutes, pieces)
+  score = Score {
+    beats: [[], notes],
+    substitutes: substitutes_of(drawn_choices),
+    own_substitutes_only: own_only.map(drum => drum.name),
+  }
+
+  expect_agreement(score, [], pieces)
+  expect_agreement(score, substitutes_of(drawn_standing), pieces)
 }
 
 // Generated lists are mostly short, so they seldom make several notes compete for several surfaces.
@@ -160,7 +184,18 @@ test "the arranger agrees with trying every way, on crowded beats" (seed: u64) {
       replaces: [drums[rng.below(5)].name],
     })
 
-    expect_agreement(notes, substitutes, pieces)
+    expect_agreement(Score { beats: [[], notes], substitutes }, [], pieces)
+
+    // Now some of the same substitutes are in the standing list instead.
+    rng.shuffle(edit substitutes)
+    standing = substitutes.split_off(rng.below(substitutes.size + 1))
+    score = Score {
+      beats: [[], notes],
+      substitutes,
+      own_substitutes_only: [drums[rng.below(5)].name],
+    }
+
+    expect_agreement(score, standing, pieces)
   }
 }
 
@@ -169,7 +204,7 @@ test "a kit that has every instrument plays a beat as it's written" {
     Limb.all.map(limb => Note { limb, instrument: Drum.all[Int(limb)].name, priority: each(0, 1) })
   substitutes = notes.map(note => Substitute { from: note.instrument, to: "pad" })
   kit = Kit { pieces: Drum.all.map(drum => Piece { instrument: drum.name, replaces: ["snare"] }) }
-  expect arrangement.arrange(Score { beats: [notes], substitutes }, kit) is :playable(beats)
+  expect arrangement.arrange(Score { beats: [notes], substitutes }, kit, []) is :playable(beats)
     and beats[0].notes.size == 4
     and beats[0].notes.all(
       each => each.played == Stroke { limb: each.written.limb, instrument: each.written.instrument }

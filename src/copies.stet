@@ -77,11 +77,11 @@ fn show_copy(viewer: Viewer, edit tx: Tx, exercise_id: Int) -> CopyView {
 
 // All that's stored for a copy comes from one of these.
 type Arranged { original: Original, stored_kit: StoredKit, outcome: Outcome, arrangement_id: Text? }
-  claim @outcome == arrangement.arrange(@original.score, @stored_kit.kit)
+  claim @outcome == arrangement.arrange(@original.score, @stored_kit.kit, [])
   claim (@arrangement_id is not none) == (@outcome is :playable(_))
 
 fn Arranged.of(original: Original, stored_kit: StoredKit) -> Arranged {
-  outcome = arrangement.arrange(original.score, stored_kit.kit)
+  outcome = arrangement.arrange(original.score, stored_kit.kit, [])
   arrangement_id = if outcome is :playable(beats) { some(Pattern.of(beats).id()) } else { none }
   Arranged { original, stored_kit, outcome, arrangement_id }
 }

@@ -6,7 +6,8 @@ const snare = Note { limb: :left_hand, instrument: "snare" }
 
 fn id_of(beats: List<Beat>, kit: Kit = Kit.full()) -> Text {
   score = Score { beats, substitutes: [Substitute { from: "snare", to: "pad" }] }
-  :playable(arranged) = arrangement.arrange(score, kit) else panic("the test's score is playable")
+  :playable(arranged) =
+    arrangement.arrange(score, kit, []) else panic("the test's score is playable")
   Pattern.of(arranged).id()
 }
 

@@ -4,9 +4,11 @@ import json { Json }
 
 pub const max_beats = 512
 pub const max_substitutes = 64
+pub const max_own_substitutes_only = 32
 
-// This also bounds the search for a beat's arrangement.
+// These also bound the search for a beat's arrangement.
 pub const max_substitutes_per_instrument = 8
+pub const max_standing_per_instrument = 4
 
 pub type Limb = right_hand | left_hand | right_foot | left_foot
 pub Limb is Json
@@ -54,12 +56,37 @@ pub data Substitute is Json { from: Instrument, to: Instrument, limb: Limb? = no
 
 // The teacher's first choice comes first.
 pub type Substitutes = List<Substitute>
-  where are_few_enough(it), "must be at most 64 in all, and 8 for each instrument"
+  where are_few_enough(it, max_substitutes_per_instrument),
+    "must be at most 64 in all, and 8 for each instrument"
 
-fn are_few_enough(substitutes: [Substitute]) -> Bool {
+// The substitutes that the teacher accepts on one student's kit, whatever the exercise.
+pub type StandingList = List<Substitute>
+  where are_few_enough(it, max_standing_per_instrument),
+    "must be at most 64 in all, and 4 for each instrument"
+
+fn are_few_enough(substitutes: [Substitute], per_instrument: Int) -> Bool {
   substitutes.size <= max_substitutes and substitutes.all(substitute => {
-    substitutes.count(other => other.from == substitute.from) <= max_substitutes_per_instrument
+    substitutes.count(other => other.from == substitute.from) <= per_instrument
   })
 }
 
-pub data Score is Json { beats: Beats, substitutes: Substitutes = [] }
+// Notes that are written for these instruments ignore the standing list.
+pub type OwnSubstitutesOnly = List<Instrument>
+  where it.size <= max_own_substitutes_only, "must be at most 32 instruments"
+
+pub data Score is Json {
+  beats: Beats,
+  substitutes: Substitutes = [],
+  own_substitutes_only: OwnSubstitutesOnly = [],
+}
+
+// All the substitutes that count in the copy of a student who has this list, in order of choice.
+pub fn Score.substitutes_with(self, standing: StandingList) -> List<Substitute> {
+  claim every substitute: Substitute {
+    result.has(substitute)
+      == (@substitutes.has(substitute)
+        or (standing.has(substitute) and not @own_substitutes_only.has(substitute.from)))
+  }
+
+  standing.filter(entry => not @own_substitutes_only.has(entry.from)) + @substitutes
+}

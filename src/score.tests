@@ -40,9 +40,25 @@ fn substitutes_for(instruments: Size, choices: Size) -> List<Substitute> {
 }
 
 test "substitutes are limited in all, and for each instrument" {
-  expect are_few_enough(substitutes_for(8, 8))
-  expect not are_few_enough(substitutes_for(1, 9))
-  expect not are_few_enough(substitutes_for(65, 1))
+  expect are_few_enough(substitutes_for(8, 8), max_substitutes_per_instrument)
+  expect not are_few_enough(substitutes_for(1, 9), max_substitutes_per_instrument)
+  expect not are_few_enough(substitutes_for(65, 1), max_substitutes_per_instrument)
+}
+
+test "a standing list has at most 64 entries, and 4 for each instrument" {
+  expect StandingList.of(substitutes_for(16, 4)) is not none
+  expect StandingList.of(substitutes_for(1, 5)) is none
+  expect StandingList.of(substitutes_for(65, 1)) is none
+}
+
+fn with_own_substitutes_only(instruments: List<Text>) -> Text {
+  "\{\"beats\":[[{snare}]],\"own_substitutes_only\":{json.encode(instruments)}}"
+}
+
+test "a score keeps at most 32 instruments to its own substitutes" {
+  expect is_accepted(with_own_substitutes_only(List.filled_by(32, i => "drum_{i}")))
+  expect not is_accepted(with_own_substitutes_only(List.filled_by(33, i => "drum_{i}")))
+  expect not is_accepted(with_own_substitutes_only(["Hi Hat"]))
 }
 
 test "an instrument isn't its own substitute" {

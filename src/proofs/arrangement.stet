@@ -80,17 +80,18 @@ proof fn dropped_essentials_are_the_obstacles(
   beats: [ArrangedBeat],
   lost: [Obstacle],
   score: Score,
+  substitutes: [Substitute],
   kit: Kit,
 ) {
   require beats.size == score.beats.size
   require every i, beat in beats {
-    is_faithful(beat, score.beats[i], score.substitutes, kit)
-      and drops_only_what_it_must(beat, score.substitutes, kit)
+    is_faithful(beat, score.beats[i], substitutes, kit)
+      and drops_only_what_it_must(beat, substitutes, kit)
   }
 
   require beats.any(beat => beat.dropped.any(note => note.is_essential))
   require every obstacle: Obstacle { lost.has(obstacle) == is_dropped_essential(obstacle, beats) }
-  claim lost.size > 0 and are_the_obstacles(lost, score, kit)
+  claim lost.size > 0 and are_the_obstacles(lost, score, substitutes, kit)
 
   prove every i, beat in beats {
     every note in beat.dropped { score.beats[i].has(note) }
@@ -109,25 +110,19 @@ proof fn dropped_essentials_are_the_obstacles(
         == (note.is_essential and kept(beats[i]).has(note))
     }
   } by {
-    other_essentials_are_kept(beats[i], beat, i + 1, lost, score.substitutes, kit)
+    other_essentials_are_kept(beats[i], beat, i + 1, lost, substitutes, kit)
   }
 
   prove every i, beat in score.beats {
-    not is_impossible(other_essentials(beat, i + 1, lost), score.substitutes, kit)
+    not is_impossible(other_essentials(beat, i + 1, lost), substitutes, kit)
   } by {
-    kept_notes_can_be_played(
-      beats[i],
-      beat,
-      other_essentials(beat, i + 1, lost),
-      score.substitutes,
-      kit,
-    )
+    kept_notes_can_be_played(beats[i], beat, other_essentials(beat, i + 1, lost), substitutes, kit)
   }
 
   prove every obstacle in lost {
     is_impossible(
       other_essentials(score.beats[obstacle.beat - 1], obstacle.beat, lost) + [obstacle.note],
-      score.substitutes,
+      substitutes,
       kit,
     )
   } by {
@@ -135,7 +130,7 @@ proof fn dropped_essentials_are_the_obstacles(
       kept(beats[obstacle.beat - 1]).filter(note => matters_as_much(note, obstacle.note))
         + [obstacle.note],
       other_essentials(score.beats[obstacle.beat - 1], obstacle.beat, lost) + [obstacle.note],
-      score.substitutes,
+      substitutes,
       kit,
     )
   }

@@ -75,7 +75,7 @@ fn Expected.of(original: Score, pieces: [Piece]) -> Expected {
   var expected = Expected {}
   for i, notes in original.beats {
     var beat = ExpectedBeat {}
-    for at, stroke in best_way(notes, original.substitutes, pieces) {
+    for at, stroke in best_way(notes, original, [], pieces) {
       note = notes[at]
       if stroke is some(played) {
         beat.notes.add(Placed { written: note, played })
