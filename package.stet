@@ -9,4 +9,5 @@ limits src/main.stet
   only src/access may use server/tables
   only src/copies may use src/access.copies_to_write
   only src/kits may use src/access.own_student
+  only src/substitutes may use src/access.standing_list_to_write
   nobody may use db.unchecked

@@ -3,7 +3,7 @@
 //
 // A caller who may write is only admitted with locks that keep what they read true until the
 // commit. The teacher's lock covers their originals and who has copies of them. A student's covers
-// their kit, copies, routines and records. The teacher's is always taken first.
+// their kit, standing list, copies, routines and records. The teacher's is always taken first.
 
 import error
 import json { AsText, Json }
@@ -16,7 +16,7 @@ import server/row
 import server/tables
 import server/verbs
 import ./kit { Kit }
-import ./score { Score }
+import ./score { Score, StandingList }
 
 // ## Callers
 
@@ -257,22 +257,34 @@ fn student_of(viewer: Viewer) -> sql.Writable<Students, sql.Everyone> {
   Students.rows().where("id = {viewer.student_id}")
 }
 
-// A student's kit as it was read. Only this module makes one, so its version belongs to its pieces.
-pub check StoredKit {
+// A student's kit and standing list as they were read. The two share a version, which is the column
+// kit_version. Only this module makes one, so its version belongs to its contents.
+pub check Setup {
   pub readonly viewer: Viewer,
   pub readonly kit: Kit,
+  pub readonly standing: StandingList,
   pub readonly version: Int,
 }
 
-data KitRow is Row { kit: AsText<Kit>, kit_version: Int }
+data KitRow is Row { kit: AsText<Kit>, standing_list: AsText<StandingList>, kit_version: Int }
 
-pub fn kit_of(viewer: Viewer, edit tx: Tx) -> StoredKit {
-  found = row.required(tx.one<KitRow>("select kit, kit_version from {student_of(viewer)}"))
-  StoredKit { viewer, kit: found.kit.value, version: found.kit_version }
+pub fn setup_of(viewer: Viewer, edit tx: Tx) -> Setup {
+  found =
+    row.required(tx.one<KitRow>("select kit, standing_list, kit_version from {student_of(viewer)}"))
+  Setup {
+    viewer,
+    kit: found.kit.value,
+    standing: found.standing_list.value,
+    version: found.kit_version,
+  }
 }
 
 pub fn own_student(student: TheStudent) -> sql.Writable<Students, sql.Everyone> {
   student_of(student.viewer)
+}
+
+pub fn standing_list_to_write(caller: TheirTeacher) -> sql.Writable<Students, sql.Everyone> {
+  student_of(caller.viewer)
 }
 
 // ## Copies

@@ -5,7 +5,7 @@ import sql { Row }
 import server/db { Page, Tx }
 import server/http
 import server/verbs { Verbs }
-import ./access { Original, StoredKit, Teacher, TheirTeacher, Viewer }
+import ./access { Original, Setup, Teacher, TheirTeacher, Viewer }
 import ./api { Paging, Quota }
 import ./arrangement { ArrangedBeat, Obstacle, Outcome }
 import ./pattern { Pattern }
@@ -76,31 +76,31 @@ fn show_copy(viewer: Viewer, edit tx: Tx, exercise_id: Int) -> CopyView {
 // ## Storing
 
 // All that's stored for a copy comes from one of these.
-type Arranged { original: Original, stored_kit: StoredKit, outcome: Outcome, arrangement_id: Text? }
-  claim @outcome == arrangement.arrange(@original.score, @stored_kit.kit, [])
+type Arranged { original: Original, setup: Setup, outcome: Outcome, arrangement_id: Text? }
+  claim @outcome == arrangement.arrange(@original.score, @setup.kit, @setup.standing)
   claim (@arrangement_id is not none) == (@outcome is :playable(_))
 
-fn Arranged.of(original: Original, stored_kit: StoredKit) -> Arranged {
-  outcome = arrangement.arrange(original.score, stored_kit.kit, [])
+fn Arranged.of(original: Original, setup: Setup) -> Arranged {
+  outcome = arrangement.arrange(original.score, setup.kit, setup.standing)
   arrangement_id = if outcome is :playable(beats) { some(Pattern.of(beats).id()) } else { none }
-  Arranged { original, stored_kit, outcome, arrangement_id }
+  Arranged { original, setup, outcome, arrangement_id }
 }
 
 fn Arranged.insert(self, edit tx: Tx) {
-  viewer = @stored_kit.viewer
+  viewer = @setup.viewer
   tx.execute("""
     insert into {access.copies_to_write(viewer).under_parent(viewer.student_id)}
       (exercise_id, outcome, arrangement_id, kit_version, score_version)
     values ({@original.id}, {AsText(@outcome)}, {@arrangement_id},
-      {@stored_kit.version}, {@original.version})
+      {@setup.version}, {@original.version})
     """)
 }
 
 fn Arranged.update(self, edit tx: Tx) {
   tx.must_change("""
-    update {access.copies_to_write(@stored_kit.viewer)}
+    update {access.copies_to_write(@setup.viewer)}
     set outcome = {AsText(@outcome)}, arrangement_id = {@arrangement_id},
-      kit_version = {@stored_kit.version}, score_version = {@original.version}
+      kit_version = {@setup.version}, score_version = {@original.version}
     where exercise_id = {@original.id}
     """)
 }
@@ -115,7 +115,7 @@ fn link(caller: TheirTeacher, edit tx: Tx, exercise_id: Int) {
   if linked.has(exercise_id) { return }
   Quota.copies_per_student.check_room(linked.size)
 
-  Arranged.of(original, access.kit_of(caller.viewer, edit tx)).insert(edit tx)
+  Arranged.of(original, access.setup_of(caller.viewer, edit tx)).insert(edit tx)
 }
 
 fn unlink(caller: TheirTeacher, edit tx: Tx, exercise_id: Int) {
@@ -125,10 +125,11 @@ fn unlink(caller: TheirTeacher, edit tx: Tx, exercise_id: Int) {
 }
 
 // ## Rewriting
-// Whatever changes a kit or an original rewrites the copies in the same transaction. A copy is
-// always made from the original, so a note that was dropped comes back when there's room for it.
+// Whatever changes a kit, a standing list or an original rewrites the copies in the same
+// transaction. A copy is always made from the original, so a note that was dropped comes back when
+// there's room for it.
 
-// What a change to a kit did to the student's copies. Each list has the ids of exercises.
+// What a change to a kit or a standing list did to the student's copies, by their exercises' ids.
 pub data Impact is Json {
   rearranged: List<Int> = [],  // These can be played, and not as they were before.
   unplayable: List<Int> = [],  // These can't be played, whether or not they could before.
@@ -136,15 +137,15 @@ pub data Impact is Json {
 
 data Current is Row { exercise_id: Int, arrangement_id: Text? }
 
-pub fn rewrite_for_kit(viewer: Viewer, edit tx: Tx) -> Impact {
-  stored_kit = access.kit_of(viewer, edit tx)
+pub fn rewrite_for_setup(viewer: Viewer, edit tx: Tx) -> Impact {
+  setup = access.setup_of(viewer, edit tx)
   var impact = Impact {}
   for current in tx.all<Current>(
     "select exercise_id, arrangement_id from {access.copies(viewer)} order by exercise_id"
   ) {
     // Scores can be large, so they're read one at a time.
     original = access.original_in(access.linked_exercises(viewer), edit tx, current.exercise_id)
-    arranged = Arranged.of(original, stored_kit)
+    arranged = Arranged.of(original, setup)
     arranged.update(edit tx)
     match arranged.arrangement_id {
       some(id) => if id != current.arrangement_id { impact.rearranged.push(current.exercise_id) }
@@ -158,6 +159,6 @@ pub fn rewrite_for_kit(viewer: Viewer, edit tx: Tx) -> Impact {
 pub fn rewrite_for_original(teacher: Teacher, edit tx: Tx, exercise_id: Int, holders: [Viewer]) {
   original = access.original_in(access.own_exercises(teacher).read_only(), edit tx, exercise_id)
   for viewer in holders {
-    Arranged.of(original, access.kit_of(viewer, edit tx)).update(edit tx)
+    Arranged.of(original, access.setup_of(viewer, edit tx)).update(edit tx)
   }
 }

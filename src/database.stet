@@ -227,5 +227,16 @@ pub Migrations is db.Schema {
           or (new.score_version = old.score_version and new.score = old.score)
         """,
     ),
+    // A standing list shares the kit's version, so it can't change either unless the copies are
+    // rewritten. An earlier release would make them without it.
+    db.step(
+      "add_standing_list",
+      "alter table student add column standing_list jsonb not null default '[]'",
+    ).block_rollback(),
+    db_rules.on_update(
+      "changed_list_has_new_version",
+      "student",
+      "new.kit_version > old.kit_version or new.standing_list = old.standing_list",
+    ),
   ]
 }

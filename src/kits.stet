@@ -22,7 +22,7 @@ pub fn add_routes(edit router: http.Router<Text>) {
   })
 }
 
-fn show_kit(viewer: Viewer, edit tx: Tx) -> Kit { access.kit_of(viewer, edit tx).kit }
+fn show_kit(viewer: Viewer, edit tx: Tx) -> Kit { access.setup_of(viewer, edit tx).kit }
 
 fn set_kit(student: TheStudent, edit tx: Tx, new: Kit) -> Impact {
   change_kit(student, edit tx, _ => new)
@@ -47,13 +47,13 @@ fn change_kit(student: TheStudent, edit tx: Tx, change: fn(Kit) -> Kit fails Ref
   claim never uses access.own_exercises except [change]
   claim before access.copies_to_write(viewer) { viewer.student_id == student.viewer.student_id }
 
-  current = access.kit_of(student.viewer, edit tx).kit
+  current = access.setup_of(student.viewer, edit tx).kit
   changed = change(current) catch refusal { fail explain(refusal) }
   tx.must_change("""
     update {access.own_student(student)}
     set kit = {AsText(changed)}, kit_version = kit_version + 1 where true
     """)
-  copies.rewrite_for_kit(student.viewer, edit tx)
+  copies.rewrite_for_setup(student.viewer, edit tx)
 }
 
 fn explain(refusal: Refusal) -> error.Error {

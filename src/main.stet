@@ -18,6 +18,7 @@ import ./exercises
 import ./kits
 import ./records
 import ./routines
+import ./substitutes
 import ./turns
 
 // No route writes a copy except from the arranger's outcome, or to unlink it.
@@ -27,13 +28,15 @@ claim never uses access.copies_to_write except [
   copies.unlink,
 ]
 
-// A kit is only written by the one function that leaves everyone else's practice alone.
+// A kit and a standing list are each written by one function, which leaves others' practice alone.
 claim never uses access.own_student except [kits.change_kit]
+claim never uses access.standing_list_to_write except [substitutes.set_list]
 
 fn add_routes(edit router: http.Router<Text>) {
   accounts.add_routes(edit router)
   exercises.add_routes(edit router)
   kits.add_routes(edit router)
+  substitutes.add_routes(edit router)
   copies.add_routes(edit router)
   routines.add_routes(edit router)
   records.add_routes(edit router)

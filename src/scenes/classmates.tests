@@ -8,8 +8,8 @@ import server/test_db
 import server/two_worlds
 import /src/kit { Kit }
 import ./helpers {
-  add_exercise, add_routine, add_student, add_teacher, groove, link, new_teacher_id, with_server,
-  with_stored_token,
+  add_exercise, add_routine, add_student, add_teacher, groove, link, may, new_teacher_id, set_list,
+  with_server, with_stored_token,
 }
 
 with scenarios
@@ -42,6 +42,7 @@ fn set_up_student(name: Str) -> Customer {
     name,
   ])))
   _ = student.replace_piece("snare", "pad")
+  _ = set_list(tess, student, [may("hi_hat", name)])
   for bpm in [100, 120] {
     _ = add_routine(tess, student, [own_id, shared_id], "{name}'s routine")
     _ = student.record(shared_id, student.arrangement_of(shared_id), bpm)
@@ -61,6 +62,7 @@ fn set_up_student(name: Str) -> Customer {
       "/students",
       "/accounts/*",
       "/exercises/*",
+      "PUT /students/:student_id/substitutes",
       "PUT DELETE /students/:student_id/copies/:exercise_id",
       "POST DELETE /students/:student_id/routines/*",
     ],
@@ -85,6 +87,7 @@ test "no reply to a student depends on a classmate's practice" {
 
     _ = worlds.secretly(owner: sam.client, outsiders: [sue.client], () => if is_adding {
       _ = (link(tess, sam, other), add_routine(tess, sam, [other]), sam.record(id, played, 120))
+      _ = set_list(tess, sam, [may("snare", "ride")])
       sam.replace_piece("snare", "pad")
     } else {
       _ = sam.client.delete("{sam.path()}/records/{record.int_at("id")}")

@@ -11,6 +11,7 @@ import server/test_db
 import /src/arrangement { ArrangedBeat }
 import /src/database
 import /src/main
+import /src/score { Instrument, Limb, Substitute }
 
 const admin_token: Str = "the admin's token for tests"
 
@@ -98,6 +99,17 @@ pub fn Person.replace_piece(self, instrument: Str, replacement: Str) -> Reply {
     json.object().put("instrument", replacement).finish(),
   )
 }
+
+pub fn may(from: Instrument, to: Instrument, limb: Limb? = none) -> Substitute {
+  Substitute { from, to, limb }
+}
+
+pub fn set_list(teacher: Person, student: Person, entries: List<Substitute>) -> Reply {
+  body = json.object().put("substitutes", entries).finish()
+  teacher.client.put("{student.path()}/substitutes", body)
+}
+
+pub fn Person.standing_list(self) -> Text { @client.get("{@path()}/substitutes").body }
 
 // A rock beat. Its snare is essential, and shares the second beat with the hi-hat. Both may move to
 // a pad, and the kick may move nowhere.

@@ -7,8 +7,8 @@ import server/scenarios
 import server/test_db
 import /src/kit { Kit }
 import ./helpers {
-  add_exercise, add_routine, add_student, add_teacher, groove, link, new_student_id, new_teacher_id,
-  with_server, with_stored_token,
+  add_exercise, add_routine, add_student, add_teacher, groove, link, may, new_student_id,
+  new_teacher_id, set_list, with_server, with_stored_token,
 }
 
 with scenarios
@@ -24,6 +24,7 @@ fn set_up_studio(name: Str) -> Customer {
   _ = teacher.client.put("/exercises/{id}", exercise)
   for each_student in [student, classmate] {
     for each_id in [id, other] { _ = link(teacher, each_student, each_id) }
+    _ = set_list(teacher, each_student, [may("snare", "{name}_pad")])
     for bpm in [100, 120] {
       _ = add_routine(teacher, each_student, [id, other], "{name}'s routine")
       _ = each_student.record(id, each_student.arrangement_of(id), bpm)
@@ -53,7 +54,8 @@ fn set_up_studio(name: Str) -> Customer {
       ([student.client], "select * from student where id <> {student.id}"),
       ([student.client], "select * from exercise_copy where student_id <> {student.id}"),
       ([student.client], "select * from speed_record where student_id <> {student.id}"),
-      ([teacher.client], "select * from student"),
+      ([student.client], "select id, standing_list from student"),
+      ([teacher.client], "select id, teacher_id, kit from student"),
       ([teacher.client], "select * from speed_record"),
     ],
   }
@@ -80,7 +82,15 @@ test "a student can't see a classmate's practice" {
     record = sam.record(id, played, 120).int_at("id")
     _ = add_routine(tess, sam, [id])
 
-    for part in ["kit", "copies", "copies/{id}", "routines", "records", "arrangements/{played}"] {
+    for part in [
+      "kit",
+      "substitutes",
+      "copies",
+      "copies/{id}",
+      "routines",
+      "records",
+      "arrangements/{played}",
+    ] {
       expect sam.client.get("{sam.path()}/{part}").status() == 200
       expect sue.client.get("{sam.path()}/{part}").status() == 404
     }

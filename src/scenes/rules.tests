@@ -77,6 +77,20 @@ test "a kit or an original can't change unless each of its copies is rewritten" 
   })
 }
 
+test "a standing list can't change unless each of the student's copies is rewritten" {
+  with_copies((_, _) => {
+    list = `[{"from":"snare","to":"ride"}]`
+    expect is_refused_by(
+      "changed_list_has_new_version",
+      "update student set standing_list = {list}::text::jsonb",
+    )
+    expect is_refused_by(
+      "copy_is_for_current_kit",
+      "update student set standing_list = {list}::text::jsonb, kit_version = kit_version + 1",
+    )
+  })
+}
+
 test "a copy can't be made from an earlier kit or an earlier original" {
   with_copies((tess, sam) => {
     _ = (sam.remove_piece("kick"), tess.client.put("/exercises/1", helpers.groove))

@@ -6,7 +6,7 @@ import server/scenarios
 import server/test_db
 import /src/database
 import /src/main
-import ./helpers { add_routine, signed_in }
+import ./helpers { add_routine, may, set_list, signed_in }
 
 with scenarios
 with Keys, keys.KeyChecks = helpers.fake_keys()
@@ -42,10 +42,16 @@ test "an upgrade keeps a student's practice, and they carry on with it" {
     (tess, sam) = (signed_in("tess", 2), signed_in("sam", 3))
     expect sam.plays(1) == "snare | " and sam.plays(2) == "loses_every_note"
     expect sam.client.get("{sam.path()}/routines").json_at("items.0.blocked_by") == "[2]"
+    expect sam.standing_list() == `{"substitutes":[]}`
+    expect sam.copy_of(1).json_at("original.own_substitutes_only") == "[]"
+    expect tess.client.get("/exercises/1").json_at("score.own_substitutes_only") == "[]"
 
     expect sam.record(1, sam.arrangement_of(1), 80).int_at("id") == 3
     expect add_routine(tess, sam, [1]).int_at("id") == 3
     expect sam.add_piece("kick").body == `{"rearranged":[2],"unplayable":[]}`
     expect sam.records() == ["60 current", "80 current"]
+
+    _ = sam.remove_piece("kick")
+    expect set_list(tess, sam, [may("kick", "snare")]).body == `{"rearranged":[2],"unplayable":[]}`
   })
 }
