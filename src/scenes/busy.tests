@@ -3,7 +3,8 @@ import keys
 import tasks
 import server/scenarios { Reply, kill, set_peer, start, wait }
 import ./helpers {
-  Person, add_exercise, add_routine, add_student, add_teacher, groove, link, with_server,
+  Person, add_exercise, add_routine, add_student, add_teacher, groove, link, may, set_list,
+  with_server,
 }
 
 with scenarios
@@ -35,7 +36,15 @@ fn Studio.open(name: Str, size: Int) -> Studio {
 fn Studio.with_student(self, n: Int) -> Studio { Studio { ..self, student: @students[n] } }
 
 // None of these changes a stroke, so each can be done at any time.
-type Write = revise | change_kit | add_exercise | link | add_routine | record | add_student
+type Write =
+  | revise
+  | change_kit
+  | set_list
+  | add_exercise
+  | link
+  | add_routine
+  | record
+  | add_student
 
 fn Studio.send(self, write: Write) -> Reply {
   match write {
@@ -44,6 +53,7 @@ fn Studio.send(self, write: Write) -> Reply {
       "{@student.path()}/kit",
       `{"pieces":[{"instrument":"kick"},{"instrument":"snare"},{"instrument":"hi_hat"}]}`,
     )
+    :set_list => set_list(@teacher, @student, [may("snare", "pad")])
     :add_exercise => @teacher.client.post("/exercises", groove)
     :link => link(@teacher, @student, @exercise_id)
     :add_routine => add_routine(@teacher, @student, [@exercise_id])
@@ -81,7 +91,7 @@ test "a slow revision is saved while a student keeps changing their kit" {
 test "a slow rewrite is saved, whoever else keeps writing" {
   set_time_limit(10m)
   (slow, other, is_same_studio) =
-    (each(Write.revise, :change_kit), each(Write.all), each(true, false))
+    (each(Write.revise, :change_kit, :set_list), each(Write.all), each(true, false))
   with_server(() => {
     studio = Studio.open("tess", 20)
     busy = if is_same_studio { copy studio } else { Studio.open("tom", 1) }
@@ -129,7 +139,7 @@ test "a student's burst of kit changes doesn't hold up another teacher's student
 
 test "whatever piles up behind a studio's slow rewrite, another studio doesn't wait" {
   set_time_limit(10m)
-  (slow, other) = (each(Write.revise, :change_kit), each(Write.all))
+  (slow, other) = (each(Write.revise, :change_kit, :set_list), each(Write.all))
   is_whole_class = each(true, false)
   with_server(() => {
     (studio, stranger) = (Studio.open("tess", 20), Studio.open("tom", 1))

@@ -1,6 +1,7 @@
 // Runs generated histories on the server and on a model that stores no copies, and compares all
 // that each student can read after every step. The model calls none of the program's functions. It
 // arranges a beat by trying every way to play it.
+import arrays
 import json { Json }
 import keys
 import server/scenarios { Reply, kill, start }
@@ -9,8 +10,10 @@ import /src/arrangement_model { best_way }
 import /src/kit { Kit, Piece }
 import /src/pattern { Pattern }
 import /src/placement { Placed, Stroke }
-import /src/score { Score }
-import ./helpers { Person, add_exercise, add_routine, add_student, add_teacher, link, with_server }
+import /src/score { Score, Substitute }
+import ./helpers {
+  Person, add_exercise, add_routine, add_student, add_teacher, link, may, set_list, with_server,
+}
 
 with scenarios
 with Keys, keys.KeyChecks = helpers.fake_keys()
@@ -24,11 +27,19 @@ type Drum = kick | snare | hi_hat | pad
 // Picks from a list, counting round it if it's short.
 type Pick = Int where 0 <= it <= 3
 
+data Entry { from: Drum, to: Drum, limb: score.Limb? }
+
+fn Entry.substitute(self) -> Substitute? {
+  if @from != @to { may(@from.name, @to.name, @limb) } else { none }
+}
+
 type Action =
   | remove(Who, Drum)
   | replace(Who, Drum, Drum)
   | add(Who, Drum)
   | set_kit(Who, [Drum; 3], Drum)
+  | set_list(Who, [Entry?; 4])
+  | add_entry(Who, Entry, Pick)
   | revise(Which, Version)
   | toggle_link(Who, Which)
   | add_routine(Who, [Which; 3])
@@ -39,13 +50,14 @@ type Action =
   | crash
 
 // On a full kit, `relaxed` has the same strokes as `groove`, but none of its notes is essential.
-type Version = groove | relaxed | feet | on_pad
+type Version = groove | relaxed | feet | on_pad | real_snare
 
 fn Version.exercise(self) -> Text {
   match self {
     :groove => helpers.groove
     :relaxed => helpers.groove.replace(`"essential":true`, `"priority":0`)
     :on_pad => helpers.groove.replace("kick", "pad")
+    :real_snare => helpers.groove.replace(`"beats"`, `"own_substitutes_only":["snare"],"beats"`)
     :feet => `
       {"title":"Feet","score":{
       "beats":[
@@ -71,11 +83,11 @@ type Playing = List<Set<Stroke>>
 data ExpectedBeat { notes: Set<Placed> = Set(), dropped: Set<score.Note> = Set() }
 data Expected { beats: List<ExpectedBeat> = [], obstacles: Set<Obstacle> = Set() }
 
-fn Expected.of(original: Score, pieces: [Piece]) -> Expected {
+fn Expected.of(original: Score, student: Student) -> Expected {
   var expected = Expected {}
   for i, notes in original.beats {
     var beat = ExpectedBeat {}
-    for at, stroke in best_way(notes, original, [], pieces) {
+    for at, stroke in best_way(notes, original, student.standing, student.pieces) {
       note = notes[at]
       if stroke is some(played) {
         beat.notes.add(Placed { written: note, played })
@@ -102,6 +114,7 @@ data Record { id: Int, exercise_id: Int, bpm: Int, arrangement_id: Text }
 data Student {
   person: Person,
   pieces: List<Piece>,
+  standing: List<Substitute> = [],
   linked: Set<Int> = Set(),
   routines: List<Routine> = [],
   records: List<Record> = [],
@@ -122,7 +135,7 @@ data Studio {
 fn Studio.exercise_id(self, which: Which) -> Int { @originals.keys()[Int(which)] }
 
 fn Studio.playing(self, student: Student, id: Int) -> Playing? {
-  if student.linked.has(id) { Expected.of(@originals[id], student.pieces).playing() } else { none }
+  if student.linked.has(id) { Expected.of(@originals[id], student).playing() } else { none }
 }
 
 fn Studio.arrangement_id(self, student: Student, id: Int) -> Text? {
@@ -135,8 +148,16 @@ fn Studio.arrangement_id(self, student: Student, id: Int) -> Text? {
 data Impact is Json { rearranged: List<Int>, unplayable: List<Int> }
 
 fn Studio.change_kit(edit self, who: Who, reply: Reply, pieces: List<Piece>) {
+  @rewrite(who, reply, Student { ..@students[Int(who)], pieces })
+}
+
+fn Studio.change_list(edit self, who: Who, standing: List<Substitute>) {
+  student = copy @students[Int(who)]
+  @rewrite(who, set_list(@teacher, student.person, standing), Student { ..student, standing })
+}
+
+fn Studio.rewrite(edit self, who: Who, reply: Reply, after: Student) {
   before = copy @students[Int(who)]
-  after = Student { ..before, pieces }
   ids = before.linked.keys().sorted()
   expect reply.status() == 200
   expect json.decode<Impact>(reply.body) == Impact {
@@ -217,6 +238,21 @@ fn Studio.act(edit self, action: Action) {
         pieces,
       )
     }
+    :set_list(who, entries) => @change_list(who, entries.filter_map(entry => entry?.substitute()))
+    :add_entry(who, entry, pick) => {
+      before = copy @students[Int(who)]
+      var standing = copy before.standing
+      standing.insert(pick % (standing.size + 1), entry.substitute() else return)
+      if standing.count(other => other.from == entry.from.name) > 4 {
+        expect set_list(@teacher, before.person, standing).status() == 400
+        return
+      }
+
+      @change_list(who, standing)
+      for id in before.linked {
+        if @playing(before, id) is not none { expect @playing(@students[Int(who)], id) is not none }
+      }
+    }
     :revise(which, version) => {
       id = @exercise_id(which)
       expect @teacher.client.put("/exercises/{id}", version.exercise()).status() == 204
@@ -288,8 +324,7 @@ fn Studio.compare_copy(edit self, student: Student, id: Int) {
     return
   }
 
-  (shown, expected) =
-    (json.decode<ShownCopy>(reply.body), Expected.of(@originals[id], student.pieces))
+  (shown, expected) = (json.decode<ShownCopy>(reply.body), Expected.of(@originals[id], student))
   expect shown.original == @originals[id] and Set.of(shown.obstacles) == expected.obstacles
   playing = expected.playing() else {
     expect not shown.playable and shown.beats is none and shown.arrangement_id is none
@@ -359,6 +394,7 @@ fn Studio.compare_lists(self, student: Student) {
 fn Studio.compare(edit self) {
   for student in copy @students {
     expect json.decode<Kit>(student.get("kit").body).pieces == student.pieces
+    expect student.get("substitutes").json_at("substitutes") == json.encode(student.standing)
     for id in @originals.keys() { @compare_copy(student, id) }
     @compare_lists(student)
   }
@@ -403,8 +439,7 @@ fn Studio.open() -> Studio {
   studio
 }
 
-test "kits, copies, routines and records follow any history of changes" (actions: [Action; 12]) {
-  set_time_limit(5m)
+fn follow(actions: [Action]) {
   with_server(() => {
     var studio = Studio.open()
     for action in actions {
@@ -414,4 +449,22 @@ test "kits, copies, routines and records follow any history of changes" (actions
 
     studio.compare_arrangements()
   })
+}
+
+test "kits, copies, routines and records follow any history of changes" (actions: [Action; 12]) {
+  set_time_limit(5m)
+  follow(actions)
+}
+
+// A list does nothing on a full kit, so these histories start with small ones.
+test "they also follow any history that starts with small kits and standing lists" (
+  kits: [[Drum; 3]; 2],
+  lists: [[Entry; 4]; 2],
+  actions: [Action; 6],
+) {
+  set_time_limit(5m)
+  small_kits = Who.all.map(who => Action.set_kit(who, kits[Int(who)], :snare))
+  first_lists =
+    Who.all.map(who => Action.set_list(who, arrays.map(lists[Int(who)], entry => some(entry))))
+  follow(small_kits + first_lists + actions)
 }

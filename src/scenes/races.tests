@@ -1,9 +1,11 @@
-// A copy has to match its original and its student's kit, however requests overlap or fail.
+// A copy has to match its original, kit and standing list, however requests overlap or fail.
 import keys
 import tasks
 import server/scenarios { Reply, wait }
 import /src/turns
-import ./helpers { Person, add_exercise, add_student, add_teacher, groove, link, with_server }
+import ./helpers {
+  Person, add_exercise, add_student, add_teacher, groove, link, may, set_list, with_server,
+}
 
 with scenarios
 with Keys, keys.KeyChecks = helpers.fake_keys()
@@ -28,6 +30,21 @@ test "a link, a revision and two kit changes at once all reach the copy" {
 
     expect statuses == [204, 204, 200, 200]
     expect sam.plays(id) == "hi_hat_pedal pad | pad"
+  })
+}
+
+test "a list, a link, a revision and a kit change at once all reach the copy" {
+  set_time_limit(5m)
+  with_lesson((tess, sam, id) => {
+    statuses = simulate(only: [], () => tasks.map_index(4, i => match i {
+      0 => set_list(tess, sam, [may("crash", "ride")]).status()
+      1 => link(tess, sam, id).status()
+      2 => tess.client.put("/exercises/{id}", groove.replace("snare", "crash")).status()
+      else => sam.remove_piece("crash").status()
+    }))
+
+    expect statuses == [200, 204, 204, 200]
+    expect sam.plays(id) == "kick hi_hat | hi_hat ride"
   })
 }
 
@@ -88,6 +105,24 @@ test "whatever fails, a kit and its copies change together or not at all" {
     has_kick = sam.client.get("{sam.path()}/kit").contains("kick")
     if reply.end is :status(200) { expect not has_kick }
     for each_id in [id, other] { expect sam.plays(each_id).contains("kick") == has_kick }
+  })
+}
+
+test "whatever fails, a standing list and its copies change together or not at all" {
+  set_time_limit(5m)
+  with_lesson((tess, sam, id) => {
+    other = add_exercise(tess)
+    _ = sam.remove_piece("snare")
+    for each_id in [id, other] { _ = link(tess, sam, each_id) }
+    reply = simulate(() => set_list(tess, sam, [may("snare", "ride")]))
+    wait_for_end_of(reply)
+
+    is_listed = sam.standing_list().contains("ride")
+    if reply.end is :status(200) { expect is_listed }
+    for each_id in [id, other] {
+      expect sam.plays(each_id)
+        == if is_listed { "kick hi_hat | hi_hat ride" } else { "loses_essential_notes" }
+    }
   })
 }
 

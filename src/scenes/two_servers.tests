@@ -3,11 +3,15 @@ import keys
 import tasks
 import server/scenarios { set_peer }
 import ./helpers {
-  Person, add_exercise, add_routine, add_student, add_teacher, groove, link, with_server,
+  Person, add_exercise, add_routine, add_student, add_teacher, groove, link, may, set_list,
+  with_server,
 }
 
 with scenarios
 with Keys, keys.KeyChecks = helpers.fake_keys()
+
+// The kit has no cowbell, so a standing list for one changes every copy of this.
+const exercise = groove.replace(`true}]]`, `true}],[{"limb":"right_hand","instrument":"cowbell"}]]`)
 
 // The student has a copy of `linked`, with a record on it, and none of `other`.
 data Lesson { teacher: Person, student: Person, linked: Int, other: Int, played: Text }
@@ -15,7 +19,7 @@ data Lesson { teacher: Person, student: Person, linked: Int, other: Int, played:
 fn Lesson.open() -> Lesson {
   teacher = add_teacher("tess")
   (student, linked, other) =
-    (add_student("sam", teacher), add_exercise(teacher), add_exercise(teacher))
+    (add_student("sam", teacher), add_exercise(teacher, exercise), add_exercise(teacher, exercise))
   _ = link(teacher, student, linked)
   played = student.arrangement_of(linked)
   _ = student.record(linked, played, 100)
@@ -32,19 +36,25 @@ type Write =
   | link_other
   | unlink
   | add_routine
+  | set_list
   | replace_snare
   | remove_hi_hat
   | record
   | delete_record
 
 fn Lesson.send(self, write: Write) -> Int {
-  revised = groove.replace("kick", "hi_hat_pedal")
+  revised = exercise.replace("kick", "hi_hat_pedal")
   reply = match write {
     :revise_linked => @teacher.client.put("/exercises/{@linked}", revised)
     :revise_other => @teacher.client.put("/exercises/{@other}", revised)
     :link_other => link(@teacher, @student, @other)
     :unlink => @teacher.client.delete("{@student.path()}/copies/{@linked}")
     :add_routine => add_routine(@teacher, @student, [@linked])
+    :set_list => set_list(@teacher, @student, [
+      may("snare", "pad", :left_foot),
+      may("hi_hat", "ride"),
+      may("cowbell", "crash"),
+    ])
     :replace_snare => @student.replace_piece("snare", "pad")
     :remove_hi_hat => @student.remove_piece("hi_hat")
     :record => @student.record(@linked, @played, 120)
@@ -56,7 +66,7 @@ fn Lesson.send(self, write: Write) -> Int {
 
 // What the student sees, apart from the ids of exercises, which differ between lessons.
 fn Lesson.view(self) -> List<Text> {
-  bodies = ["kit", "arrangements/{@played}"].map(
+  bodies = ["kit", "substitutes", "arrangements/{@played}"].map(
     part => @student.client.get("{@student.path()}/{part}").body
   )
   copies = [@linked, @other].map(id => {
