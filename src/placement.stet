@@ -228,6 +228,7 @@ fn choose_rest(choices: [List<Stroke>], edit chosen: List<Stroke>) -> Bool {
 
   if chosen.size == choices.size { return true }
   next = chosen.size
+  var dead_ends = List<Stroke>()
   for tried, stroke in choices[next] {
     invariant chosen == old chosen
     invariant every picks: List<Stroke> {
@@ -240,11 +241,19 @@ fn choose_rest(choices: [List<Stroke>], edit chosen: List<Stroke>) -> Bool {
       continue
     }
 
+    // Each later note only takes one surface. So once a limb has failed on more surfaces than they
+    // could take, it's the limb that's in their way, and its other surfaces needn't be tried.
+    later_notes = choices.size - next - 1
+    if dead_ends.has(stroke) or dead_ends.count(other => other.limb == stroke.limb) > later_notes {
+      continue
+    }
+
     chosen.push(stroke)
 
     // allow(deep-input): each level places a note, and a beat has at most four.
     if choose_rest(choices, edit chosen) { return true }
     _ = chosen.pop()
+    dead_ends.push(stroke)
   }
 
   false

@@ -43,3 +43,20 @@ test "a note moves to another limb only if that limb is free" {
   expect strokes([kick, tom], substitutes, kit) == "left_hand pad, right_hand tom"
   expect strokes([kick, tom, ride], substitutes, kit) == "no way"
 }
+
+test "a limb is tried on one more surface than the later notes take, however often each is listed" {
+  pedal = Note { limb: :left_foot, instrument: "pedal" }
+  (later, repeats) = (each(1..=3), each(1..=3))
+  notes = [tom, ride, kick, pedal][..1 + later]
+  pads: List<Instrument> = ["pad_0", "pad_1", "pad_2", "pad_3"]
+  substitutes = pads.flat_map(pad => List.filled(repeats, may("tom", pad)))
+    + [may("ride", "pad_0"), may("kick", "pad_1"), may("pedal", "pad_2")]
+  expect strokes(notes, substitutes, Kit.of(pads)).starts_with("right_hand pad_{later},")
+}
+
+test "a limb that's in the way doesn't stop a note from trying another" {
+  pads: List<Instrument> = ["pad_0", "pad_1", "pad_2", "pad_3"]
+  substitutes = pads.map(pad => may("tom", pad, :left_hand)) + [may("tom", "pad_0")]
+  expect strokes([tom, ride], substitutes, Kit.of(pads).adding("ride"))
+    == "right_hand pad_0, left_hand ride"
+}

@@ -1,4 +1,4 @@
-"""What the scripts share: the built server, and the largest and hardest score and kit."""
+"""What the scripts share: the built server, and the largest and hardest score, kit and list."""
 import http.client
 import json
 import os
@@ -51,18 +51,40 @@ def long_name(name):
     return name.rjust(32, "x")
 
 
-def hardest_exercise(title):
-    """Each note has eight substitutes in the kit, but the last two always need the same limb. So
-    the search tries every combination on every beat before it drops a note."""
+def one_limb_each(note, _choice):
+    """The last two notes always need the same limb."""
+    return LIMBS[min(note, 2)]
+
+
+def three_limbs_each(_note, choice):
+    """The four notes have to share three limbs, which lets the search skip the least."""
+    return LIMBS[choice % 3]
+
+
+def hardest_exercise(title, limb_of=one_limb_each):
+    """Each note has eight substitutes in the kit, but there are never enough limbs for all four. So
+    the search has to rule out every combination on every beat before it drops a note."""
     beat = [
         {"limb": limb, "instrument": long_name(f"drum_{n}"), "priority": 100 - n, "essential": n == 0}
         for n, limb in enumerate(LIMBS)
     ]
     substitutes = [
-        {"from": long_name(f"drum_{n // 8}"), "to": long_name(f"pad_{n:02}"), "limb": LIMBS[min(n // 8, 2)]}
+        {"from": long_name(f"drum_{n // 8}"), "to": long_name(f"pad_{n:02}"), "limb": limb_of(n // 8, n % 8)}
         for n in range(64)
     ]
     return {"title": title, "score": {"beats": [beat] * 512, "substitutes": substitutes}}
+
+
+def full_list(limb_of=one_limb_each):
+    """Gives each note of the hardest exercise four more substitutes in the kit. The first three
+    notes get the last one's pads, so they seldom rule each other out."""
+    first_pads = [24, 28, 26] + [20] * 13
+    entries = [
+        {"from": long_name(f"drum_{n}"), "to": long_name(f"pad_{first + i}"), "limb": limb_of(n, 8 + i)}
+        for n, first in enumerate(first_pads)
+        for i in range(4)
+    ]
+    return {"substitutes": entries}
 
 
 def largest_kit():

@@ -1,6 +1,6 @@
 #!/usr/bin/env python3
-"""Changes the kit of a student who has the most copies of the hardest score."""
-from largest import add_account, call, hardest_exercise, largest_kit, timed, with_server
+"""Changes the kit of a student who has a full list and the most copies of the hardest score."""
+from largest import add_account, call, full_list, hardest_exercise, largest_kit, timed, with_server
 
 MOST_COPIES = 200
 
@@ -9,6 +9,7 @@ def one_student_with_the_most_copies():
     teacher_id, teacher = add_account("/teachers", name="tess")
     student_id, student = add_account("/students", name="sam", teacher_id=teacher_id)
     path = f"/students/{student_id}"
+    call(teacher, "PUT", f"{path}/substitutes", full_list())
     ids = [
         call(teacher, "POST", "/exercises", hardest_exercise(f"{n}"), 201)["id"]
         for n in range(MOST_COPIES + 1)

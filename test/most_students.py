@@ -3,7 +3,7 @@
 import select
 import time
 
-from largest import ADMIN_TOKEN, add_account, call, hardest_exercise, largest_kit, send, with_server
+from largest import ADMIN_TOKEN, add_account, call, full_list, hardest_exercise, largest_kit, send, with_server
 
 MOST_STUDENTS = 200
 
@@ -15,6 +15,7 @@ def one_exercise_with_the_most_students():
     students = [add_account("/students", name=f"{n}", teacher_id=teacher_id) for n in range(MOST_STUDENTS)]
     for student_id, student in students:
         call(student, "PUT", f"/students/{student_id}/kit", largest_kit())
+        call(teacher, "PUT", f"/students/{student_id}/substitutes", full_list())
         call(teacher, "PUT", f"/students/{student_id}/copies/{id}", expected=204)
     extra = {"name": "extra", "teacher_id": teacher_id}
     assert call(ADMIN_TOKEN, "POST", "/students", extra, 409)["code"] == "quota_reached"
