@@ -15,6 +15,7 @@ import ./api
 import ./copies
 import ./database
 import ./exercises
+import ./gaps
 import ./kits
 import ./records
 import ./routines
@@ -38,6 +39,7 @@ fn add_routes(edit router: http.Router<Text>) {
   kits.add_routes(edit router)
   substitutes.add_routes(edit router)
   copies.add_routes(edit router)
+  gaps.add_routes(edit router)
   routines.add_routes(edit router)
   records.add_routes(edit router)
   router.health("/healthz", () => true)

@@ -111,6 +111,18 @@ pub fn set_list(teacher: Person, student: Person, entries: List<Substitute>) -> 
 
 pub fn Person.standing_list(self) -> Text { @client.get("{@path()}/substitutes").body }
 
+// Each gap's instrument, exercise_ids, essential_in and suggestions, as in
+// `snare [1,2] [1] ["pad"]`.
+pub fn Person.gaps(self, query: Str = "") -> List<Text> {
+  reply = @client.get("{@path()}/gaps{query}")
+  List.filled_by(reply.int_at("items.size"), i => {
+    lists = ["exercise_ids", "essential_in", "suggestions"].map(
+      field => reply.json_at("items.{i}.{field}")
+    )
+    "{reply.text_at("items.{i}.instrument")} {lists.join(" ")}"
+  })
+}
+
 // A rock beat. Its snare is essential, and shares the second beat with the hi-hat. Both may move to
 // a pad, and the kick may move nowhere.
 pub const groove: Str = `

@@ -391,12 +391,44 @@ fn Studio.compare_lists(self, student: Student) {
     })
 }
 
+data Gap is Json {
+  instrument: Text,
+  exercise_ids: List<Int> = [],
+  essential_in: List<Int> = [],
+  suggestions: List<Text> = [],
+}
+
+fn Studio.compare_gaps(self, student: Student) {
+  in_kit = student.pieces.map(piece => piece.instrument)
+  var gaps = Map<Text, Gap>()
+  for id in student.linked.keys().sorted() {
+    original = @originals[id]
+    usable = (student.standing + original.substitutes).filter(entry => in_kit.has(entry.to))
+    for note in original.beats.flat_map(beat => beat) {
+      instrument = note.instrument
+      if in_kit.has(instrument) or original.own_substitutes_only.has(instrument) { continue }
+      if usable.any(entry => entry.from == instrument) { continue }
+
+      edit gap = gaps.get_or_insert(instrument, Gap { instrument })
+      gap.exercise_ids.push_unique(id)
+      if note.is_essential { gap.essential_in.push_unique(id) }
+      for piece in student.pieces {
+        if piece.replaces.has(instrument) { gap.suggestions.push_unique(piece.instrument) }
+      }
+    }
+  }
+
+  expect student.get("gaps").json_at("items")
+    == json.encode(gaps.keys().sorted().map(name => gaps[name]))
+}
+
 fn Studio.compare(edit self) {
   for student in copy @students {
     expect json.decode<Kit>(student.get("kit").body).pieces == student.pieces
     expect student.get("substitutes").json_at("substitutes") == json.encode(student.standing)
     for id in @originals.keys() { @compare_copy(student, id) }
     @compare_lists(student)
+    @compare_gaps(student)
   }
 }
 

@@ -85,6 +85,7 @@ test "a student can't see a classmate's practice" {
     for part in [
       "kit",
       "substitutes",
+      "gaps",
       "copies",
       "copies/{id}",
       "routines",

@@ -42,7 +42,7 @@ test "an upgrade keeps a student's practice, and they carry on with it" {
     (tess, sam) = (signed_in("tess", 2), signed_in("sam", 3))
     expect sam.plays(1) == "snare | " and sam.plays(2) == "loses_every_note"
     expect sam.client.get("{sam.path()}/routines").json_at("items.0.blocked_by") == "[2]"
-    expect sam.standing_list() == `{"substitutes":[]}`
+    expect sam.standing_list() == `{"substitutes":[]}` and sam.gaps() == ["kick [2] [] []"]
     expect sam.copy_of(1).json_at("original.own_substitutes_only") == "[]"
     expect tess.client.get("/exercises/1").json_at("score.own_substitutes_only") == "[]"
 

@@ -1,0 +1,50 @@
+import json
+import keys
+import server/scenarios
+import /src/score { Instrument, Note, Score }
+import ./helpers {
+  add_exercise, add_student, add_teacher, groove, link, may, set_list, with_server,
+}
+
+with scenarios
+with Keys, keys.KeyChecks = helpers.fake_keys()
+
+test "only a substitute that's in the kit closes a gap, and a collision doesn't open one" {
+  with_server(() => {
+    tess = add_teacher("tess")
+    (sam, id, _unlinked) = (add_student("sam", tess), add_exercise(tess), add_exercise(tess))
+    _ = link(tess, sam, id)
+    expect sam.gaps() == []
+
+    _ = sam.client.put(
+      "{sam.path()}/kit",
+      `{"pieces":[{"instrument":"z","replaces":["snare"]},{"instrument":"a","replaces":["kick","snare"]}]}`,
+    )
+    expect sam.gaps() == ["hi_hat [1] [] []", `kick [1] [] ["a"]`, `snare [1] [1] ["z","a"]`]
+
+    _ = set_list(tess, sam, [may("kick", "a"), may("snare", "kick"), may("hi_hat", "ride")])
+    expect sam.gaps() == ["hi_hat [1] [] []", `snare [1] [1] ["z","a"]`]
+
+    _ = sam.add_piece("pad")
+    expect sam.plays(id) == "a pad | pad" and sam.gaps() == []
+  })
+}
+
+test "gaps are paged in order of character code" {
+  with_server(() => {
+    tess = add_teacher("tess")
+    sam = add_student("sam", tess)
+    names: List<Instrument> = ["toma", "tom_b", "null", "tom10", "tom9", "_z"]
+    score = Score { beats: names.map(instrument => [Note { limb: :left_hand, instrument }]) }
+    body = json.object().put("title", "Toms").put("score", score).finish()
+    for id in [add_exercise(tess, body), add_exercise(tess, body)].reversed() {
+      _ = link(tess, sam, id)
+    }
+
+    gaps = ["_z", "null", "tom10", "tom9", "tom_b", "toma"].map(name => "{name} [1,2] [] []")
+    next = tess.client.get("{sam.path()}/gaps?limit=4").text_at("next")
+    expect sam.gaps("?limit=4") == gaps[..4] and sam.gaps("?after={next}") == gaps[4..]
+    expect not tess.client.get("{sam.path()}/gaps?limit=6").body.contains("next")
+    expect tess.client.get("{sam.path()}/gaps?after=toma").status() == 400
+  })
+}

@@ -1,0 +1,39 @@
+#!/usr/bin/env python3
+"""Lists the gaps of a student with the most copies, in which each note is for another instrument."""
+from largest import LIMBS, add_account, call, full_list, hardest_exercise, largest_kit, long_name, timed, with_server
+
+MOST_COPIES = 200
+
+
+def name(number):
+    return long_name(f"{number:06}")
+
+
+def exercise(first):
+    draft = hardest_exercise(f"{first}")
+    draft["score"]["own_substitutes_only"] = [long_name(f"own_{n}") for n in range(32)]
+    draft["score"]["beats"] = [
+        [{"limb": limb, "instrument": name(first + 4 * beat + n), "essential": True} for n, limb in enumerate(LIMBS)]
+        for beat in range(512)
+    ]
+    return draft
+
+
+def one_student_with_the_most_gaps():
+    teacher_id, teacher = add_account("/teachers", name="tess")
+    student_id, student = add_account("/students", name="sam", teacher_id=teacher_id)
+    path = f"/students/{student_id}"
+    call(student, "PUT", f"{path}/kit", largest_kit())
+    call(teacher, "PUT", f"{path}/substitutes", full_list())
+    ids = [call(teacher, "POST", "/exercises", exercise(2048 * n), 201)["id"] for n in range(MOST_COPIES)]
+    for id in ids:
+        call(teacher, "PUT", f"{path}/copies/{id}", expected=204)
+
+    first = timed("list the gaps", student, "GET", f"{path}/gaps")
+    second = timed("list the next page", teacher, "GET", f"{path}/gaps?after={first['next']}")
+    assert first["items"] + second["items"] == [
+        {"instrument": name(n), "exercise_ids": ids[:1], "essential_in": ids[:1], "suggestions": []} for n in range(200)
+    ]
+
+
+with_server(one_student_with_the_most_gaps)
