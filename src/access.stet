@@ -313,12 +313,17 @@ pub fn linked_exercises(viewer: Viewer) -> sql.Rows<Exercises> {
     .read_only()
 }
 
+// The copies of all of the teacher's students.
+pub fn studio_copies(teacher: Teacher) -> sql.Rows<Copies> {
+  Copies.under(students_of(teacher).as_parents()).readable()
+}
+
 // Locks and returns the teacher's students who have a copy of the exercise.
 pub fn lock_holders(teacher: Teacher, edit tx: Tx, exercise_id: Int) -> List<Viewer> {
-  all_copies = Copies.under(students_of(teacher).as_parents()).readable()
-  student_ids = tx.all<Int>(
-    "select student_id from {all_copies} where exercise_id = {exercise_id} order by student_id"
-  )
+  student_ids = tx.all<Int>("""
+    select student_id from {studio_copies(teacher)}
+    where exercise_id = {exercise_id} order by student_id
+    """)
   lock(edit tx, student_ids)
   student_ids.map(student_id => Viewer { student_id, teacher_id: teacher.id })
 }

@@ -7,7 +7,7 @@ import server/db { Page, Tx }
 import server/http { Created, SignedIn, Staff }
 import server/row
 import server/verbs { Verbs }
-import ./access { Role, StudentName, Teacher }
+import ./access { Role, Teacher }
 import ./api { Added, Name, Paging, Quota }
 import ./kit { Kit }
 
@@ -51,8 +51,18 @@ fn add_student(admin: Staff<Text>, edit tx: Tx, new: NewStudent) -> Created<Adde
   Created(Added { id })
 }
 
-fn list_students(teacher: Teacher, paging: Paging) -> Page<StudentName> {
-  db.page<StudentName>(access.student_names(teacher), "id", paging.page())
+// `unplayable` counts the student's linked exercises that can't be played.
+data StudentSummary is Json, Row { id: Int, name: Text, unplayable: Int }
+
+fn list_students(teacher: Teacher, paging: Paging) -> Page<StudentSummary> {
+  summaries: sql.Rows<StudentSummary> = """
+    select id, name, (
+      select count(*) from {access.studio_copies(teacher)}
+      where exercise_copy.student_id = named.id and exercise_copy.arrangement_id is null
+    ) as unplayable
+    from {access.student_names(teacher)} named
+    """
+  db.page<StudentSummary>(summaries, "id", paging.page())
 }
 
 fn add_account(admin: Staff<Text>, edit tx: Tx, name: Name, role: Role) -> Int {

@@ -32,7 +32,7 @@ test "a student has a teacher, who lists only their own students" {
   with_server(() => {
     (tess, tom) = (add_teacher("tess"), add_teacher("tom"))
     sam = add_student("sam", tess)
-    expect tess.client.get("/students").body == `{"items":[{"id":4,"name":"sam"}]}`
+    expect tess.client.get("/students").body == `{"items":[{"id":4,"name":"sam","unplayable":0}]}`
     expect tom.client.get("/students").int_at("items.size") == 0
     expect sam.client.get("/students").status() == 403
 

@@ -423,7 +423,10 @@ fn Studio.compare_gaps(self, student: Student) {
 }
 
 fn Studio.compare(edit self) {
-  for student in copy @students {
+  listed = @teacher.client.get("/students")
+  for i, student in copy @students {
+    expect listed.int_at("items.{i}.unplayable")
+      == student.linked.count(id => @playing(student, id) is none)
     expect json.decode<Kit>(student.get("kit").body).pieces == student.pieces
     expect student.get("substitutes").json_at("substitutes") == json.encode(student.standing)
     for id in @originals.keys() { @compare_copy(student, id) }
