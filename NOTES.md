@@ -66,9 +66,10 @@ None. The owner has settled the earlier ones, and their answers are among the ot
 - Unlinking an exercise keeps its records, which are shown as earlier, and blocks the routines that
   have it until it's linked again. Exercises and accounts can't be deleted.
 - Writes to one student's practice take turns, and so do one teacher's writes. A revision has the
-  turn of every student who has a copy, so their writes wait for it. Reads don't wait.
+  turn of every student who has a copy, so their writes wait for it. Reads don't wait for writes.
 - A studio is a teacher and their students. Each server runs at most three of a studio's writes at
   once, and one for each person. One that's waiting is still done if its token is ended meanwhile.
+- Each server finds the gaps for one of a studio's requests at a time, and the others wait.
 - Nothing limits how often an account writes, though each write that has an `Idempotency-Key` keeps
   about 450 bytes for a day.
 - A score has at most 512 beats, 64 substitutes with 8 for any instrument, and 32 instruments in

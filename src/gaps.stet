@@ -10,6 +10,9 @@ import ./api { Paging }
 import ./kit { Kit }
 import ./score { Instrument }
 
+// turns.stet knows the route by this.
+pub const path: Str = "/students/:student_id/gaps"
+
 pub fn add_routes(edit router: http.Router<Text>) {
   router.query("GET /students/:student_id/gaps", list_gaps)
 }

@@ -82,7 +82,7 @@ pub fn main() {
           request => access.sign_in(request, admin_token),
           api.render_error,
           add_routes,
-          order: turns.WritesInTurn {},
+          order: turns.InTurn {},
         )
       }
     })

@@ -1,35 +1,47 @@
 // A write that waits for a lock holds one of the database's few connections, which every request
-// needs. So writes first wait here, where they hold nothing.
+// needs. So writes first wait here, where they hold nothing. Requests for gaps do too, in queues of
+// their own, since each can keep a connection busy for a second.
 import error
 import server/http
 import server/slots
 import ./access
 import ./api
+import ./gaps
 
-// How many of a studio's writes may run at once. Each person only has one of those places.
-const places_per_studio = 3
+// How many of a studio's requests of each kind may run at once. Each person only has one of those
+// places.
+table Work  | places_per_studio: Int {
+  write     | 3
+  find_gaps | 1
+}
 
 // The most copies of the hardest score take under 20 seconds to rewrite, and a write may have to
 // wait for a few of those.
 const longest_wait = 2m
 pub const time_limit = longest_wait + 1m
 
-pub data WritesInTurn {}
+pub data InTurn {}
 
-pub WritesInTurn is http.Order<Text> {
+pub InTurn is http.Order<Text> {
   fn answer(self, edit arrived: http.Arrived<Text>, steps: http.OrderSteps<Text>) -> http.Response {
     arrived.require_path()
     route = arrived.require_route()
-    if not route.writes { return arrived.run(steps, route) }
+    if not route.writes and arrived.pattern(route) != gaps.path { return arrived.run(steps, route) }
+    work = if route.writes { Work.write } else { Work.find_gaps }
     caller = arrived.caller() else return arrived.run(steps, route)
 
     // A body that's slow to arrive mustn't hold a place. `run` refuses one that's too large.
     arrived.read_body(steps, api.max_body) catch error.Error { status: 413, .. } {}
 
     deadline = Clock.monotonic() + longest_wait
-    in_turn("account {caller}", 1, deadline, () => {
+    in_turn("{work.name} by account {caller}", 1, deadline, () => {
       studio = access.studio_of(access.account_id(caller))
-      in_turn("studio {studio}", places_per_studio, deadline, () => arrived.run(steps, route))
+      in_turn(
+        "{work.name} in studio {studio}",
+        work.places_per_studio,
+        deadline,
+        () => arrived.run(steps, route),
+      )
     })
   }
 }

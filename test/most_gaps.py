@@ -34,6 +34,7 @@ def one_student_with_the_most_gaps():
     assert first["items"] + second["items"] == [
         {"instrument": name(n), "exercise_ids": ids[:1], "essential_in": ids[:1], "suggestions": []} for n in range(200)
     ]
+    assert timed("list the students", teacher, "GET", "/students")["items"][0]["unplayable"] == MOST_COPIES
 
 
 with_server(one_student_with_the_most_gaps)

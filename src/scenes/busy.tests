@@ -192,3 +192,33 @@ test "a write that waits too long for its turn is refused, and isn't saved" {
     expect refused.all(reply => reply.status() == 429 and reply.header("retry-after") == "10")
   })
 }
+
+fn Studio.ask_for_gaps(self) -> Reply { @student.client.get("{@student.path()}/gaps") }
+
+test "a whole class's requests for gaps take turns, so they can't fill the connections" {
+  with_server(() => {
+    studio = Studio.open("tess", 10)
+    set_peer("sql", :slow(100ms))
+    times = tasks.map_index(10, n => time_of(() => studio.with_student(n).ask_for_gaps())).sorted()
+    for n in 1..10 { expect times[n] - times[n - 1] >= 200ms }
+  })
+}
+
+test "a burst of requests for gaps doesn't hold up the student's writes, or another studio's gaps" {
+  is_same_studio = each(true, false)
+  with_server(() => {
+    (studio, stranger) = (Studio.open("tess", 1), Studio.open("tom", 1))
+    expect_no_wait_for(
+      _ => studio.ask_for_gaps(),
+      () => if is_same_studio { studio.send(:record) } else { stranger.ask_for_gaps() },
+    )
+  })
+}
+
+test "a request for gaps doesn't wait for a slow rewrite" {
+  set_time_limit(5m)
+  with_server(() => {
+    studio = Studio.open("tess", 20)
+    expect_no_wait_for(_ => studio.send(:change_kit), () => studio.ask_for_gaps())
+  })
+}
