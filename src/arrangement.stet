@@ -169,6 +169,40 @@ pub fn arrange(score: Score, kit: Kit, standing: StandingList) -> Outcome {
   if beats.all(beat => beat.notes.is_empty()) { :loses_every_note } else { :playable(beats) }
 }
 
+// Adding entries anywhere in a standing list never makes a playable score unplayable.
+pub proof fn longer_list_keeps_it_playable(
+  score: Score,
+  kit: Kit,
+  shorter: StandingList,
+  longer: StandingList,
+) {
+  require every entry in shorter { longer.has(entry) }
+  claim if arrange(score, kit, shorter) is :playable(_) {
+    arrange(score, kit, longer) is :playable(_)
+  }
+
+  spec few = score.substitutes_with(shorter)
+  spec more = score.substitutes_with(longer)
+  if arrange(score, kit, shorter) is :playable(beats) {
+    prove every i, beat in beats { is_faithful(beat, score.beats[i], more, kit) } by {
+      more_substitutes_keep_it_faithful(beat, score.beats[i], few, more, kit)
+    }
+
+    prove every i, beat in score.beats {
+      not is_impossible(beat.filter(note => note.is_essential), more, kit)
+    } by {
+      kept_notes_can_be_played(beats[i], beat, beat.filter(note => note.is_essential), more, kit)
+    }
+
+    if beats.find_where(beat => beat.notes.size > 0) is some(i) {
+      spec note = beats[i].notes[0].written
+      prove (kept(beats[i]) + beats[i].dropped).has(note)
+      prove score.beats[i].has(note)
+      kept_notes_can_be_played(beats[i], score.beats[i], [note], more, kit)
+    }
+  }
+}
+
 spec fn is_dropped_essential(obstacle: Obstacle, beats: [ArrangedBeat]) -> Bool {
   1 <= obstacle.beat <= beats.size
     and obstacle.note.is_essential

@@ -27,6 +27,10 @@ data GapView is Json {
 }
 
 fn Gap.view(self, kit: Kit) -> GapView {
+  claim every name: Instrument {
+    result.suggestions.has(name) == kit.has_replaced(@instrument, name)
+  }
+
   GapView {
     instrument: @instrument,
     exercise_ids: @exercise_ids,

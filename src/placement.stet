@@ -237,6 +237,9 @@ fn choose_rest(choices: [List<Stroke>], edit chosen: List<Stroke>) -> Bool {
       }
     }
 
+    invariant dead_ends.all_distinct(each => each)
+    invariant every each in dead_ends { is_dead_end(each, chosen, choices) }
+
     if chosen.any(other => other.limb == stroke.limb or other.instrument == stroke.instrument) {
       continue
     }
@@ -245,6 +248,12 @@ fn choose_rest(choices: [List<Stroke>], edit chosen: List<Stroke>) -> Bool {
     // could take, it's the limb that's in their way, and its other surfaces needn't be tried.
     later_notes = choices.size - next - 1
     if dead_ends.has(stroke) or dead_ends.count(other => other.limb == stroke.limb) > later_notes {
+      prove every picks: List<Stroke> {
+        if not dead_ends.has(stroke) { not goes_on_with(picks, chosen, stroke, choices) }
+      } by {
+        limb_is_in_the_way(picks, chosen, stroke, dead_ends, choices)
+      }
+
       continue
     }
 
@@ -253,8 +262,63 @@ fn choose_rest(choices: [List<Stroke>], edit chosen: List<Stroke>) -> Bool {
     // allow(deep-input): each level places a note, and a beat has at most four.
     if choose_rest(choices, edit chosen) { return true }
     _ = chosen.pop()
+    prove is_dead_end(stroke, chosen, choices)
     dead_ends.push(stroke)
   }
 
   false
+}
+
+// `picks` is a way that starts with `chosen`, and then has this stroke.
+spec fn goes_on_with(
+  picks: [Stroke],
+  chosen: [Stroke],
+  stroke: Stroke,
+  choices: [List<Stroke>],
+) -> Bool {
+  chosen.size < picks.size
+    and is_way(picks, choices)
+    and picks[..chosen.size] == chosen
+    and picks[chosen.size] == stroke
+}
+
+// The stroke could be chosen next, but it leaves no room for the notes after it.
+spec fn is_dead_end(stroke: Stroke, chosen: [Stroke], choices: [List<Stroke>]) -> Bool {
+  chosen.size < choices.size
+    and choices[chosen.size].has(stroke)
+    and (every other in chosen { are_apart(stroke, other) })
+    and every picks: List<Stroke> { not goes_on_with(picks, chosen, stroke, choices) }
+}
+
+// If a way had this stroke, its later notes would leave the surface of one of the limb's dead ends
+// free. That dead end could then take the stroke's place.
+proof fn limb_is_in_the_way(
+  picks: List<Stroke>,
+  chosen: [Stroke],
+  stroke: Stroke,
+  dead_ends: [Stroke],
+  choices: [List<Stroke>],
+) {
+  require dead_ends.all_distinct(each => each)
+  require every each in dead_ends { is_dead_end(each, chosen, choices) }
+  require dead_ends.count(other => other.limb == stroke.limb) > choices.size - chosen.size - 1
+  claim not goes_on_with(picks, chosen, stroke, choices)
+
+  if goes_on_with(picks, chosen, stroke, choices) {
+    spec same_limb = dead_ends.filter(other => other.limb == stroke.limb)
+    spec taken = picks[chosen.size + 1..].map(later => later.instrument)
+    if same_limb.first_where(other => not taken.has(other.instrument)) is some(free) {
+      spec swapped: List<Stroke> = picks.with_item_at(chosen.size, free)
+      prove is_dead_end(free, chosen, choices)
+      prove every i in chosen.size + 1..picks.size {
+        taken[i - chosen.size - 1] == picks[i].instrument
+      }
+
+      prove every i in chosen.size + 1..picks.size { are_apart(picks[i], free) }
+      prove goes_on_with(swapped, chosen, free, choices)
+    } else {
+      prove same_limb.all_distinct(each => each)
+      pigeonhole(same_limb, other => other.instrument, taken)
+    }
+  }
 }

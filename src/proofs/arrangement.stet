@@ -25,6 +25,17 @@ proof fn more_rivals_are_no_easier(
   )
 }
 
+proof fn more_substitutes_keep_it_faithful(
+  arranged: ArrangedBeat,
+  beat: Beat,
+  few: [Substitute],
+  more: [Substitute],
+  kit: Kit,
+) {
+  require is_faithful(arranged, beat, few, kit), every substitute in few { more.has(substitute) }
+  claim is_faithful(arranged, beat, more, kit)
+}
+
 proof fn other_essentials_are_kept(
   arranged: ArrangedBeat,
   beat: Beat,
