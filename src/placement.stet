@@ -237,7 +237,6 @@ fn choose_rest(choices: [List<Stroke>], edit chosen: List<Stroke>) -> Bool {
       }
     }
 
-    invariant dead_ends.all_distinct(each => each)
     invariant every each in dead_ends { is_dead_end(each, chosen, choices) }
 
     if chosen.any(other => other.limb == stroke.limb or other.instrument == stroke.instrument) {
@@ -309,15 +308,8 @@ proof fn limb_is_in_the_way(
     spec taken = picks[chosen.size + 1..].map(later => later.instrument)
     if same_limb.first_where(other => not taken.has(other.instrument)) is some(free) {
       spec swapped: List<Stroke> = picks.with_item_at(chosen.size, free)
-      prove is_dead_end(free, chosen, choices)
-      prove every i in chosen.size + 1..picks.size {
-        taken[i - chosen.size - 1] == picks[i].instrument
-      }
-
-      prove every i in chosen.size + 1..picks.size { are_apart(picks[i], free) }
       prove goes_on_with(swapped, chosen, free, choices)
     } else {
-      prove same_limb.all_distinct(each => each)
       pigeonhole(same_limb, other => other.instrument, taken)
     }
   }
