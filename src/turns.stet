@@ -15,7 +15,7 @@ table Work  | places_per_studio: Int {
   find_gaps | 1
 }
 
-// The most copies of the hardest score take under 20 seconds to rewrite, and a write may have to
+// The most copies of the hardest score take under 30 seconds to rewrite, and a write may have to
 // wait for a few of those.
 const longest_wait = 2m
 pub const time_limit = longest_wait + 1m
