@@ -1,7 +1,6 @@
 // Runs generated histories on the server and on a model that stores no copies, and compares all
 // that each student can read after every step. The model calls none of the program's functions. It
 // arranges a beat by trying every way to play it.
-import arrays
 import json { Json }
 import keys
 import server/scenarios { Reply, kill, start }
@@ -28,6 +27,7 @@ type Drum = kick | snare | hi_hat | pad
 type Pick = Int where 0 <= it <= 3
 
 data Entry { from: Drum, to: Drum, limb: score.Limb? }
+type Entries = List<Entry> where it.size <= 4
 
 fn Entry.substitute(self) -> Substitute? {
   if @from != @to { may(@from.name, @to.name, @limb) } else { none }
@@ -38,7 +38,7 @@ type Action =
   | replace(Who, Drum, Drum)
   | add(Who, Drum)
   | set_kit(Who, [Drum; 3], Drum)
-  | set_list(Who, [Entry?; 4])
+  | set_list(Who, Entries)
   | add_entry(Who, Entry, Pick)
   | revise(Which, Version)
   | toggle_link(Who, Which)
@@ -238,7 +238,7 @@ fn Studio.act(edit self, action: Action) {
         pieces,
       )
     }
-    :set_list(who, entries) => @change_list(who, entries.filter_map(entry => entry?.substitute()))
+    :set_list(who, entries) => @change_list(who, entries.filter_map(entry => entry.substitute()))
     :add_entry(who, entry, pick) => {
       before = copy @students[Int(who)]
       var standing = copy before.standing
@@ -499,7 +499,6 @@ test "they also follow any history that starts with small kits and standing list
 ) {
   set_time_limit(5m)
   small_kits = Who.all.map(who => Action.set_kit(who, kits[Int(who)], :snare))
-  first_lists =
-    Who.all.map(who => Action.set_list(who, arrays.map(lists[Int(who)], entry => some(entry))))
+  first_lists = Who.all.map(who => Action.set_list(who, copy lists[Int(who)][..]))
   follow(small_kits + first_lists + actions)
 }
