@@ -1,7 +1,10 @@
 # Notes
 
 ## Open questions about the spec
-None. The owner has settled the earlier ones, and their answers are among the other rules.
+- **Does a record on an earlier arrangement count toward a best?** No. The ticket "A speed to beat"
+  doesn't mention arrangements, but showing such a record as the speed to beat would break rule 7. So
+  after a change of notes there may be no best, and a slower record may become one. The alternative
+  is to show it in a field of its own, marked as earlier.
 
 ## Rules that must always hold
 1. I'm never asked to play two notes at once with one limb, or on one surface.
@@ -13,11 +16,13 @@ None. The owner has settled the earlier ones, and their answers are among the ot
 6. Changing my kit never changes my teacher's original or another student's copy, and only my
    teacher and I can see my practice.
 7. A speed record stays with the arrangement that I played, and never passes for a record on
-   different notes.
+   different notes, whether in the list or as a best.
 8. The copy that I'm shown is made from today's original, kit and standing list, however their
    changes overlap.
 9. Adding an entry to my standing list never makes an exercise unplayable that I could play before.
 10. My standing list changes no original and no other student's copy.
+11. The best that I'm shown is a record that I set myself on that exercise, and haven't deleted.
+12. A routine's speed is never above my best on any of its exercises.
 
 ## Other rules
 - A student has one teacher, who can't be changed. The admin sees no exercises, kits or practice.
@@ -59,6 +64,14 @@ None. The owner has settled the earlier ones, and their answers are among the ot
   record becomes current again when its arrangement comes back, and a new title or priority that
   changes no stroke leaves it current.
 - Every record is kept, not just the best.
+- A copy's best is the fastest of the student's current records on that exercise, from any release.
+  So an unplayable or unlinked exercise has none, and a best comes back when its arrangement does.
+- Of equally fast records, the best is the one that was saved first, which has the lower id. That holds
+  even if two that were sent at once have their `set_at` the other way round.
+- A routine's speed is the lowest of its exercises' bests, and it has none unless each has a best. So
+  a routine that's blocked has none.
+- `is_best` says whether a record became the best when it was saved. A repeat with the same
+  `Idempotency-Key` gets the first reply, which has no `is_best` if an earlier release made it.
 - A record on an arrangement that has been rewritten gets 409, even if it was played a moment ago.
 - The ids of accounts and exercises are shared by all teachers. So people can count what others have
   added, but learn nothing more.
