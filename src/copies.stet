@@ -1,5 +1,6 @@
 // A student's copies of their teacher's exercises. Each is stored as it's arranged for their kit.
 import error
+import format
 import json { AsText, Json }
 import sql { Row }
 import server/db { Page, Tx }
@@ -8,6 +9,7 @@ import server/verbs { Verbs }
 import ./access { Original, Setup, Teacher, TheirTeacher, Viewer }
 import ./api { Paging, Quota }
 import ./arrangement { ArrangedBeat, Obstacle, Outcome }
+import ./bests { Best }
 import ./pattern { Pattern }
 import ./score { Score }
 
@@ -21,13 +23,21 @@ pub fn add_routes(edit router: http.Router<Text>) {
 // ## Reading
 
 data Summary is Json, Row { exercise_id: Int, title: Text, playable: Bool, arrangement_id: Text? }
+data SummaryView is Json { summary: format.Flat<Summary>, best: Best? }
 
-fn list_copies(viewer: Viewer, edit tx: Tx, paging: Paging) -> Page<Summary> {
+fn list_copies(viewer: Viewer, edit tx: Tx, paging: Paging) -> Page<SummaryView> {
   summaries: sql.Rows<Summary> = """
     select exercise_id, title, arrangement_id is not null as playable, arrangement_id
     from {access.copies(viewer)} join {access.linked_exercises(viewer)} on exercise.id = exercise_id
     """
-  tx.page<Summary>(summaries, "exercise_id", paging.page())
+  page = tx.page<Summary>(summaries, "exercise_id", paging.page())
+  best_on = bests.by_exercise(viewer, edit tx, page.items.map(summary => summary.exercise_id))
+  items = page.items.map(summary => SummaryView {
+    summary: format.Flat(summary),
+    best: best_on.get(summary.exercise_id),
+  })
+
+  Page { items, next: page.next }
 }
 
 data Stored is Row {
@@ -42,6 +52,7 @@ data CopyView is Json {
   title: Text,
   playable: Bool,
   arrangement_id: Text?,
+  best: Best?,
   beats: List<ArrangedBeat>? = none,
   reason: Text? = none,
   obstacles: List<Obstacle>? = none,
@@ -59,6 +70,7 @@ fn show_copy(viewer: Viewer, edit tx: Tx, exercise_id: Int) -> CopyView {
     title: stored.title,
     playable: stored.outcome.value is :playable(_),
     arrangement_id: stored.arrangement_id,
+    best: bests.on_exercise(viewer, edit tx, exercise_id),
     original: stored.score.value,
   }
 

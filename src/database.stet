@@ -238,5 +238,13 @@ pub Migrations is db.Schema {
       "student",
       "new.kit_version > old.kit_version or new.standing_list = old.standing_list",
     ),
+    // A copy's best is the first of its arrangement's entries in this.
+    db.step(
+      "index_record_by_speed",
+      """
+        create index concurrently if not exists record_by_speed
+          on speed_record (student_id, exercise_id, arrangement_id, bpm desc, id)
+        """,
+    ),
   ]
 }

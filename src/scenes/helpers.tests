@@ -177,6 +177,14 @@ pub fn Person.record(self, exercise_id: Int, arrangement_id: Str, bpm: Int) -> R
   @client.post("{@path()}/records", body.finish())
 }
 
+// The best that a copy shows, as in "120 by record 2", or else "none".
+pub fn Person.best(self, exercise_id: Int) -> Text {
+  reply = @copy_of(exercise_id)
+  expect reply.status() == 200
+  if not reply.contains(`"best"`) { return "none" }
+  "{reply.int_at("best.bpm")} by record {reply.int_at("best.record_id")}"
+}
+
 // The student's records, as in "120 current".
 pub fn Person.records(self, query: Str = "") -> List<Text> {
   reply = @client.get("{@path()}/records{query}")

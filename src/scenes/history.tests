@@ -26,6 +26,13 @@ type Drum = kick | snare | hi_hat | pad
 // Picks from a list, counting round it if it's short.
 type Pick = Int where 0 <= it <= 3
 
+// There are few speeds, so that records often tie.
+table Speed | bpm: Int {
+  slow      | 90
+  steady    | 100
+  fast      | 120
+}
+
 data Entry { from: Drum, to: Drum, limb: score.Limb? }
 type Entries = List<Entry> where it.size <= 4
 
@@ -44,8 +51,8 @@ type Action =
   | toggle_link(Who, Which)
   | add_routine(Who, [Which; 3])
   | delete_routine(Who, Pick)
-  | record(Who, Which)
-  | record_on_any_arrangement(Who, Which, Pick)
+  | record(Who, Which, Speed)
+  | record_on_any_arrangement(Who, Which, Pick, Speed)
   | delete_record(Who, Pick)
   | crash
 
@@ -129,7 +136,6 @@ data Studio {
   students: List<Student> = [],
   originals: Map<Int, Score> = Map(),
   arrangements: Map<Text, Playing> = Map(),  // Each id that the server has shown.
-  next_bpm: Int = 60,
 }
 
 fn Studio.exercise_id(self, which: Which) -> Int { @originals.keys()[Int(which)] }
@@ -141,6 +147,19 @@ fn Studio.playing(self, student: Student, id: Int) -> Playing? {
 fn Studio.arrangement_id(self, student: Student, id: Int) -> Text? {
   playing = try @playing(student, id)
   @arrangements.keys().first_where(shown => @arrangements[shown] == playing)
+}
+
+// Goes through the records in the order that they were set. Each has to beat the best so far, on
+// the notes that the student plays now.
+fn Studio.best(self, student: Student, id: Int) -> Record? {
+  playing = try @playing(student, id)
+  var best: Record? = none
+  for record in student.records {
+    if record.exercise_id != id or @arrangements[record.arrangement_id] != playing { continue }
+    if record.bpm > (best?.bpm else 0) { best = record }
+  }
+
+  best
 }
 
 // ## Taking a step on both
@@ -168,10 +187,8 @@ fn Studio.rewrite(edit self, who: Who, reply: Reply, after: Student) {
   @students[Int(who)] = after
 }
 
-fn Studio.record(edit self, who: Who, exercise_id: Int, arrangement_id: Text) {
+fn Studio.record(edit self, who: Who, exercise_id: Int, arrangement_id: Text, bpm: Int) {
   student = copy @students[Int(who)]
-  bpm = @next_bpm
-  @next_bpm += 1
   reply = student.person.record(exercise_id, arrangement_id, bpm)
   if not student.linked.has(exercise_id) {
     expect reply.status() == 404
@@ -285,12 +302,12 @@ fn Studio.act(edit self, action: Action) {
       routine = student.routines.remove(pick % student.routines.size)
       expect @teacher.client.delete("{student.person.path()}/routines/{routine.id}").status() == 204
     }
-    :record(who, which) => {
+    :record(who, which, speed) => {
       id = @exercise_id(which)
-      @record(who, id, @arrangement_id(@students[Int(who)], id) else "none")
+      @record(who, id, @arrangement_id(@students[Int(who)], id) else "none", speed.bpm)
     }
-    :record_on_any_arrangement(who, which, pick) => {
-      @record(who, @exercise_id(which), @arrangements.keys()[pick % @arrangements.size])
+    :record_on_any_arrangement(who, which, pick, speed) => {
+      @record(who, @exercise_id(which), @arrangements.keys()[pick % @arrangements.size], speed.bpm)
     }
     :delete_record(who, pick) => {
       edit student = @students[Int(who)]
@@ -308,9 +325,16 @@ fn Studio.act(edit self, action: Action) {
 
 // ## Comparing them
 
+data ShownBest is Json { record_id: Int, bpm: Int }
+
+fn Studio.shown_best(self, student: Student, id: Int) -> ShownBest? {
+  @best(student, id).map(record => ShownBest { record_id: record.id, bpm: record.bpm })
+}
+
 data ShownCopy is Json {
   playable: Bool,
   arrangement_id: Text?,
+  best: ShownBest?,
   beats: List<ArrangedBeat>?,
   reason: Text?,
   obstacles: List<Obstacle> = [],
@@ -326,6 +350,7 @@ fn Studio.compare_copy(edit self, student: Student, id: Int) {
 
   (shown, expected) = (json.decode<ShownCopy>(reply.body), Expected.of(@originals[id], student))
   expect shown.original == @originals[id] and Set.of(shown.obstacles) == expected.obstacles
+  expect shown.best == @shown_best(student, id)
   playing = expected.playing() else {
     expect not shown.playable and shown.beats is none and shown.arrangement_id is none
     expect shown.reason
@@ -345,7 +370,12 @@ fn Studio.compare_copy(edit self, student: Student, id: Int) {
   @arrangements[arrangement_id] = playing
 }
 
-data ListedCopy is Json { exercise_id: Int, playable: Bool, arrangement_id: Text? }
+data ListedCopy is Json {
+  exercise_id: Int,
+  playable: Bool,
+  arrangement_id: Text?,
+  best: ShownBest?,
+}
 
 data ListedRoutine is Json {
   id: Int,
@@ -368,6 +398,7 @@ fn Studio.compare_lists(self, student: Student) {
       exercise_id: id,
       playable: @playing(student, id) is not none,
       arrangement_id: @arrangement_id(student, id),
+      best: @shown_best(student, id),
     })
 
   expect json.decode<List<ListedRoutine>>(student.get("routines").json_at("items"))
@@ -467,8 +498,8 @@ fn Studio.open() -> Studio {
   studio.compare()
   for who in Who.all {
     studio.act(:add_routine(who, [:third, :first, :third]))
-    studio.act(:record(who, :first))
-    studio.act(:record(who, :second))
+    studio.act(:record(who, :first, :steady))
+    studio.act(:record(who, :second, :fast))
   }
 
   studio

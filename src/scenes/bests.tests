@@ -1,0 +1,89 @@
+// Which records count toward a best, as a student's kit and exercises change.
+import keys
+import server/scenarios { wait }
+import ./helpers {
+  Person, add_exercise, add_student, add_teacher, groove, link, may, set_list, with_server,
+}
+
+with scenarios
+with Keys, keys.KeyChecks = helpers.fake_keys()
+
+// A teacher, their student, and an exercise on which the student's record 1 is 120.
+fn with_best(scene: fn(Person, Person, Int)) {
+  with_server(() => {
+    tess = add_teacher("tess")
+    (sam, id) = (add_student("sam", tess), add_exercise(tess))
+    _ = link(tess, sam, id)
+    _ = sam.record(id, sam.arrangement_of(id), 120)
+    expect sam.best(id) == "120 by record 1"
+    scene(tess, sam, id)
+  })
+}
+
+test "a record on other notes is never the best, and counts again when its notes come back" {
+  with_best((_, sam, id) => {
+    _ = sam.remove_piece("ride")
+    expect sam.best(id) == "120 by record 1"
+
+    _ = sam.replace_piece("snare", "pad")
+    expect sam.best(id) == "none"
+    _ = sam.record(id, sam.arrangement_of(id), 80)
+    expect sam.best(id) == "80 by record 2"
+    _ = sam.record(id, sam.arrangement_of(id), 140)
+
+    _ = sam.remove_piece("pad")
+    expect sam.plays(id) == "loses_essential_notes" and sam.best(id) == "none"
+
+    _ = sam.add_piece("snare")
+    expect sam.best(id) == "120 by record 1"
+  })
+}
+
+test "a best follows a revision, a standing list and a new link" {
+  with_best((tess, sam, id) => {
+    _ = tess.client.put("/exercises/{id}", groove.replace("Groove", "Rock"))
+    expect sam.best(id) == "120 by record 1"
+
+    _ = tess.client.put("/exercises/{id}", groove.replace("snare", "rim"))
+    expect sam.best(id) == "none"
+    _ = set_list(tess, sam, [may("rim", "ride")])
+    expect sam.best(id) == "none"
+    _ = set_list(tess, sam, [may("rim", "snare")])
+    expect sam.best(id) == "120 by record 1"
+
+    _ = tess.client.delete("{sam.path()}/copies/{id}")
+    _ = link(tess, sam, id)
+    expect sam.best(id) == "120 by record 1"
+  })
+}
+
+test "a record on the same notes doesn't count for another exercise or another student" {
+  with_best((tess, sam, id) => {
+    (sue, twin) = (add_student("sue", tess), add_exercise(tess))
+    _ = (link(tess, sue, id), link(tess, sam, twin))
+    expect sam.best(twin) == "none" and sue.best(id) == "none"
+
+    _ = (sam.record(twin, sam.arrangement_of(id), 200), sue.record(id, sam.arrangement_of(id), 300))
+    expect [sam.best(id), sam.best(twin), sue.best(id)]
+      == ["120 by record 1", "200 by record 2", "300 by record 1"]
+  })
+}
+
+test "each page of copies shows the same bests as the copies do, with their records' times" {
+  with_best((tess, sam, id) => {
+    other = add_exercise(tess)
+    _ = link(tess, sam, other)
+    for bpm in [90, 100, 100] {
+      wait(1m)
+      _ = sam.record(other, sam.arrangement_of(other), bpm)
+    }
+
+    first = sam.client.get("{sam.path()}/copies?limit=1")
+    second = sam.client.get("{sam.path()}/copies?limit=1&after={first.text_at("next")}")
+    expect first.json_at("items.0.best") == sam.copy_of(id).json_at("best")
+    expect second.json_at("items.0.best") == sam.copy_of(other).json_at("best")
+
+    set_at = sam.client.get("{sam.path()}/records").json_at("items.2.set_at")
+    expect second.json_at("items.0.best") == `{"record_id":3,"bpm":100,"set_at":` + set_at + "}"
+  })
+}
