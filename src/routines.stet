@@ -1,5 +1,6 @@
 // Practice routines: the exercises that a teacher sets a student to play, in order. Whether one is
-// playable isn't stored. It's read from the copies, so it can't be out of date.
+// playable, and how fast, isn't stored. It's read from the copies and their bests, so it can't be
+// out of date.
 import error
 import json { Json }
 import sql { Row }
@@ -9,6 +10,7 @@ import server/row
 import server/verbs { Verbs }
 import ./access { TheirTeacher, Viewer }
 import ./api { Added, Name, Paging, Quota }
+import ./bests { Best }
 
 pub fn add_routes(edit router: http.Router<Text>) {
   router.query("GET /students/:student_id/routines", list_routines)
@@ -24,9 +26,10 @@ data RoutineView is Json {
   exercise_ids: List<Int>,
   playable: Bool,
   blocked_by: List<Int>,  // Its exercises that are unplayable, or no longer linked.
+  bpm: Int?,              // The speed at which the student can play the whole of it.
 }
 
-fn Routine.view(self, playable_ids: Set<Int>) -> RoutineView {
+fn Routine.view(self, playable_ids: Set<Int>, best_on: Map<Int, Best>) -> RoutineView {
   claim result.playable == every id in @exercise_ids { playable_ids.has(id) }
 
   // It's blocked by just those of its exercises that can't be played, and names each once.
@@ -36,6 +39,15 @@ fn Routine.view(self, playable_ids: Set<Int>) -> RoutineView {
 
   claim every id in result.blocked_by { result.blocked_by.count_of(id) == 1 }
   claim result.id == @id and result.title == @title and result.exercise_ids == @exercise_ids
+
+  // It has a speed just when each of its exercises has a best. That's one of those bests, and is
+  // never above any of them.
+  claim (result.bpm is not none)
+    == (not @exercise_ids.is_empty() and every id in @exercise_ids { best_on.has(id) })
+  claim if result.bpm is some(bpm) {
+    (any id in @exercise_ids { best_on.get(id) is some(best) and bpm == best.bpm })
+      and every id in @exercise_ids { best_on.get(id) is some(best) and bpm <= best.bpm }
+  }
 
   var blocked_by = List<Int>()
   for id in @exercise_ids {
@@ -48,7 +60,14 @@ fn Routine.view(self, playable_ids: Set<Int>) -> RoutineView {
     exercise_ids: @exercise_ids,
     playable: blocked_by.is_empty(),
     blocked_by,
+    bpm: @speed(best_on),
   }
+}
+
+fn Routine.speed(self, best_on: Map<Int, Best>) -> Int? {
+  var speeds = List<Int>()
+  for id in @exercise_ids { speeds.push((try best_on.get(id)).bpm) }
+  speeds.min()
 }
 
 fn list_routines(viewer: Viewer, edit tx: Tx, paging: Paging) -> Page<RoutineView> {
@@ -56,7 +75,8 @@ fn list_routines(viewer: Viewer, edit tx: Tx, paging: Paging) -> Page<RoutineVie
   playable_ids = Set.of(
     tx.all<Int>("select exercise_id from {access.copies(viewer)} where arrangement_id is not null")
   )
-  Page { items: page.items.map(routine => routine.view(playable_ids)), next: page.next }
+  best_on = bests.by_exercise(viewer, edit tx, playable_ids.keys())
+  Page { items: page.items.map(routine => routine.view(playable_ids, best_on)), next: page.next }
 }
 
 // An exercise may come up more than once.

@@ -165,6 +165,18 @@ pub fn add_routine(
   teacher.client.post("{student.path()}/routines", body)
 }
 
+// The speed of each of the student's routines, as in "120", or else "none".
+pub fn Person.routine_speeds(self) -> List<Text> {
+  reply = @client.get("{@path()}/routines")
+  List.filled_by(reply.int_at("items.size"), i => {
+    if reply.json_at("items.{i}").contains(`"bpm"`) {
+      reply.json_at("items.{i}.bpm")
+    } else {
+      "none"
+    }
+  })
+}
+
 pub fn Person.arrangement_of(self, exercise_id: Int) -> Text {
   @copy_of(exercise_id).text_at("arrangement_id")
 }

@@ -162,6 +162,12 @@ fn Studio.best(self, student: Student, id: Int) -> Record? {
   best
 }
 
+fn Studio.speed(self, student: Student, routine: Routine) -> Int? {
+  found = routine.exercise_ids.filter_map(id => @best(student, id))
+  if found.size < routine.exercise_ids.size { return none }
+  found.sorted_by(record => record.bpm)[0].bpm
+}
+
 // ## Taking a step on both
 
 data Impact is Json { rearranged: List<Int>, unplayable: List<Int> }
@@ -382,6 +388,7 @@ data ListedRoutine is Json {
   exercise_ids: List<Int>,
   playable: Bool,
   blocked_by: List<Int>,
+  bpm: Int?,
 }
 
 data ListedRecord is Json {
@@ -407,6 +414,7 @@ fn Studio.compare_lists(self, student: Student) {
       exercise_ids: routine.exercise_ids,
       playable: routine.exercise_ids.all(id => @playing(student, id) is not none),
       blocked_by: Set.of(routine.exercise_ids).filter(id => @playing(student, id) is none).keys(),
+      bpm: @speed(student, routine),
     })
 
   expect json.decode<List<ListedRecord>>(student.get("records").json_at("items"))
@@ -482,7 +490,7 @@ fn Studio.compare_arrangements(self) {
 
 const first_kit: Str = "kick snare hi_hat hi_hat_pedal high_tom mid_tom floor_tom ride crash"
 
-// Each student starts with all three exercises, a routine and two records.
+// Each student starts with all three exercises, two routines and two records.
 fn Studio.open() -> Studio {
   var studio = Studio { teacher: add_teacher("tess") }
   for version in [Version.groove, :relaxed, :feet] {
@@ -498,6 +506,7 @@ fn Studio.open() -> Studio {
   studio.compare()
   for who in Who.all {
     studio.act(:add_routine(who, [:third, :first, :third]))
+    studio.act(:add_routine(who, [:second, :first, :second]))
     studio.act(:record(who, :first, :steady))
     studio.act(:record(who, :second, :fast))
   }

@@ -39,6 +39,31 @@ test "both see that a routine is playable only while all of its exercises are" {
   })
 }
 
+test "a routine has its lowest best as its speed, but only while each of its exercises has one" {
+  with_server(() => {
+    tess = add_teacher("tess")
+    sam = add_student("sam", tess)
+    (on_snare, on_ride) = (add_exercise(tess), add_exercise(tess, groove.replace("snare", "ride")))
+    for id in [on_snare, on_ride] { _ = link(tess, sam, id) }
+    _ = (add_routine(tess, sam, [on_snare, on_ride, on_snare]), add_routine(tess, sam, [on_snare]))
+    _ = sam.record(on_snare, sam.arrangement_of(on_snare), 120)
+    expect sam.routine_speeds() == ["none", "120"]
+    _ = sam.record(on_ride, sam.arrangement_of(on_ride), 100)
+    expect sam.routine_speeds() == ["100", "120"]
+
+    // The first is blocked, and then playable on notes that have no record.
+    _ = sam.remove_piece("ride")
+    expect sam.routine_speeds() == ["none", "120"]
+    _ = sam.add_piece("pad")
+    expect states(sam, sam) == ["true []", "true []"] and sam.routine_speeds() == ["none", "120"]
+    _ = sam.record(on_ride, sam.arrangement_of(on_ride), 150)
+    expect sam.routine_speeds() == ["120", "120"]
+
+    _ = tess.client.delete("{sam.path()}/copies/{on_snare}")
+    expect sam.routine_speeds() == ["none", "none"]
+  })
+}
+
 test "only the teacher sets or deletes a routine, and only of linked exercises" {
   with_server(() => {
     tess = add_teacher("tess")
