@@ -8,8 +8,9 @@ import server/http { Created }
 import server/row
 import server/verbs { Verbs }
 import ./access { TheStudent, Viewer }
-import ./api { Added, Paging, Quota }
+import ./api { Paging, Quota }
 import ./arrangement { Outcome }
+import ./bests
 import ./pattern { Pattern }
 
 pub fn add_routes(edit router: http.Router<Text>) {
@@ -49,7 +50,9 @@ type Bpm = Int where 1 <= it <= 5_000
 // The student says which arrangement they played, in case the copy was rewritten in the meantime.
 data NewRecord is Json { exercise_id: Int, arrangement_id: Text, bpm: Bpm }
 
-fn add_record(student: TheStudent, edit tx: Tx, new: NewRecord) -> Created<Added> {
+data AddedRecord is Json { id: Int, is_best: Bool }
+
+fn add_record(student: TheStudent, edit tx: Tx, new: NewRecord) -> Created<AddedRecord> {
   viewer = student.viewer
   outcome = error.found(
     tx.one<AsText<Outcome>>(
@@ -79,7 +82,8 @@ fn add_record(student: TheStudent, edit tx: Tx, new: NewRecord) -> Created<Added
       (id, exercise_id, arrangement_id, bpm)
     values ({id}, {new.exercise_id}, {new.arrangement_id}, {new.bpm})
     """)
-  Created(Added { id })
+  best = bests.on_exercise(viewer, edit tx, new.exercise_id)
+  Created(AddedRecord { id, is_best: best?.record_id == id })
 }
 
 // An arrangement is kept for as long as it has a record.

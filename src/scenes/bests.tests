@@ -1,6 +1,7 @@
 // Which records count toward a best, as a student's kit and exercises change.
 import keys
-import server/scenarios { wait }
+import tasks
+import server/scenarios { set_peer, wait }
 import ./helpers {
   Person, add_exercise, add_student, add_teacher, groove, link, may, set_list, with_server,
 }
@@ -27,7 +28,7 @@ test "a record on other notes is never the best, and counts again when its notes
 
     _ = sam.replace_piece("snare", "pad")
     expect sam.best(id) == "none"
-    _ = sam.record(id, sam.arrangement_of(id), 80)
+    expect sam.record(id, sam.arrangement_of(id), 80).json_at("is_best") == "true"
     expect sam.best(id) == "80 by record 2"
     _ = sam.record(id, sam.arrangement_of(id), 140)
 
@@ -36,6 +37,7 @@ test "a record on other notes is never the best, and counts again when its notes
 
     _ = sam.add_piece("snare")
     expect sam.best(id) == "120 by record 1"
+    expect sam.record(id, sam.arrangement_of(id), 130).json_at("is_best") == "true"
   })
 }
 
@@ -85,5 +87,28 @@ test "each page of copies shows the same bests as the copies do, with their reco
 
     set_at = sam.client.get("{sam.path()}/records").json_at("items.2.set_at")
     expect second.json_at("items.0.best") == `{"record_id":3,"bpm":100,"set_at":` + set_at + "}"
+  })
+}
+
+test "a repeat gets the first reply, even if its record has since been beaten" {
+  with_best((_, sam, id) => {
+    played = sam.arrangement_of(id)
+    retrying = Person { id: sam.id, client: sam.client.with_header("idempotency-key", "k") }
+    expect retrying.record(id, played, 130).body == `{"id":2,"is_best":true}`
+    _ = sam.record(id, played, 140)
+    expect retrying.record(id, played, 130).body == `{"id":2,"is_best":true}`
+    expect sam.best(id) == "140 by record 3"
+  })
+}
+
+test "of two equal records that are sent to two servers at once, just one becomes the best" {
+  with_best((_, sam, id) => {
+    played = sam.arrangement_of(id)
+    helpers.start_second_server()
+    senders = [sam, sam.at_second_server()]
+    set_peer("sql", :slow(100ms))  // So the two go step by step together.
+    replies = tasks.map_index(2, i => senders[i].record(id, played, 130).body)
+    expect replies.sorted() == [`{"id":2,"is_best":true}`, `{"id":3,"is_best":false}`]
+    expect sam.best(id) == "130 by record 2"
   })
 }

@@ -209,6 +209,8 @@ fn Studio.record(edit self, who: Who, exercise_id: Int, arrangement_id: Text, bp
       bpm,
       arrangement_id,
     })
+
+    expect reply.json_at("is_best") == "{bpm > (@best(student, exercise_id)?.bpm else 0)}"
   }
 }
 
@@ -541,4 +543,16 @@ test "they also follow any history that starts with small kits and standing list
   small_kits = Who.all.map(who => Action.set_kit(who, kits[Int(who)], :snare))
   first_lists = Who.all.map(who => Action.set_list(who, copy lists[Int(who)][..]))
   follow(small_kits + first_lists + actions)
+}
+
+// Few of the steps above are records, so these histories set several on one exercise, and then go
+// on to set more after each step.
+test "bests follow any history in which a student keeps setting records" (
+  speeds: [Speed; 3],
+  steps: [(Action, Speed); 4],
+) {
+  set_time_limit(5m)
+  var actions = speeds.map(speed => Action.record(:sam, :first, speed))
+  for (action, speed) in steps { actions.extend([action, :record(:sam, :first, speed)]) }
+  follow(actions)
 }

@@ -73,8 +73,9 @@ fn Lesson.view(self) -> List<Text> {
     if @student.copy_of(id).status() == 404 { "unlinked" } else { @student.plays(id) }
   })
 
+  best = if copies[0] == "unlinked" { "none" } else { @student.best(@linked) }
   routines = @student.client.get("{@student.path()}/routines").int_at("items.size")
-  bodies + copies + @student.records() + ["{routines} routines"]
+  bodies + copies + @student.records() + [best, "{routines} routines"] + @student.routine_speeds()
 }
 
 test "two writes at once do what they would one after the other" {
