@@ -1,4 +1,4 @@
-// Starts the server on a database that the first release has filled.
+// Starts the server on a database that an earlier release has filled.
 import keys
 import sql
 import server/db { Schema }
@@ -53,5 +53,38 @@ test "an upgrade keeps a student's practice, and they carry on with it" {
 
     _ = sam.remove_piece("kick")
     expect set_list(tess, sam, [may("kick", "snare")]).body == `{"rearranged":[2],"unplayable":[]}`
+  })
+}
+
+const steps_before_bests = 23
+
+// Student 3 has a copy of each exercise, two routines, and records of 95 and 80 on the first.
+const rows_before_bests: Sql = `
+  insert into account (name, role) values ('tess', 'teacher'), ('sam', 'student');
+  insert into student values (3, 2, '{"pieces":[{"instrument":"kick"},{"instrument":"snare"}]}');
+  insert into exercise (teacher_id, title, score) values
+    (2, 'A', '{"beats":[[{"limb":"right_hand","instrument":"snare"}]]}'),
+    (2, 'B', '{"beats":[[{"limb":"right_foot","instrument":"kick"}]]}');
+  insert into exercise_copy
+    select 3, id,
+      format('{"playable":[{"notes":[{"written":%1$s,"played":%1$s}],"dropped":[]}]}',
+        score #> '{beats,0,0}')::jsonb,
+      arrangement_id_of(score -> 'beats', '$[*]')
+    from exercise;
+  insert into routine (student_id, id, title, exercise_ids)
+    values (3, 1, 'Daily', '{1,2}'), (3, 2, 'Warm-up', '{1,1}');
+  insert into recorded_arrangement
+    select 3, arrangement_id_of(score -> 'beats', '$[*]'), score from exercise where id = 1;
+  insert into speed_record (student_id, id, exercise_id, arrangement_id, bpm)
+    select 3, number, 1, id, bpm from recorded_arrangement, (values (1, 95), (2, 80)) old (number, bpm);
+  insert into id_counter values (3, 'routines', 2), (3, 'records', 2)
+  `
+
+test "records from before an upgrade count toward a best" {
+  steps = database.Migrations.steps[..steps_before_bests]
+  test_db.run(main.main, steps, inserts: [rows_before_bests], () => {
+    sam = signed_in("sam", 3)
+    expect sam.best(1) == "95 by record 1" and sam.routine_speeds() == ["none", "95"]
+    expect sam.record(1, sam.arrangement_of(1), 90).body == `{"id":3,"is_best":false}`
   })
 }
