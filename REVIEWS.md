@@ -12,7 +12,8 @@ All of it was on the built server, over HTTP.
   practice or to one exercise.
 - **Repeats and overlaps.** 16 callers sent 83,000 requests about one studio to two servers. None got
   500, no copy showed another arrangement's best, and the final copies were up to date. An
-  `Idempotency-Key` that was sent to both at once was done once. A write that waited two minutes got 429.
+  `Idempotency-Key` that was sent to both at once was done once. A write that waited two minutes
+  got 429.
 - **Restarts.** A server that was killed during a rewrite saved none of it, and the retry was saved.
   An upgrade from the first release, by way of the last one, kept its records and found their best.
 - **The largest input.** With 200 copies, 1,000 routines and 10,000 records, a page took about 10 ms.
@@ -37,7 +38,7 @@ README.md or NOTES.md names each of these. Each was seen, and could hurt a user.
    The copy has no best, and a record of 60 gets `is_best` true. This is NOTES.md's open question.
 4. **An ended token's waiting writes may or may not be done.** Sam sends a slow kit change, and then a
    record and another kit change, which wait. The admin issues a new token. The record is saved, as
-   NOTES.md says, so a stolen token can still write. The kit change was saved after a wait of 3
+   NOTES.md says, so a stolen token can still write. The kit change was saved after a wait of 2
    seconds. But after 4.5 or more it got 503, "the request timed out before it started", and nothing
    was done. That's the safer answer, but it isn't what NOTES.md says, and the reason is misleading.
 5. **A student can be told to play the snare with a foot.** It happens if the teacher lets the kick go
