@@ -1,6 +1,9 @@
+import json
 import keys
 import server/scenarios
-import ./helpers { add_exercise, add_student, add_teacher, admin, link, with_server }
+import /src/kit { Kit, Piece }
+import /src/score { Instrument }
+import ./helpers { Person, add_exercise, add_student, add_teacher, admin, link, with_server }
 
 with scenarios
 with Keys, keys.KeyChecks = helpers.fake_keys()
@@ -85,5 +88,66 @@ test "a body that's too large is refused" {
     expect sam.client.put("{sam.path()}/kit", `{"pieces":[]}` + padding).status() == 413
     expect tess.client.post("{sam.path()}/routines", "\{}" + padding).status() == 413
     expect tess.client.post("/exercises", helpers.groove + padding).status() == 201
+  })
+}
+
+fn Person.set_kit(self, pieces: List<Piece>) {
+  expect @client.put("{@path()}/kit", json.encode(Kit { pieces })).status() == 200
+}
+
+fn Person.pieces(self) -> List<Piece> { json.decode<Kit>(@client.get("{@path()}/kit").body).pieces }
+
+test "one pad replaces a second drum, and takes its notes" {
+  with_server(() => {
+    tess = add_teacher("tess")
+    sam = add_student("sam", tess)
+    id = add_exercise(tess, `
+      {"title":"Time","score":{"beats":[[{"limb":"right_hand","instrument":"hi_hat"}]],
+      "substitutes":[{"from":"hi_hat","to":"crash"},{"from":"hi_hat","to":"pad"}]}}
+      `)
+    _ = (link(tess, sam, id), sam.replace_piece("snare", "pad"))
+
+    reply = sam.replace_piece("hi_hat", "pad")
+    expect reply.status() == 200 and reply.body == `{"rearranged":[1],"unplayable":[]}`
+    pieces = sam.pieces()
+    expect pieces.size == 8 and not pieces.any(piece => piece.instrument == "hi_hat")
+    expect pieces[1] == Piece { instrument: "pad", replaces: ["snare", "hi_hat"] }
+    expect sam.plays(id) == "pad"
+  })
+}
+
+test "a pad that replaces another stands in for what either did" {
+  with_server(() => {
+    sam = add_student("sam", add_teacher("tess"))
+    sam.set_kit([
+      Piece { instrument: "pad", replaces: ["snare", "ride"] },
+      Piece { instrument: "pad_2", replaces: ["hi_hat", "snare", "pad"] },
+    ])
+    expect sam.replace_piece("pad_2", "pad").status() == 200
+    expect sam.pieces()
+      == [Piece { instrument: "pad", replaces: ["snare", "ride", "hi_hat", "pad_2"] }]
+
+    for reply in [sam.replace_piece("pad", "pad"), sam.add_piece("pad")] {
+      expect reply.status() == 409 and reply.text_at("code") == "already_in_kit"
+    }
+
+    expect sam.replace_piece("pad_2", "pad").status() == 404
+  })
+}
+
+fn numbered(last: Int) -> List<Instrument> { List.filled_by(last, n => "i{n + 1}") }
+
+test "a pad that's in the kit can stand in for 32 drums, and no more" {
+  with_server(() => {
+    (sam, crash) = (add_student("sam", add_teacher("tess")), Piece { instrument: "crash" })
+    worn_out = Piece { instrument: "pad", replaces: numbered(32) }
+    sam.set_kit([crash, worn_out])
+    reply = sam.replace_piece("crash", "pad")
+    expect reply.status() == 409 and reply.text_at("code") == "replaced_too_often"
+    expect sam.pieces() == [crash, worn_out]
+
+    sam.set_kit([crash, Piece { instrument: "pad", replaces: numbered(31) }])
+    expect sam.replace_piece("crash", "pad").status() == 200
+    expect sam.pieces() == [Piece { instrument: "pad", replaces: numbered(31) + ["crash"] }]
   })
 }
