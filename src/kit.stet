@@ -42,6 +42,14 @@ pub fn Kit.has_replaced(self, instrument: Instrument, replacement: Str) -> Bool 
   @pieces.any(piece => piece.instrument == replacement and piece.replaces.has(instrument))
 }
 
+spec fn Kit.replaced_by(self, instrument: Str) -> List<Instrument> {
+  if @pieces.find_where(piece => piece.instrument == instrument) is some(at) {
+    @pieces[at].replaces
+  } else {
+    []
+  }
+}
+
 pub fn Kit.adding(self, instrument: Instrument) -> Kit {
   claim succeeds == (not @has(instrument) and @pieces.size < max_pieces)
   claim if succeeds {
@@ -71,11 +79,29 @@ pub fn Kit.replacing(self, instrument: Str, replacement: Instrument) -> Kit {
     }
   }
 
-  // It's only refused for a reason.
+  // The piece stands in for the drum, for every other instrument that either stood in for, and for
+  // no more. What the rest of the kit stands in for doesn't change.
+  claim if succeeds {
+    every name: Instrument {
+      name == replacement
+        or result.has_replaced(name, replacement)
+          == (name == instrument
+            or @has_replaced(name, instrument)
+            or @has_replaced(name, replacement))
+    }
+  }
+
+  claim if succeeds {
+    every piece in @pieces {
+      piece.instrument == instrument or piece.instrument == replacement or result.pieces.has(piece)
+    }
+  }
+
+  // It's only refused for a reason, and having the piece already isn't one.
   claim if fails {
     not @has(instrument)
-      or @has(replacement)
-      or @pieces.any(piece => piece.instrument == instrument and piece.replaces.size == max_pieces)
+      or instrument == replacement
+      or @replaced_by(instrument).size + @replaced_by(replacement).size >= max_pieces
   }
 
   at = @pieces.find_where(piece => piece.instrument == instrument) else fail Refusal.no_such_piece

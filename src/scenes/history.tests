@@ -129,6 +129,20 @@ data Student {
 
 fn Student.has(self, drum: Drum) -> Bool { @pieces.any(piece => piece.instrument == drum.name) }
 
+// A piece that's in the kit keeps its place and its list. A new one takes the drum's place.
+fn Student.pieces_after_replacing(self, drum: Drum, new: Drum) -> List<Piece> {
+  place = if @has(new) { new.name } else { drum.name }
+  kept = @pieces.filter(piece => piece.instrument == new.name).flat_map(piece => piece.replaces)
+  gained = @pieces
+    .filter(piece => piece.instrument == drum.name)
+    .flat_map(piece => piece.replaces + [piece.instrument])
+    .filter(name => name != new.name)
+  replacement = Piece { instrument: new.name, replaces: Set.of(kept + gained).keys() }
+  @pieces
+    .map(piece => if piece.instrument == place { replacement } else { piece })
+    .filter(piece => piece.instrument != drum.name)
+}
+
 fn Student.get(self, part: Str) -> Reply { @person.client.get("{@person.path()}/{part}") }
 
 data Studio {
@@ -230,15 +244,10 @@ fn Studio.act(edit self, action: Action) {
       reply = student.person.replace_piece(drum.name, new.name)
       if not student.has(drum) {
         expect reply.status() == 404
-      } else if student.has(new) {
+      } else if drum == new {
         expect reply.status() == 409
       } else {
-        @change_kit(who, reply, student.pieces.map(piece => {
-          if piece.instrument != drum.name { return piece }
-          var replaces = Set.of(piece.replaces)
-          replaces.add(drum.name)
-          Piece { instrument: new.name, replaces: replaces.filter(name => name != new.name).keys() }
-        }))
+        @change_kit(who, reply, student.pieces_after_replacing(drum, new))
       }
     }
     :add(who, drum) => {
