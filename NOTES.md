@@ -23,6 +23,8 @@
 10. My standing list changes no original and no other student's copy.
 11. The best that I'm shown is a record that I set myself on that exercise, and haven't deleted.
 12. A routine's speed is never above my best on any of its exercises.
+13. A piece that replaces a drum stands in for that drum, and for every other instrument that either
+    stood in for.
 
 ## Other rules
 - A student has one teacher, who can't be changed. The admin sees no exercises, kits or practice.
@@ -53,9 +55,9 @@
 - An instrument is a gap in a linked exercise if a note is written for it, the kit lacks it, and
   neither list gives it a substitute that's in the kit. An exercise that has it in
   `own_substitutes_only` doesn't count, and nor does a note that's merely lost in a collision.
-- A replacement also stands in for whatever the old piece stood in for.
-- Replacing a drum with a piece that's already in the kit gets 409. To have one pad stand in for two
-  drums, the student removes the second, or sends the whole kit.
+- Replacing a drum with a piece that's already in the kit removes the drum. The piece keeps its place
+  and its `replaces`, and adds what the drum stood in for and then the drum, skipping its own name and
+  any that it has. Replacing a piece with itself, or adding one that's there, gets 409.
 - A copy is always made from the original, so dropped notes come back when the kit has room again.
 - An upgrade rearranges no stored copy, since that could make a record earlier when nobody has changed
   anything. So a copy from an earlier release may have a note that was moved needlessly, until its

@@ -71,7 +71,8 @@ pub fn Kit.removing(self, instrument: Str) -> Kit {
   Kit { pieces: @pieces.filter(piece => piece.instrument != instrument) }
 }
 
-// The new piece also stands in for whatever the old one did.
+// The replacement also stands in for whatever the old piece did. If it's already in the kit it
+// keeps its own place, and otherwise it takes the old piece's.
 pub fn Kit.replacing(self, instrument: Str, replacement: Instrument) -> Kit {
   claim if succeeds {
     every name: Text {
@@ -105,13 +106,29 @@ pub fn Kit.replacing(self, instrument: Str, replacement: Instrument) -> Kit {
   }
 
   at = @pieces.find_where(piece => piece.instrument == instrument) else fail Refusal.no_such_piece
-  if @has(replacement) { fail Refusal.already_in_kit }
+  if instrument == replacement { fail Refusal.already_in_kit }
 
-  var replaces = @pieces[at].replaces.filter(earlier => earlier != replacement)
-  replaces.push_unique(@pieces[at].instrument)
+  var gained = @pieces[at].replaces.filter(earlier => earlier != replacement)
+  gained.push_unique(@pieces[at].instrument)
+
+  kept_at = @pieces.find_where(piece => piece.instrument == replacement)
+    else return @with_piece(at, replacement, gained)
+  @with_piece(kept_at, replacement, joined(@pieces[kept_at].replaces, gained)).removing(instrument)
+}
+
+fn joined(first: [Instrument], more: [Instrument]) -> List<Instrument> {
+  claim every name: Instrument { result.has(name) == (first.has(name) or more.has(name)) }
+  claim result.size <= first.size + more.size
+
+  var names: List<Instrument> = first
+  for name in more { names.push_unique(name) }
+  names
+}
+
+fn Kit.with_piece(self, at: Int, instrument: Instrument, replaces: List<Instrument>) -> Kit {
   if replaces.size > max_pieces { fail Refusal.replaced_too_often }
 
   var pieces: List<Piece> = @pieces
-  pieces[at] = Piece { instrument: replacement, replaces }
+  pieces[at] = Piece { instrument, replaces }
   Kit { pieces }
 }

@@ -14,10 +14,11 @@ test "a replacement stands in for each piece that came before it" {
   expect kit.replacing("mesh_pad", "snare").pieces[0].replaces == ["pad", "mesh_pad"]
 }
 
-test "a replacement takes the place of a piece in the kit, and is new to it" {
+test "a replacement is for another piece that's in the kit" {
   kit = Kit.of(["snare", "kick"])
   expect kit.replacing("ride", "pad") fails Refusal.no_such_piece
-  expect kit.replacing("snare", "kick") fails Refusal.already_in_kit
+  expect kit.replacing("snare", "kick").pieces
+    == [Piece { instrument: "kick", replaces: ["snare"] }]
   expect kit.replacing("snare", "snare") fails Refusal.already_in_kit
 }
 
@@ -30,6 +31,18 @@ test "a kit has at most 32 pieces, and a piece replaces at most 32" {
 
   expect wide.adding("snare") fails Refusal.kit_full
   expect worn.replacing("pad_32", "snare") fails Refusal.replaced_too_often
+}
+
+test "what two pieces both stand in for only counts once toward the limit" {
+  shared_names: List<Instrument> = List.filled_by(31, n => "drum_{n}")
+  kit = Kit {
+    pieces: [
+      Piece { instrument: "ride", replaces: shared_names.reversed() + ["pad"] },
+      Piece { instrument: "pad", replaces: shared_names + ["ride"] },
+    ],
+  }
+
+  expect kit.replacing("ride", "pad").pieces == [kit.pieces[1]]
 }
 
 test "a kit that names a piece twice is refused" {
