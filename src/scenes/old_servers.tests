@@ -10,16 +10,18 @@ import ./helpers {
 with scenarios
 with Keys, keys.KeyChecks = helpers.fake_keys()
 
-const snare_study: Str = `
-  {"title":"Study","score":{"beats":[[{"limb":"left_hand","instrument":"snare","essential":true}]]}}
+// These are written as they're stored.
+const pad_alone: Str = `{"pieces":[{"instrument":"pad","replaces":[]}]}`
+const pad_and_cowbell = pad_alone.replace("]}]", `]},{"instrument":"cowbell","replaces":[]}]`)
+const first_score: Str = `
+  {"beats":[[{"limb":"left_hand","instrument":"snare","priority":0,"essential":true}]],
+  "substitutes":[],"own_substitutes_only":[]}
   `
+const revised_score = first_score.replace("left_hand", "right_hand")
 
-const pad_and_cowbell: Str = `{"pieces":[{"instrument":"pad"},{"instrument":"cowbell"}]}`
+fn draft(score: Str) -> Text { "\{\"title\":\"Study\",\"score\":{score}}" }
 
-const revised_score: Str =
-  `{"beats":[[{"limb":"right_hand","instrument":"snare","essential":true}]]}`
-
-// What either score comes to without the list.
+// What the score comes to without the list.
 const lost: Str = `
   {"loses_essential_notes":[
     {"beat":1,"note":{"limb":"left_hand","instrument":"snare","essential":true}}]}
@@ -31,9 +33,9 @@ fn with_standing_list(scene: fn(Person, Person)) {
   with_server(() => {
     tess = add_teacher("tess")
     sam = add_student("sam", tess)
-    _ = sam.client.put("{sam.path()}/kit", `{"pieces":[{"instrument":"pad"}]}`)
-    _ = (add_exercise(tess, snare_study), add_exercise(tess, snare_study), link(tess, sam, 1))
-    _ = set_list(tess, sam, [may("snare", "pad")])
+    _ = sam.client.put("{sam.path()}/kit", pad_alone)
+    for _ in 1..=2 { _ = add_exercise(tess, draft(first_score)) }
+    _ = (link(tess, sam, 1), set_list(tess, sam, [may("snare", "pad")]))
     expect sam.plays(1) == "pad"
     scenarios.allow_wrong_statements()
     scene(tess, sam)
@@ -46,36 +48,62 @@ fn view(tess: Person, sam: Person) -> List<Text> {
   )
 }
 
+// The first release had no versions. Those that followed it kept them, but had no standing lists.
+type Release = first | with_versions
+
+// Every way in which they saved a copy. A kit or a score may be sent again just as it was.
+type Write = change_kit | resend_kit | revise | resend_score | link
+
+fn Release.statement(self, write: Write) -> sql.Statement {
+  kit = if write is :change_kit { pad_and_cowbell } else { pad_alone }
+  score = if write is :revise { revised_score } else { first_score }
+  match (self, write) {
+    (:first, :change_kit | :resend_kit) => """
+      with changed as (update student set kit = {kit}::text::jsonb)
+      update exercise_copy set outcome = {lost}::text::jsonb, arrangement_id = null
+      """
+    (:first, :revise | :resend_score) => """
+      with revised as (update exercise set score = {score}::text::jsonb where id = 1)
+      update exercise_copy set outcome = {lost}::text::jsonb, arrangement_id = null
+      """
+    (:first, :link) => """
+      insert into exercise_copy (student_id, exercise_id, outcome, arrangement_id)
+      values (3, 2, {lost}::text::jsonb, null)
+      """
+    (:with_versions, :change_kit | :resend_kit) => """
+      with changed as (update student set kit = {kit}::text::jsonb, kit_version = kit_version + 1)
+      update exercise_copy
+      set outcome = {lost}::text::jsonb, arrangement_id = null, kit_version = 3, score_version = 0
+      """
+    (:with_versions, :revise | :resend_score) => """
+      with revised as (
+        update exercise set score = {score}::text::jsonb, score_version = score_version + 1
+        where id = 1)
+      update exercise_copy
+      set outcome = {lost}::text::jsonb, arrangement_id = null, kit_version = 2, score_version = 1
+      """
+    (:with_versions, :link) => """
+      insert into exercise_copy
+        (student_id, exercise_id, outcome, arrangement_id, kit_version, score_version)
+      values (3, 2, {lost}::text::jsonb, null, 2, 0)
+      """
+  }
+}
+
 fn is_refused(statement: sql.Statement) -> Bool {
   execute(statement) catch _ { return true }
   false
 }
 
-test "a server from before standing lists can't change a kit, revise or link, and this one can" {
+test "no server from before standing lists can save a copy without one, and this one carries on" {
+  (release, write) = (each(Release.all), each(Write.all))
   with_standing_list((tess, sam) => {
     before = view(tess, sam)
-    expect is_refused("""
-      with changed as (
-        update student set kit = {pad_and_cowbell}::text::jsonb, kit_version = kit_version + 1)
-      update exercise_copy
-      set outcome = {lost}::text::jsonb, arrangement_id = null, kit_version = 3, score_version = 0
-      """)
-    expect is_refused("""
-      with revised as (
-        update exercise set score = {revised_score}::text::jsonb, score_version = score_version + 1
-        where id = 1)
-      update exercise_copy
-      set outcome = {lost}::text::jsonb, arrangement_id = null, kit_version = 2, score_version = 1
-      """)
-    expect is_refused("""
-      insert into exercise_copy
-        (student_id, exercise_id, outcome, arrangement_id, kit_version, score_version)
-      values (3, 2, {lost}::text::jsonb, null, 2, 0)
-      """)
+    expect is_refused(release.statement(write))
     expect view(tess, sam) == before
 
     expect sam.add_piece("cowbell").status() == 200
-    expect tess.client.put("/exercises/1", snare_study.replace("left", "right")).status() == 204
+    expect tess.client.put("/exercises/1", draft(revised_score)).status() == 204
     expect link(tess, sam, 2).status() == 204
     expect sam.plays(1) == "pad" and sam.plays(2) == "pad"
   })
