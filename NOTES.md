@@ -18,7 +18,7 @@
 7. A speed record stays with the arrangement that I played, and never passes for a record on
    different notes, whether in the list or as a best.
 8. The copy that I'm shown is made from today's original, kit and standing list, however their
-   changes overlap.
+   changes overlap, and whichever server takes a write.
 9. Adding an entry to my standing list never makes an exercise unplayable that I could play before.
 10. My standing list changes no original and no other student's copy.
 11. The best that I'm shown is a record that I set myself on that exercise, and haven't deleted.

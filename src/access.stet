@@ -258,7 +258,8 @@ fn student_of(viewer: Viewer) -> sql.Writable<Students, sql.Everyone> {
 }
 
 // A student's kit and standing list as they were read. The two share a version, which is the column
-// kit_version. Only this module makes one, so its version belongs to its contents.
+// kit_version, and in a copy setup_version. Only this module makes one, so its version belongs to
+// its contents.
 pub check Setup {
   pub readonly viewer: Viewer,
   pub readonly kit: Kit,

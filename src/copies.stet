@@ -102,7 +102,7 @@ fn Arranged.insert(self, edit tx: Tx) {
   viewer = @setup.viewer
   tx.execute("""
     insert into {access.copies_to_write(viewer).under_parent(viewer.student_id)}
-      (exercise_id, outcome, arrangement_id, kit_version, score_version)
+      (exercise_id, outcome, arrangement_id, setup_version, score_version)
     values ({@original.id}, {AsText(@outcome)}, {@arrangement_id},
       {@setup.version}, {@original.version})
     """)
@@ -112,7 +112,7 @@ fn Arranged.update(self, edit tx: Tx) {
   tx.must_change("""
     update {access.copies_to_write(@setup.viewer)}
     set outcome = {AsText(@outcome)}, arrangement_id = {@arrangement_id},
-      kit_version = {@setup.version}, score_version = {@original.version}
+      setup_version = {@setup.version}, score_version = {@original.version}
     where exercise_id = {@original.id}
     """)
 }

@@ -246,5 +246,23 @@ pub Migrations is db.Schema {
           on speed_record (student_id, exercise_id, arrangement_id, bpm desc, id)
         """,
     ),
+    // A server from before standing lists may still be running, and would make copies without them.
+    // Its writes to copies name the old column, and so fail. The first release's name no version,
+    // so they fail for want of a default, or by the next rule.
+    db.step(
+      "rename_copy_kit_version",
+      """
+        alter table exercise_copy alter column kit_version drop default;
+        alter table exercise_copy rename column kit_version to setup_version
+        """,
+    ).block_rollback(),
+    db_rules.on_update(
+      "changed_copy_has_new_version",
+      "exercise_copy",
+      """
+        new.setup_version > old.setup_version or new.score_version > old.score_version
+          or new.outcome = old.outcome
+        """,
+    ),
   ]
 }

@@ -54,7 +54,7 @@ test "exercises, routines and records are accepted up to their quotas, and then 
 const more_students_and_copies: Sql = `
   insert into account (name, role) select 'old', 'student' from generate_series(1, 198);
   insert into student select id, 2, '{"pieces":[]}' from account where name = 'old';
-  insert into exercise_copy select 3, n, '"loses_every_note"' from generate_series(101, 298) n
+  insert into exercise_copy select 3, n, '"loses_every_note"', null, 0 from generate_series(101, 298) n
   `
 
 test "of two requests at once for a quota's last place, just one gets it" {

@@ -94,8 +94,19 @@ test "a standing list can't change unless each of the student's copies is rewrit
 test "a copy can't be made from an earlier kit or an earlier original" {
   with_copies((tess, sam) => {
     _ = (sam.remove_piece("kick"), tess.client.put("/exercises/1", helpers.groove))
-    expect is_refused_by("copy_is_for_current_kit", "update exercise_copy set kit_version = 0")
+    expect is_refused_by("copy_is_for_current_kit", "update exercise_copy set setup_version = 0")
     expect is_refused_by("copy_is_of_current_score", "update exercise_copy set score_version = 0")
+  })
+}
+
+test "a copy's notes can't change unless it names a newer kit, list or original" {
+  with_copies((_, _) => {
+    expect is_refused_by(
+      "changed_copy_has_new_version",
+      """
+        update exercise_copy set outcome = to_jsonb('loses_every_note'::text), arrangement_id = null
+        """,
+    )
   })
 }
 
