@@ -82,6 +82,18 @@ pub fn add_student(name: Str, teacher: Person) -> Person {
   signed_in(name, new_student_id(name, teacher))
 }
 
+// The start of a request, for a test that sends its body a part at a time.
+pub fn Person.head(self, method: Str, path: Str, framing: Str) -> Text {
+  headers = @client.headers.map(((name, value)) => "{name}: {value}\r\n").join("")
+  "{method} {path} HTTP/1.1\r\nhost: localhost\r\n{headers}{framing}\r\n\r\n"
+}
+
+// Sends more of a request, and returns the status of a reply that comes within a second.
+pub fn send_part(connection: Str, part: Str) -> Int? {
+  reply = scenarios.write_bytes(connection, part.bytes, 1s)
+  if reply.end is :status(status) { status } else { none }
+}
+
 // Where a student's kit, copies, routines and records are.
 pub fn Person.path(self) -> Text { "/students/{@id}" }
 
