@@ -91,7 +91,8 @@ pub fn Person.head(self, method: Str, path: Str, framing: Str) -> Text {
 // Sends more of a request, and returns the status of a reply that comes within a second.
 pub fn send_part(connection: Str, part: Str) -> Int? {
   reply = scenarios.write_bytes(connection, part.bytes, 1s)
-  if reply.end is :status(status) { status } else { none }
+  if reply.end is :status(status) { return status }
+  (try reply.body.words().get(1)).to_int()
 }
 
 // Where a student's kit, copies, routines and records are.

@@ -2,7 +2,7 @@
 import keys
 import server/scenarios
 import ./helpers {
-  add_exercise, add_routine, add_student, add_teacher, groove, link, send_part, with_server,
+  Person, add_exercise, add_routine, add_student, add_teacher, groove, link, send_part, with_server,
 }
 
 with scenarios
@@ -24,5 +24,60 @@ test "a teacher's stalled upload doesn't hold up her next write" {
 
     scenarios.wait(2s)
     expect send_part("upload", body[70_000..]) == 201
+  })
+}
+
+// A body either states its size, or comes in chunks.
+type Framing = sized | chunked
+
+fn Framing.request(self, by: Person, method: Str, path: Str, body: Str) -> Text {
+  match self {
+    :sized => by.head(method, path, "content-length: {body.size}") + body
+    :chunked => by.head(method, path, "transfer-encoding: chunked")
+      + "{body.size.hex(1)}\r\n{body}\r\n0\r\n\r\n"
+  }
+}
+
+fn sender_for(method: Str, pattern: Str, teacher: Person, student: Person) -> Person {
+  if pattern.contains("/kit") or pattern.contains("/records") { return student }
+  is_for_admin = method == "POST" and ["/teachers", "/students", "/accounts/:id/token"].has(pattern)
+  if is_for_admin { Person { id: 1, client: helpers.admin() } } else { teacher }
+}
+
+// A route that takes no body ignores one, however large.
+fn takes_body(method: Str, pattern: Str) -> Bool {
+  method is "POST" | "PUT" and not pattern.ends_with("/token") and not pattern.contains("/copies")
+}
+
+// This finds each route by itself, even a new one.
+test "no request that's still arriving holds up its sender, and one that's too large gets 413" {
+  set_time_limit(5m)
+  (framing, size) = (each(Framing.all), each(1_000, 65_536, 65_537, 1_048_576, 1_048_577))
+  with_server(() => {
+    tess = add_teacher("tess")
+    sam = add_student("sam", tess)
+    for n, (method, pattern) in scenarios.served_routes() {
+      if method == "GET" and not pattern.ends_with("/gaps") { continue }
+      sender = sender_for(method, pattern, tess, sam)
+      path = scenarios.fill_in_path(pattern.replace(":student_id", "{sam.id}"), ["99"])[0]
+      request = framing.request(sender, method, path, "\{}".pad_end(size))
+      early = send_part("upload {n}", request[..request.size - 100])
+
+      began = Clock.monotonic()
+      expect sender.client.call(method, path, "\{}").status() < 500
+      expect Clock.monotonic() - began < 1s
+
+      status = early else send_part("upload {n}", request[request.size - 100..])
+      limit = if pattern.starts_with("/exercises") { 1_048_576 } else { 65_536 }
+      expect status is some(200..=499)
+      expect (status == 413) == (takes_body(method, pattern) and size > limit)
+    }
+  })
+}
+
+test "an upload may take longer to arrive than a write may wait" {
+  with_server(() => {
+    tess = add_teacher("tess").client.with_timeout(10m).with_slow_body(230s)
+    expect tess.post("/exercises", groove.pad_end(230_000)).status() == 201
   })
 }
