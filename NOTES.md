@@ -84,6 +84,8 @@
   turn of every student who has a copy, so their writes wait for it. Reads don't wait for writes.
 - A studio is a teacher and their students. Each server runs at most three of a studio's writes at
   once, and one for each person. One that's waiting is still done if its token is ended meanwhile.
+- A request only joins the queue for its turn once all of its body has arrived, so until then it
+  holds up no other. A body may be 1 MiB for an exercise, and otherwise 64 KiB.
 - Each server finds the gaps for one of a studio's requests at a time, and the others wait.
 - Nothing limits how often an account writes, though each write that has an `Idempotency-Key` keeps
   about 450 bytes for a day.

@@ -57,9 +57,7 @@ pub fn account_id(caller: Str) -> Int {
   caller.to_int() else panic("sign_in only gives out the ids of accounts")
 }
 
-// Waits for each account's lock in turn, and keeps them until the commit. They aren't locks on
-// rows, since a caller whose body is large is also admitted beforehand, in a transaction that only
-// reads.
+// Waits for each account's lock in turn, and keeps them until the commit.
 fn lock(edit tx: Tx, accounts: [Int]) {
   _ = tx.all<Text>("""
     select pg_advisory_xact_lock(hashtextextended(current_schema() || ' account ' || id, 0))::text

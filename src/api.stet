@@ -7,6 +7,9 @@ import server/owned
 // In bytes, for every route that takes no score.
 pub const max_body = 65_536
 
+// The longest score fits in this, even if it's indented.
+pub const max_score_body = 1 << 20
+
 // A person's name, or a title.
 pub type Name = Text where 1 <= it.char_count() <= 100
 

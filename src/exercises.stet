@@ -16,8 +16,7 @@ pub fn add_routes(edit router: http.Router<Text>) {
   router.read("GET /exercises", list_exercises)
   router.query("GET /exercises/:id", show_exercise)
 
-  // The longest score fits in this body, even if it's indented.
-  router.with(http.Options { max_body: 1 << 20, time_limit: turns.time_limit }, group => {
+  router.with(http.Options { max_body: api.max_score_body, time_limit: turns.time_limit }, group => {
     group.change("POST /exercises", add_exercise)
     group.change("PUT /exercises/:id", revise_exercise)
   })

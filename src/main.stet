@@ -34,15 +34,17 @@ claim never uses access.own_student except [kits.change_kit]
 claim never uses access.standing_list_to_write except [substitutes.set_list]
 
 fn add_routes(edit router: http.Router<Text>) {
-  accounts.add_routes(edit router)
-  exercises.add_routes(edit router)
-  kits.add_routes(edit router)
-  substitutes.add_routes(edit router)
-  copies.add_routes(edit router)
-  gaps.add_routes(edit router)
-  routines.add_routes(edit router)
-  records.add_routes(edit router)
-  router.health("/healthz", () => true)
+  router.with(http.Options { max_body: api.max_body }, group => {
+    accounts.add_routes(edit group)
+    exercises.add_routes(edit group)
+    kits.add_routes(edit group)
+    substitutes.add_routes(edit group)
+    copies.add_routes(edit group)
+    gaps.add_routes(edit group)
+    routines.add_routes(edit group)
+    records.add_routes(edit group)
+    group.health("/healthz", () => true)
+  })
 }
 
 // HOSTS lists the names that the server answers to, and DATABASE_URL names the database.
@@ -55,8 +57,10 @@ pub fn main() {
     fail config.invalid("ADMIN_TOKEN", "it's under 16 bytes, so it could be guessed")
   }
 
+  // A body over this max_body would be read in its route, and so in its sender's turn. So this is
+  // the most that any route takes, and add_routes lowers it for the others.
   http_config = http.Config {
-    max_body: api.max_body,
+    max_body: api.max_score_body,
     time_limit: turns.time_limit,
     staff_role: Int(Role.admin),
   }

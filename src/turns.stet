@@ -31,7 +31,7 @@ pub InTurn is http.Order<Text> {
     caller = arrived.caller() else return arrived.run(steps, route)
 
     // A body that's slow to arrive mustn't hold a place. `run` refuses one that's too large.
-    arrived.read_body(steps, api.max_body) catch error.Error { status: 413, .. } {}
+    arrived.read_body(steps, api.max_score_body) catch error.Error { status: 413, .. } {}
 
     deadline = Clock.monotonic() + longest_wait
     in_turn("{work.name} by account {caller}", 1, deadline, () => {
