@@ -19,14 +19,10 @@ data Studio {
   played: Text,
 }
 
-fn patient(person: Person) -> Person {
-  Person { id: person.id, client: person.client.with_timeout(5m) }
-}
-
 fn Studio.open(name: Str, size: Int) -> Studio {
-  teacher = patient(add_teacher(name))
+  teacher = add_teacher(name).patient()
   ids = List.filled_by(size, _ => add_exercise(teacher))
-  students = List.filled_by(size, n => patient(add_student("{name} {n}", teacher)))
+  students = List.filled_by(size, n => add_student("{name} {n}", teacher).patient())
   student = students[size - 1]
   for each_student in students { _ = link(teacher, each_student, ids[0]) }
   for id in ids { _ = link(teacher, student, id) }

@@ -34,6 +34,9 @@ pub fn signed_in(name: Str, id: Int) -> Person {
   Person { id, client: with_token(name, admin().post("/accounts/{id}/token", "").text_at("token")) }
 }
 
+// Waits for a reply for longer than the server makes anyone wait.
+pub fn Person.patient(self) -> Person { Person { id: @id, client: @client.with_timeout(5m) } }
+
 const second_port = 9090
 
 // Starts another server on the same database. A server makes some requests wait for each other in
