@@ -4,8 +4,10 @@ import keys
 import sql
 import tasks
 import server/scenarios { Reply, set_peer, wait }
+import /src/kit { Kit }
 import ./helpers {
-  Person, add_exercise, add_student, add_teacher, execute, link, send_part, signed_in, with_server,
+  Person, add_exercise, add_routine, add_student, add_teacher, execute, link, send_part, set_list,
+  signed_in, with_server,
 }
 
 with scenarios
@@ -91,5 +93,112 @@ test "a record gets 401 if its token is ended while its body is arriving" {
     wait(1s)
     expect send_part("record", body[10..]) == 401
     expect renewed.records().is_empty()
+  })
+}
+
+// ## Every write, wherever it waits
+
+// Each would change what's seen, if it were done.
+data Write { by: Person, method: Text, path: Text, body: Text = "" }
+
+fn Lesson.writes(self) -> List<Write> {
+  (sam, tess, at) = (@sam, @tess, @sam.path())
+  record = json.object().put("exercise_id", 1).put("arrangement_id", @played).put("bpm", 120)
+  cowbell = `{"instrument":"cowbell"}`
+  [
+    Write { by: sam, method: "PUT", path: "{at}/kit", body: `{"pieces":[]}` },
+    Write { by: sam, method: "POST", path: "{at}/kit/pieces", body: cowbell },
+    Write { by: sam, method: "PUT", path: "{at}/kit/pieces/kick", body: cowbell },
+    Write { by: sam, method: "DELETE", path: "{at}/kit/pieces/kick" },
+    Write { by: sam, method: "POST", path: "{at}/records", body: record.finish() },
+    Write { by: sam, method: "DELETE", path: "{at}/records/1" },
+    Write { by: tess, method: "POST", path: "/exercises", body: one_beat },
+    Write { by: tess, method: "PUT", path: "/exercises/1", body: helpers.groove },
+    Write { by: tess, method: "PUT", path: "{at}/copies/61" },
+    Write { by: tess, method: "DELETE", path: "{at}/copies/1" },
+    Write {
+      by: tess,
+      method: "PUT",
+      path: "{at}/substitutes",
+      body: `{"substitutes":[{"from":"kick","to":"ride"}]}`,
+    },
+    Write {
+      by: tess,
+      method: "POST",
+      path: "{at}/routines",
+      body: `{"title":"New","exercise_ids":[1]}`,
+    },
+    Write { by: tess, method: "DELETE", path: "{at}/routines/1" },
+  ]
+}
+
+// The admin has three more, but a token that's a setting can't be ended while the server runs.
+const write_routes = 13
+
+test "the next test has a write for each route" {
+  with_server(() => {
+    expect Lesson.open().writes().size == write_routes
+    expect scenarios.served_routes().count(((method, _)) => method != "GET") == write_routes + 3
+  })
+}
+
+fn view(tess: Person, sam: Person) -> List<Text> {
+  parts = ["kit", "substitutes", "copies", "routines", "records"].map(part => "{sam.path()}/{part}")
+  (parts + ["/exercises"]).map(path => tess.client.get(path).body)
+}
+
+// A write waits in memory for its sender's rewrite on the same server. For any other, it waits in
+// the database.
+type Rewriter = student | teacher
+type Server = same | other
+
+test "no write begins once its token is ended, whoever it waits for and on whichever server" {
+  set_time_limit(10m)
+  (n, rewriter, server) = (each(0..write_routes), each(Rewriter.all), each(Server.all))
+  with_server(() => {
+    lesson = Lesson.open()
+    (tess, sam, write) = (lesson.tess, lesson.sam, lesson.writes()[n])
+    if rewriter is :student and write.path == "/exercises" { return }  // It has no need to wait.
+    lesson.link_up_to(60)
+    _ = (add_exercise(tess), sam.record(1, lesson.played, 100), add_routine(tess, sam, [1]))
+    before = view(tess, sam)
+
+    if server is :other { helpers.start_second_server() }
+    sender = if server is :other { write.by.at_second_server() } else { write.by }
+    set_peer("sql", :slow(100ms))
+    (rewrite, (reply, _)) = tasks.all(
+      () => match rewriter {
+        :student => sam.client.put("{sam.path()}/kit", json.encode(Kit.full()))
+        :teacher => set_list(tess, sam, [])
+      },
+      () => {
+        wait(2s)
+        tasks.all(
+          () => sender.client.call(write.method, write.path, write.body),
+          () => {
+            wait(2s)
+            signed_in("renewed", sender.id)
+          },
+        )
+      },
+    )
+
+    set_peer("sql", :ok)
+    expect rewrite.status() == 200 and reply.status() == 401
+    expect view(signed_in("tess", tess.id), sam) == before
+
+    // Only the token was wrong.
+    renewed = signed_in("renewed", sender.id)
+    expect renewed.client.call(write.method, write.path, write.body).status() < 300
+  })
+}
+
+test "a write that was saved under a key is still only done once after a new token" {
+  with_server(() => {
+    Lesson { sam, played, .. } = Lesson.open()
+    first = sam.with_key("once").record(1, played, 120).body
+    renewed = signed_in("sam", sam.id)
+    expect renewed.with_key("once").record(1, played, 120).body == first
+    expect renewed.records().size == 1
   })
 }
