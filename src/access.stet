@@ -30,32 +30,34 @@ const admin_id = 1
 
 data TokenOwner is Row { id: Int, role: Role }
 
-// The admin's token is a setting. Every other is stored, as its hash.
-pub fn sign_in(request: http.SignInRequest, admin_token: keys.Key) -> auth.SignIn<Text> {
+// Whoever sent a request. The admin's token is a setting, so it has no hash.
+pub type Bearer { pub readonly account_id: Int, pub readonly studio_id: Int, token_hash: [u8; 32]? }
+
+// The library knows a caller by this, so an idempotency key outlasts a token.
+fn account_name(bearer: Bearer) -> Text { "{bearer.account_id}" }
+
+pub fn sign_in(request: http.SignInRequest, admin_token: keys.Key) -> auth.SignIn<Bearer> {
   proof = auth.verify_key("ADMIN_TOKEN", request.bearer(), admin_token) catch e {
     return auth.key_unavailable(e)
   }
 
   if proof is not none {
-    return auth.by_proof_lookup(proof, _ => :found("{admin_id}", Int(Role.admin)))
+    admin = Bearer { account_id: admin_id, studio_id: admin_id, token_hash: none }
+    return auth.by_proof_lookup_with_id(proof, _ => :found(admin, Int(Role.admin)), account_name)
   }
 
-  var studio = 0
-  signed_in = auth.by_hash(request.bearer(), hash => {
-    owner = Accounts.whole().find_by_token<TokenOwner>("token_hash", hash) else return :unknown
-    studio = studio_of(owner.id)
-    :found("{owner.id}", Int(owner.role))
-  })
-
   // A busy server gives each studio a share of its requests, however many students that has.
-  signed_in.limit_by_tenant(_ => "studio {studio}")
+  auth.by_hash_with_id(request.bearer(), find_bearer, account_name)
+    .limit_by_tenant(bearer => "studio {bearer.studio_id}")
 }
 
-spec fn is_account(caller: SignedIn<Text>, id: Int) -> Bool { caller.id.to_int() == id }
-
-pub fn account_id(caller: Str) -> Int {
-  caller.to_int() else panic("sign_in only gives out the ids of accounts")
+fn find_bearer(take hash: [u8; 32]) -> auth.LookupResult<Bearer> {
+  owner = Accounts.whole().find_by_token<TokenOwner>("token_hash", hash) else return :unknown
+  bearer = Bearer { account_id: owner.id, studio_id: studio_of(owner.id), token_hash: hash }
+  :found(bearer, Int(owner.role))
 }
+
+spec fn is_account(caller: SignedIn<Bearer>, id: Int) -> Bool { caller.id.account_id == id }
 
 // Waits for each account's lock in turn, and keeps them until the commit.
 fn lock(edit tx: Tx, accounts: [Int]) {
@@ -65,18 +67,18 @@ fn lock(edit tx: Tx, accounts: [Int]) {
     """)
 }
 
-fn teacher_of(caller: SignedIn<Text>) -> Teacher {
+fn teacher_of(caller: SignedIn<Bearer>) -> Teacher {
   if caller.role != Int(Role.teacher) { fail error.forbidden("only a teacher may do that") }
-  Teacher { id: account_id(caller.id) }
+  Teacher { id: caller.id.account_id }
 }
 
 pub check Teacher { pub readonly id: Int }
 
-pub Teacher is verbs.Caller<Text> {
+pub Teacher is verbs.Caller<Bearer> {
   checks = ["teacher"]
   may_write = false
 
-  fn admit(take by: SignedIn<Text>, _given: (), edit _tx: verbs.NoDatabase) -> Teacher {
+  fn admit(take by: SignedIn<Bearer>, _given: (), edit _tx: verbs.NoDatabase) -> Teacher {
     claim if succeeds { by.role == Int(Role.teacher) and is_account(by, result.id) }
 
     teacher_of(by)
@@ -86,10 +88,10 @@ pub Teacher is verbs.Caller<Text> {
 // A teacher who holds their lock.
 pub check Author { pub readonly teacher: Teacher }
 
-pub Author is verbs.Caller<Text> {
+pub Author is verbs.Caller<Bearer> {
   checks = ["teacher"]
 
-  fn admit(take by: SignedIn<Text>, _given: (), edit tx: Tx) -> Author {
+  fn admit(take by: SignedIn<Bearer>, _given: (), edit tx: Tx) -> Author {
     claim if succeeds {
       by.role == Int(Role.teacher) and is_account(by, result.teacher.id)
     }
@@ -109,18 +111,18 @@ fn find_teacher_id(edit tx: Tx, student_id: Int) -> Int {
   error.found(tx.one<Int>("select teacher_id from {Students.rows()} where id = {student_id}"))
 }
 
-fn viewer_of(caller: SignedIn<Text>, student_id: Int, edit tx: Tx) -> Viewer {
-  me = account_id(caller.id)
+fn viewer_of(caller: SignedIn<Bearer>, student_id: Int, edit tx: Tx) -> Viewer {
+  me = caller.id.account_id
   teacher_id = find_teacher_id(edit tx, student_id)
   if me != student_id and me != teacher_id { fail error.not_found() }
   Viewer { student_id, teacher_id }
 }
 
-pub Viewer is verbs.Caller<Text> {
+pub Viewer is verbs.Caller<Bearer> {
   checks = ["student or their teacher"]
   may_write = false
 
-  fn admit(take by: SignedIn<Text>, given: AboutStudent, edit tx: Tx) -> Viewer {
+  fn admit(take by: SignedIn<Bearer>, given: AboutStudent, edit tx: Tx) -> Viewer {
     claim if succeeds {
       result.student_id == given.student_id
         and find_teacher_id(student_id: given.student_id) returned result.teacher_id
@@ -133,16 +135,16 @@ pub Viewer is verbs.Caller<Text> {
 
 pub check TheStudent { pub readonly viewer: Viewer }
 
-pub TheStudent is verbs.Caller<Text> {
+pub TheStudent is verbs.Caller<Bearer> {
   checks = ["student or their teacher", "student"]
 
-  fn admit(take by: SignedIn<Text>, given: AboutStudent, edit tx: Tx) -> TheStudent {
+  fn admit(take by: SignedIn<Bearer>, given: AboutStudent, edit tx: Tx) -> TheStudent {
     claim if succeeds {
       result.viewer.student_id == given.student_id and is_account(by, given.student_id)
     }
 
     viewer = viewer_of(by, given.student_id, edit tx)
-    if account_id(by.id) != viewer.student_id {
+    if by.id.account_id != viewer.student_id {
       fail error.forbidden("only the student may do that")
     }
 
@@ -153,10 +155,10 @@ pub TheStudent is verbs.Caller<Text> {
 
 pub check TheirTeacher { pub readonly viewer: Viewer, pub readonly teacher: Teacher }
 
-pub TheirTeacher is verbs.Caller<Text> {
+pub TheirTeacher is verbs.Caller<Bearer> {
   checks = ["student or their teacher", "teacher"]
 
-  fn admit(take by: SignedIn<Text>, given: AboutStudent, edit tx: Tx) -> TheirTeacher {
+  fn admit(take by: SignedIn<Bearer>, given: AboutStudent, edit tx: Tx) -> TheirTeacher {
     claim if succeeds {
       result.viewer.student_id == given.student_id
         and find_teacher_id(student_id: given.student_id) returned result.viewer.teacher_id
@@ -165,7 +167,7 @@ pub TheirTeacher is verbs.Caller<Text> {
     }
 
     viewer = viewer_of(by, given.student_id, edit tx)
-    if account_id(by.id) != viewer.teacher_id {
+    if by.id.account_id != viewer.teacher_id {
       fail error.forbidden("only the teacher may do that")
     }
 
@@ -183,12 +185,12 @@ Accounts is tables.OfMember {
   member_column = "id"
 }
 
-pub fn own_account(caller: SignedIn<Text>) -> sql.Rows<Accounts> {
+pub fn own_account(caller: SignedIn<Bearer>) -> sql.Rows<Accounts> {
   Accounts.readable(caller.owner())
 }
 
 // The admin's own account is left out, since a stored token would outlast a change of ADMIN_TOKEN.
-pub fn accounts_for_admin(admin: Staff<Text>) -> sql.Writable<Accounts, sql.Everyone> {
+pub fn accounts_for_admin(admin: Staff<Bearer>) -> sql.Writable<Accounts, sql.Everyone> {
   Accounts.whole().for_staff(admin).where("role <> {Role.admin}")
 }
 
@@ -227,13 +229,16 @@ Students is tables.Shared {
   fixed = ["id", "teacher_id"]
 }
 
-// A studio is a teacher and their students, and has the teacher's id. The admin has one too.
-pub fn studio_of(id: Int) -> Int {
+// A studio is a teacher and their students, and has the teacher's id.
+fn studio_of(id: Int) -> Int {
   db.one<Int>("select teacher_id from {Students.rows()} where id = {id}") else id
 }
 
 // Only the admin adds students, so the admin's lock keeps a count of them true.
-pub fn students_for_admin(admin: Staff<Text>, edit tx: Tx) -> sql.Writable<Students, sql.Everyone> {
+pub fn students_for_admin(
+  admin: Staff<Bearer>,
+  edit tx: Tx,
+) -> sql.Writable<Students, sql.Everyone> {
   lock(edit tx, [admin_id])
   Students.whole().for_staff(admin)
 }

@@ -7,11 +7,11 @@ import server/db { Page, Tx }
 import server/http { Created, SignedIn, Staff }
 import server/row
 import server/verbs { Verbs }
-import ./access { Role, Teacher }
+import ./access { Bearer, Role, Teacher }
 import ./api { Added, Name, Paging, Quota }
 import ./kit { Kit }
 
-pub fn add_routes(edit router: http.Router<Text>) {
+pub fn add_routes(edit router: http.Router<Bearer>) {
   router.read("GET /me", show_own_account)
   router.change("POST /teachers", add_teacher)
   router.change("POST /students", add_student)
@@ -23,19 +23,19 @@ pub fn add_routes(edit router: http.Router<Text>) {
 
 data Account is Json, Row { id: Int, name: Text, role: Role }
 
-fn show_own_account(caller: SignedIn<Text>) -> Account {
+fn show_own_account(caller: SignedIn<Bearer>) -> Account {
   row.required(db.one<Account>("select id, name, role from {access.own_account(caller)}"))
 }
 
 data NewTeacher is Json { name: Name }
 
-fn add_teacher(admin: Staff<Text>, edit tx: Tx, new: NewTeacher) -> Created<Added> {
+fn add_teacher(admin: Staff<Bearer>, edit tx: Tx, new: NewTeacher) -> Created<Added> {
   Created(Added { id: add_account(admin, edit tx, new.name, :teacher) })
 }
 
 data NewStudent is Json { name: Name, teacher_id: Int }
 
-fn add_student(admin: Staff<Text>, edit tx: Tx, new: NewStudent) -> Created<Added> {
+fn add_student(admin: Staff<Bearer>, edit tx: Tx, new: NewStudent) -> Created<Added> {
   teacher = tx.find<Account>(access.accounts_for_admin(admin), new.teacher_id)
   if teacher?.role != :teacher { fail error.not_found("there's no such teacher") }
 
@@ -65,7 +65,7 @@ fn list_students(teacher: Teacher, paging: Paging) -> Page<StudentSummary> {
   db.page<StudentSummary>(summaries, "id", paging.page())
 }
 
-fn add_account(admin: Staff<Text>, edit tx: Tx, name: Name, role: Role) -> Int {
+fn add_account(admin: Staff<Bearer>, edit tx: Tx, name: Name, role: Role) -> Int {
   row.required(tx.execute_one<Int>("""
     insert into {access.accounts_for_admin(admin)} (name, role) values ({name}, {role})
     returning id
@@ -73,7 +73,7 @@ fn add_account(admin: Staff<Text>, edit tx: Tx, name: Name, role: Role) -> Int {
 }
 
 // The account's last token stops working.
-fn replace_token(admin: Staff<Text>, edit tx: Tx, id: Int) -> http.Response {
+fn replace_token(admin: Staff<Bearer>, edit tx: Tx, id: Int) -> http.Response {
   token = auth.new_token()
   tx.must_change(
     "update {access.accounts_for_admin(admin)} set token_hash = {token.hash} where id = {id}"

@@ -6,14 +6,14 @@ import sql { Row }
 import server/db { Page, Tx }
 import server/http
 import server/verbs { Verbs }
-import ./access { Original, Setup, Teacher, TheirTeacher, Viewer }
+import ./access { Bearer, Original, Setup, Teacher, TheirTeacher, Viewer }
 import ./api { Paging, Quota }
 import ./arrangement { ArrangedBeat, Obstacle, Outcome }
 import ./bests { Best }
 import ./pattern { Pattern }
 import ./score { Score }
 
-pub fn add_routes(edit router: http.Router<Text>) {
+pub fn add_routes(edit router: http.Router<Bearer>) {
   router.query("GET /students/:student_id/copies", list_copies)
   router.query("GET /students/:student_id/copies/:exercise_id", show_copy)
   router.change("PUT /students/:student_id/copies/:exercise_id", link)

@@ -6,20 +6,23 @@ import server/db { Page, Tx }
 import server/http { Created }
 import server/row
 import server/verbs { Verbs }
-import ./access { Author, Teacher }
+import ./access { Author, Bearer, Teacher }
 import ./api { Added, Name, Paging, Quota }
 import ./copies
 import ./score { Score }
 import ./turns
 
-pub fn add_routes(edit router: http.Router<Text>) {
+pub fn add_routes(edit router: http.Router<Bearer>) {
   router.read("GET /exercises", list_exercises)
   router.query("GET /exercises/:id", show_exercise)
 
-  router.with(http.Options { max_body: api.max_score_body, time_limit: turns.time_limit }, group => {
-    group.change("POST /exercises", add_exercise)
-    group.change("PUT /exercises/:id", revise_exercise)
-  })
+  router.with(
+    http.Options { max_body: api.max_score_body, time_limit: turns.time_limit },
+    group => {
+      group.change("POST /exercises", add_exercise)
+      group.change("PUT /exercises/:id", revise_exercise)
+    },
+  )
 }
 
 data Summary is Json, Row { id: Int, title: Text }

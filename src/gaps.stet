@@ -5,7 +5,7 @@ import sql { Row }
 import server/db { Page, Tx }
 import server/http
 import server/verbs { Verbs }
-import ./access { Setup, Viewer }
+import ./access { Bearer, Setup, Viewer }
 import ./api { Paging }
 import ./kit { Kit }
 import ./score { Instrument }
@@ -13,7 +13,7 @@ import ./score { Instrument }
 // turns.stet knows the route by this.
 pub const path: Str = "/students/:student_id/gaps"
 
-pub fn add_routes(edit router: http.Router<Text>) {
+pub fn add_routes(edit router: http.Router<Bearer>) {
   router.query("GET /students/:student_id/gaps", list_gaps)
 }
 

@@ -4,13 +4,13 @@ import json { AsText, Json }
 import server/db { Tx }
 import server/http
 import server/verbs { Verbs }
-import ./access { TheStudent, Viewer }
+import ./access { Bearer, TheStudent, Viewer }
 import ./copies { Impact }
 import ./kit { Kit, Refusal }
 import ./score { Instrument }
 import ./turns
 
-pub fn add_routes(edit router: http.Router<Text>) {
+pub fn add_routes(edit router: http.Router<Bearer>) {
   router.query("GET /students/:student_id/kit", show_kit)
 
   // With a time limit of their own, these may use more CPU time than other routes.

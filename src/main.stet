@@ -9,7 +9,7 @@ import server/config
 import server/db { Db, Tx }
 import server/http
 import server/slots { Slots }
-import ./access { Role }
+import ./access { Bearer, Role }
 import ./accounts
 import ./api
 import ./copies
@@ -33,7 +33,7 @@ claim never uses access.copies_to_write except [
 claim never uses access.own_student except [kits.change_kit]
 claim never uses access.standing_list_to_write except [substitutes.set_list]
 
-fn add_routes(edit router: http.Router<Text>) {
+fn add_routes(edit router: http.Router<Bearer>) {
   router.with(http.Options { max_body: api.max_body }, group => {
     accounts.add_routes(edit group)
     exercises.add_routes(edit group)

@@ -7,13 +7,13 @@ import server/db { Page, Tx }
 import server/http { Created }
 import server/row
 import server/verbs { Verbs }
-import ./access { TheStudent, Viewer }
+import ./access { Bearer, TheStudent, Viewer }
 import ./api { Paging, Quota }
 import ./arrangement { Outcome }
 import ./bests
 import ./pattern { Pattern }
 
-pub fn add_routes(edit router: http.Router<Text>) {
+pub fn add_routes(edit router: http.Router<Bearer>) {
   router.query("GET /students/:student_id/records", list_records)
   router.change("POST /students/:student_id/records", add_record)
   router.change("DELETE /students/:student_id/records/:id", delete_record)

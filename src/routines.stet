@@ -8,11 +8,11 @@ import server/db { Page, Tx }
 import server/http { Created }
 import server/row
 import server/verbs { Verbs }
-import ./access { TheirTeacher, Viewer }
+import ./access { Bearer, TheirTeacher, Viewer }
 import ./api { Added, Name, Paging, Quota }
 import ./bests { Best }
 
-pub fn add_routes(edit router: http.Router<Text>) {
+pub fn add_routes(edit router: http.Router<Bearer>) {
   router.query("GET /students/:student_id/routines", list_routines)
   router.change("POST /students/:student_id/routines", add_routine)
   router.change("DELETE /students/:student_id/routines/:id", delete_routine)

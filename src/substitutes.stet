@@ -3,12 +3,12 @@ import json { AsText, Json }
 import server/db { Tx }
 import server/http
 import server/verbs { Verbs }
-import ./access { TheirTeacher, Viewer }
+import ./access { Bearer, TheirTeacher, Viewer }
 import ./copies { Impact }
 import ./score { StandingList }
 import ./turns
 
-pub fn add_routes(edit router: http.Router<Text>) {
+pub fn add_routes(edit router: http.Router<Bearer>) {
   router.query("GET /students/:student_id/substitutes", show_list)
 
   // With a time limit of its own, this may use more CPU time than other routes.

@@ -4,7 +4,7 @@
 import error
 import server/http
 import server/slots
-import ./access
+import ./access { Bearer }
 import ./api
 import ./gaps
 
@@ -22,8 +22,12 @@ pub const time_limit = longest_wait + 1m
 
 pub data InTurn {}
 
-pub InTurn is http.Order<Text> {
-  fn answer(self, edit arrived: http.Arrived<Text>, steps: http.OrderSteps<Text>) -> http.Response {
+pub InTurn is http.Order<Bearer> {
+  fn answer(
+    self,
+    edit arrived: http.Arrived<Bearer>,
+    steps: http.OrderSteps<Bearer>,
+  ) -> http.Response {
     arrived.require_path()
     route = arrived.require_route()
     if not route.writes and arrived.pattern(route) != gaps.path { return arrived.run(steps, route) }
@@ -34,10 +38,9 @@ pub InTurn is http.Order<Text> {
     arrived.read_body(steps, api.max_score_body) catch error.Error { status: 413, .. } {}
 
     deadline = Clock.monotonic() + longest_wait
-    in_turn("{work.name} by account {caller}", 1, deadline, () => {
-      studio = access.studio_of(access.account_id(caller))
+    in_turn("{work.name} by account {caller.account_id}", 1, deadline, () => {
       in_turn(
-        "{work.name} in studio {studio}",
+        "{work.name} in studio {caller.studio_id}",
         work.places_per_studio,
         deadline,
         () => arrived.run(steps, route),
