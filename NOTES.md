@@ -25,6 +25,7 @@
 12. A routine's speed is never above my best on any of its exercises.
 13. A piece that replaces a drum stands in for that drum, and for every other instrument that either
     stood in for.
+14. Once my token is ended, no write that was sent with it begins.
 
 ## Other rules
 - A student has one teacher, who can't be changed. The admin sees no exercises, kits or practice.
@@ -83,7 +84,10 @@
 - Writes to one student's practice take turns, and so do one teacher's writes. A revision has the
   turn of every student who has a copy, so their writes wait for it. Reads don't wait for writes.
 - A studio is a teacher and their students. Each server runs at most three of a studio's writes at
-  once, and one for each person. One that's waiting is still done if its token is ended meanwhile.
+  once, and one for each person.
+- A write gets 401 and saves nothing if its token is ended while its body is arriving, or while it
+  waits for its turn or for anyone else's write. One that's already running may finish. A request for
+  gaps that's waiting gets 401 too.
 - A request only joins the queue for its turn once all of its body has arrived, so until then it
   holds up no other. A body may be 1 MiB for an exercise, and otherwise 64 KiB.
 - Each server finds the gaps for one of a studio's requests at a time, and the others wait.

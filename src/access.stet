@@ -4,6 +4,7 @@
 // A caller who may write is only admitted with locks that keep what they read true until the
 // commit. The teacher's lock covers their originals and who has copies of them. A student's covers
 // their kit, standing list, copies, routines and records. The teacher's is always taken first.
+// Each wait for locks ends with another look at the caller's token.
 
 import error
 import json { AsText, Json }
@@ -59,12 +60,27 @@ fn find_bearer(take hash: [u8; 32]) -> auth.LookupResult<Bearer> {
 
 spec fn is_account(caller: SignedIn<Bearer>, id: Int) -> Bool { caller.id.account_id == id }
 
-// Waits for each account's lock in turn, and keeps them until the commit.
-fn lock(edit tx: Tx, accounts: [Int]) {
+fn token_ended() -> error.Error { error.new(401, "the token has been ended") }
+
+// A request signs in before its body arrives, and may then wait for minutes.
+pub fn Bearer.require_live_token(self) {
+  hash = @token_hash else return
+  if Accounts.whole().find_by_token<TokenOwner>("token_hash", hash) is none { fail token_ended() }
+}
+
+// Waits for each account's lock in turn, and keeps them until the commit. Fails with 401 if the
+// caller's token has been ended by then.
+fn lock(edit tx: Tx, by: Bearer, accounts: [Int]) {
   _ = tx.all<Text>("""
     select pg_advisory_xact_lock(hashtextextended(current_schema() || ' account ' || id, 0))::text
     from unnest({accounts}::bigint[]) id
     """)
+
+  // This is a statement of its own, since the last one can't see what was saved while it waited.
+  hash = by.token_hash else return
+  if Accounts.whole().any_owner_lookup_in<TokenOwner>(edit tx, "token_hash", hash) is none {
+    fail token_ended()
+  }
 }
 
 fn teacher_of(caller: SignedIn<Bearer>) -> Teacher {
@@ -86,7 +102,7 @@ pub Teacher is verbs.Caller<Bearer> {
 }
 
 // A teacher who holds their lock.
-pub check Author { pub readonly teacher: Teacher }
+pub check Author { pub readonly teacher: Teacher, by: Bearer }
 
 pub Author is verbs.Caller<Bearer> {
   checks = ["teacher"]
@@ -97,8 +113,8 @@ pub Author is verbs.Caller<Bearer> {
     }
 
     teacher = teacher_of(by)
-    lock(edit tx, [teacher.id])
-    Author { teacher }
+    lock(edit tx, by.id, [teacher.id])
+    Author { teacher, by: by.id }
   }
 }
 
@@ -148,7 +164,7 @@ pub TheStudent is verbs.Caller<Bearer> {
       fail error.forbidden("only the student may do that")
     }
 
-    lock(edit tx, [viewer.student_id])
+    lock(edit tx, by.id, [viewer.student_id])
     TheStudent { viewer }
   }
 }
@@ -171,7 +187,7 @@ pub TheirTeacher is verbs.Caller<Bearer> {
       fail error.forbidden("only the teacher may do that")
     }
 
-    lock(edit tx, [viewer.teacher_id, viewer.student_id])
+    lock(edit tx, by.id, [viewer.teacher_id, viewer.student_id])
     TheirTeacher { viewer, teacher: Teacher { id: viewer.teacher_id } }
   }
 }
@@ -239,7 +255,7 @@ pub fn students_for_admin(
   admin: Staff<Bearer>,
   edit tx: Tx,
 ) -> sql.Writable<Students, sql.Everyone> {
-  lock(edit tx, [admin_id])
+  lock(edit tx, admin.id, [admin_id])
   Students.whole().for_staff(admin)
 }
 
@@ -323,12 +339,13 @@ pub fn studio_copies(teacher: Teacher) -> sql.Rows<Copies> {
 }
 
 // Locks and returns the teacher's students who have a copy of the exercise.
-pub fn lock_holders(teacher: Teacher, edit tx: Tx, exercise_id: Int) -> List<Viewer> {
+pub fn lock_holders(author: Author, edit tx: Tx, exercise_id: Int) -> List<Viewer> {
+  teacher = author.teacher
   student_ids = tx.all<Int>("""
     select student_id from {studio_copies(teacher)}
     where exercise_id = {exercise_id} order by student_id
     """)
-  lock(edit tx, student_ids)
+  lock(edit tx, author.by, student_ids)
   student_ids.map(student_id => Viewer { student_id, teacher_id: teacher.id })
 }
 

@@ -56,7 +56,7 @@ fn revise_exercise(author: Author, edit tx: Tx, id: Int, draft: Draft) {
   teacher = author.teacher
 
   // The students are locked first, since one who's setting a record waits for the exercise's row.
-  holders = access.lock_holders(teacher, edit tx, id)
+  holders = access.lock_holders(author, edit tx, id)
   tx.must_change("""
     update {access.own_exercises(teacher)}
     set title = {draft.title}, score = {AsText(draft.score)}, score_version = score_version + 1

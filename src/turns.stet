@@ -39,13 +39,16 @@ pub InTurn is http.Order<Bearer> {
 
     deadline = Clock.monotonic() + longest_wait
     in_turn("{work.name} by account {caller.account_id}", 1, deadline, () => {
-      in_turn(
-        "{work.name} in studio {caller.studio_id}",
-        work.places_per_studio,
-        deadline,
-        () => arrived.run(steps, route),
-      )
-    })
+      in_turn("{work.name} in studio {caller.studio_id}", work.places_per_studio, deadline, () => {
+        caller.require_live_token()
+        arrived.run(steps, route)
+      })
+    }) catch e {
+      // An ended token gets 401 even if its turn never came. The library also looks at a token
+      // after a long wait, and says that the request timed out if it has only just been ended.
+      if e.status == 429 or e.cause is :not_started { caller.require_live_token() }
+      fail e
+    }
   }
 }
 

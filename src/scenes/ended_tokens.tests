@@ -202,3 +202,31 @@ test "a write that was saved under a key is still only done once after a new tok
     expect renewed.records().size == 1
   })
 }
+
+test "a write whose token is ended just as its turn comes is either saved or gets 401" {
+  set_time_limit(5m)
+  step = each(0..=30)
+  with_server(() => {
+    lesson = Lesson.open()
+    sam = lesson.sam
+    lesson.link_up_to(60)
+    set_peer("sql", :slow(100ms))
+    (_, (reply, renewed)) = tasks.all(
+      () => sam.replace_piece("snare", "pad"),
+      () => tasks.all(
+        () => {
+          wait(1s)
+          sam.add_piece("cowbell")
+        },
+        () => {
+          wait(7s + 80ms * step)
+          signed_in("sam", sam.id)
+        },
+      ),
+    )
+
+    is_saved = renewed.client.get("{sam.path()}/kit").contains("cowbell")
+    expect reply.status() == if is_saved { 200 } else { 401 }
+    if step is 0 | 30 { expect is_saved == (step == 30) }  // So the steps do span that moment.
+  })
+}
