@@ -104,14 +104,18 @@ fn time_of(request: fn() -> Reply) -> Duration {
 
 // Sends more requests at once than the server has connections to the database. They all have to
 // succeed, and a bystander's request mustn't wait for them.
-fn expect_no_wait_for(crowd: concurrent fn(Int) -> Reply, bystander: concurrent fn() -> Reply) {
+fn expect_no_wait_for(
+  size: Int = 20,
+  crowd: concurrent fn(Int) -> Reply,
+  bystander: concurrent fn() -> Reply,
+) {
   // The bystander may be given a new connection, which is slower. After a restart they all are new.
   kill()
   start([])
   set_peer("sql", :slow(100ms))
   alone = time_of(bystander)
   (replies, beside) = tasks.all(
-    () => tasks.map_index(20, crowd),
+    () => tasks.map_index(size, crowd),
     () => {
       wait(1500ms)
       time_of(bystander)
@@ -216,5 +220,27 @@ test "a request for gaps doesn't wait for a slow rewrite" {
   with_server(() => {
     studio = Studio.open("tess", 20)
     expect_no_wait_for(_ => studio.send(:change_kit), () => studio.ask_for_gaps())
+  })
+}
+
+// ## Many busy studios
+
+// It has three students, whose rewrites each take about five seconds.
+fn Studio.open_large(name: Str) -> Studio {
+  studio = Studio.open(name, 3)
+  helpers.multiply(studio.exercise_id, 40)
+  studio
+}
+
+test "five studios whose students all change their kits don't hold up another's read" {
+  set_time_limit(5m)
+  with_server(() => {
+    studios = List.filled_by(5, n => Studio.open_large("teacher {n}"))
+    sam = Studio.open("tom", 1).student
+    expect_no_wait_for(
+      size: 15,
+      n => studios[n / 3].with_student(n % 3).send(:change_kit),
+      () => sam.client.get("{sam.path()}/kit"),
+    )
   })
 }

@@ -1,13 +1,12 @@
 // A token may have been stolen, so once it's ended, no write that was sent with it may begin.
 import json
 import keys
-import sql
 import tasks
 import server/scenarios { Reply, set_peer, wait }
 import /src/kit { Kit }
 import ./helpers {
-  Person, add_exercise, add_routine, add_student, add_teacher, execute, link, send_part, set_list,
-  signed_in, with_server,
+  Person, add_exercise, add_routine, add_student, add_teacher, link, send_part, set_list, signed_in,
+  with_server,
 }
 
 with scenarios
@@ -26,18 +25,10 @@ fn Lesson.open() -> Lesson {
   Lesson { tess, sam, played: sam.arrangement_of(1) }
 }
 
-// Gives Sam copies of exercises 2 to `last`. With a slow database, these stand in for hard scores.
+// Gives Sam copies of exercises 2 to `last`.
 fn Lesson.link_up_to(self, last: Int) {
   _ = link(@tess, @sam, add_exercise(@tess))
-  execute("""
-    insert into exercise (teacher_id, title, score)
-    select teacher_id, title, score from exercise, generate_series(3, {last}::int) where id = 2
-    """)
-  execute("""
-    insert into exercise_copy (student_id, exercise_id, outcome, arrangement_id, setup_version)
-    select student_id, id, outcome, arrangement_id, setup_version
-    from exercise_copy, generate_series(3, {last}::int) id where exercise_id = 2
-    """)
+  helpers.multiply(2, last - 2)
 }
 
 fn Person.with_key(self, key: Str) -> Person {

@@ -158,6 +158,20 @@ pub fn link(teacher: Person, student: Person, exercise_id: Int) -> Reply {
   teacher.client.put("{student.path()}/copies/{exercise_id}", "")
 }
 
+// Adds `count` exercises just like one that has never been revised, and gives them to the students
+// who have it. With a slow database, many copies stand in for hard scores.
+pub fn multiply(exercise_id: Int, count: Int) {
+  execute("""
+    with added as (
+      insert into exercise (teacher_id, title, score)
+      select teacher_id, title, score from exercise, generate_series(1, {count}::int)
+      where id = {exercise_id} returning id)
+    insert into exercise_copy (student_id, exercise_id, outcome, arrangement_id, setup_version)
+    select student_id, added.id, outcome, arrangement_id, setup_version
+    from exercise_copy, added where exercise_id = {exercise_id}
+    """) catch e { panic("{e}") }
+}
+
 pub fn Person.copy_of(self, exercise_id: Int) -> Reply {
   @client.get("{@path()}/copies/{exercise_id}")
 }
