@@ -3,6 +3,7 @@ import http.client
 import json
 import os
 import resource
+import select
 import subprocess
 import time
 import urllib.error
@@ -111,3 +112,32 @@ def with_server(scene):
     finally:
         server.terminate()
         server.wait()
+
+
+def add_busy_studio(copies):
+    """Returns three students, each with a full list and that many copies of the hardest score."""
+    teacher_id, teacher = add_account("/teachers", name="tess")
+    ids = [call(teacher, "POST", "/exercises", hardest_exercise(f"{n}"), 201)["id"] for n in range(copies)]
+    students = [add_account("/students", name=f"{n}", teacher_id=teacher_id) for n in range(3)]
+    for student_id, _ in students:
+        call(teacher, "PUT", f"/students/{student_id}/substitutes", full_list())
+        for id in ids:
+            call(teacher, "PUT", f"/students/{student_id}/copies/{id}", expected=204)
+    return students
+
+
+def add_lone_student():
+    return add_account("/students", name="sam", teacher_id=add_account("/teachers", name="tom")[0])
+
+
+def longest_read_during(connections, student_id, student):
+    """Reads a kit again and again, until each connection has its reply."""
+    longest = 0
+    for connection in connections:
+        reply = select.poll()
+        reply.register(connection.sock, select.POLLIN)
+        while not reply.poll(100):
+            asked = time.monotonic()
+            call(student, "GET", f"/students/{student_id}/kit")
+            longest = max(longest, time.monotonic() - asked)
+    return longest

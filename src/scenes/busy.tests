@@ -1,7 +1,12 @@
 // A rewrite of many long scores takes seconds. Here a slow database stands in for those scores.
 import keys
+import sql
 import tasks
+import server/db { Schema }
 import server/scenarios { Reply, kill, set_peer, start, wait }
+import server/test_db
+import /src/database
+import /src/main
 import ./helpers {
   Person, add_exercise, add_routine, add_student, add_teacher, groove, link, may, set_list,
   with_server,
@@ -106,6 +111,7 @@ fn time_of(request: fn() -> Reply) -> Duration {
 // succeed, and a bystander's request mustn't wait for them.
 fn expect_no_wait_for(
   size: Int = 20,
+  after: Duration = 1500ms,
   crowd: concurrent fn(Int) -> Reply,
   bystander: concurrent fn() -> Reply,
 ) {
@@ -117,7 +123,7 @@ fn expect_no_wait_for(
   (replies, beside) = tasks.all(
     () => tasks.map_index(size, crowd),
     () => {
-      wait(1500ms)
+      wait(after)
       time_of(bystander)
     },
   )
@@ -240,6 +246,65 @@ test "five studios whose students all change their kits don't hold up another's 
     expect_no_wait_for(
       size: 15,
       n => studios[n / 3].with_student(n % 3).send(:change_kit),
+      () => sam.client.get("{sam.path()}/kit"),
+    )
+  })
+}
+
+// A request for gaps, or any write, may be one of those that keep the server busy.
+fn Studio.keep_busy(self, slow: Write, n: Int) -> Reply {
+  match n {
+    0 => @with_student(0).send(slow)
+    1 => @with_student(1).send(:change_kit)
+    2 => @with_student(2).send(:change_kit)
+    3 => @with_student(0).send(:record)
+    else => @ask_for_gaps()
+  }
+}
+
+test "ten busy studios hold up neither another's reads nor a new token, even with a small pool" {
+  set_time_limit(10m)
+  (slow, connections) = (each(Write.revise, :change_kit, :set_list), each(16, 8))
+  is_read = each(true, false)
+  test_db.run(main.main, database.Migrations.steps, settings: ["SQL_POOL={connections}"], () => {
+    studios = List.filled_by(10, n => Studio.open_large("teacher {n}"))
+    sam = Studio.open("tom", 1).student
+    expect_no_wait_for(
+      size: 50,
+      n => studios[n / 5].keep_busy(slow, n % 5),
+      () => if is_read {
+        sam.client.get("{sam.path()}/copies")
+      } else {
+        helpers.admin().post("/accounts/{sam.id}/token", "")
+      },
+    )
+  })
+}
+
+// Teachers 1001 to 1100 each have one student, whose id is 1000 more, and who has one routine.
+const a_hundred_studios: Sql = `
+  insert into account (id, name, role, token_hash)
+    select id, 'teacher', 'teacher', sha256(('the token of teacher ' || id)::bytea)
+    from generate_series(1001, 1100) id;
+  insert into account (id, name, role)
+    select id, 'student', 'student' from generate_series(2001, 2100) id;
+  insert into student select id, id - 1000, '{"pieces":[]}' from generate_series(2001, 2100) id;
+  insert into routine (student_id, id, title, exercise_ids) select id, 1, 'Daily', '{1}' from student
+  `
+
+test "a hundred studios that ask for gaps or write don't hold up another's read" {
+  set_time_limit(10m)
+  wants_gaps = each(true, false)
+  test_db.run(main.main, database.Migrations.steps, inserts: [a_hundred_studios], () => {
+    sam = Studio.open("tom", 1).student
+    expect_no_wait_for(
+      size: 100,
+      after: 2500ms,  // By then they've all signed in, which is slow on a database like this.
+      n => {
+        teacher = helpers.with_token("teacher", "the token of teacher {1001 + n}").with_timeout(5m)
+        path = "/students/{2001 + n}"
+        if wants_gaps { teacher.get("{path}/gaps") } else { teacher.delete("{path}/routines/1") }
+      },
       () => sam.client.get("{sam.path()}/kit"),
     )
   })

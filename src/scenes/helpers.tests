@@ -169,7 +169,9 @@ pub fn multiply(exercise_id: Int, count: Int) {
     insert into exercise_copy (student_id, exercise_id, outcome, arrangement_id, setup_version)
     select student_id, added.id, outcome, arrangement_id, setup_version
     from exercise_copy, added where exercise_id = {exercise_id}
-    """) catch e { panic("{e}") }
+    """) catch e {
+    panic("{e}")
+  }
 }
 
 pub fn Person.copy_of(self, exercise_id: Int) -> Reply {
