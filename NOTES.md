@@ -91,6 +91,9 @@
 - A request only joins the queue for its turn once all of its body has arrived, so until then it
   holds up no other. A body may be 1 MiB for an exercise, and otherwise 64 KiB.
 - Each server finds the gaps for one of a studio's requests at a time, and the others wait.
+- Each server runs at most twelve writes and requests for gaps in all, or `SQL_POOL` less four if
+  that's fewer, so that other reads don't wait. Several busy studios can thus hold up another's
+  writes. A free place mostly goes to the studio that has the fewest. The admin's writes need none.
 - Nothing limits how often an account writes, though each write that has an `Idempotency-Key` keeps
   about 450 bytes for a day.
 - A score has at most 512 beats, 64 substitutes with 8 for any instrument, and 32 instruments in

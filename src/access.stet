@@ -34,6 +34,8 @@ data TokenOwner is Row { id: Int, role: Role }
 // Whoever sent a request. The admin's token is a setting, so it has no hash.
 pub type Bearer { pub readonly account_id: Int, pub readonly studio_id: Int, token_hash: [u8; 32]? }
 
+pub fn Bearer.is_admin(self) -> Bool { @account_id == admin_id }
+
 // The library knows a caller by this, so an idempotency key outlasts a token.
 fn account_name(bearer: Bearer) -> Text { "{bearer.account_id}" }
 

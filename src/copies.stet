@@ -12,12 +12,15 @@ import ./arrangement { ArrangedBeat, Obstacle, Outcome }
 import ./bests { Best }
 import ./pattern { Pattern }
 import ./score { Score }
+import ./turns
 
 pub fn add_routes(edit router: http.Router<Bearer>) {
   router.query("GET /students/:student_id/copies", list_copies)
   router.query("GET /students/:student_id/copies/:exercise_id", show_copy)
-  router.change("PUT /students/:student_id/copies/:exercise_id", link)
-  router.change("DELETE /students/:student_id/copies/:exercise_id", unlink)
+  router.with(turns.options, group => {
+    group.change("PUT /students/:student_id/copies/:exercise_id", link)
+    group.change("DELETE /students/:student_id/copies/:exercise_id", unlink)
+  })
 }
 
 // ## Reading

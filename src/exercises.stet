@@ -15,14 +15,10 @@ import ./turns
 pub fn add_routes(edit router: http.Router<Bearer>) {
   router.read("GET /exercises", list_exercises)
   router.query("GET /exercises/:id", show_exercise)
-
-  router.with(
-    http.Options { max_body: api.max_score_body, time_limit: turns.time_limit },
-    group => {
-      group.change("POST /exercises", add_exercise)
-      group.change("PUT /exercises/:id", revise_exercise)
-    },
-  )
+  router.with(http.Options { ..turns.options, max_body: api.max_score_body }, group => {
+    group.change("POST /exercises", add_exercise)
+    group.change("PUT /exercises/:id", revise_exercise)
+  })
 }
 
 data Summary is Json, Row { id: Int, title: Text }

@@ -9,12 +9,13 @@ import ./access { Bearer, Setup, Viewer }
 import ./api { Paging }
 import ./kit { Kit }
 import ./score { Instrument }
+import ./turns
 
 // turns.stet knows the route by this.
 pub const path: Str = "/students/:student_id/gaps"
 
 pub fn add_routes(edit router: http.Router<Bearer>) {
-  router.query("GET /students/:student_id/gaps", list_gaps)
+  router.with(turns.options, group => { group.query("GET /students/:student_id/gaps", list_gaps) })
 }
 
 data Gap is Row { instrument: Instrument, exercise_ids: List<Int>, essential_in: List<Int> }

@@ -12,9 +12,7 @@ import ./turns
 
 pub fn add_routes(edit router: http.Router<Bearer>) {
   router.query("GET /students/:student_id/kit", show_kit)
-
-  // With a time limit of their own, these may use more CPU time than other routes.
-  router.with(http.Options { time_limit: turns.time_limit }, group => {
+  router.with(turns.options, group => {
     group.change("PUT /students/:student_id/kit", set_kit)
     group.change("POST /students/:student_id/kit/pieces", add_piece)
     group.change("PUT /students/:student_id/kit/pieces/:piece", replace_piece)

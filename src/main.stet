@@ -52,6 +52,7 @@ pub fn main() {
   system.private_file_modes()  // so that this machine's other users can't read what it saves
   host = settings.host("HOST") else "127.0.0.1"
   port = settings.port("PORT") else 8080
+  connections = settings.int("SQL_POOL", 1) else 16  // as the library reads it
   admin_token = Keys.get("ADMIN_TOKEN") else fail config.invalid("ADMIN_TOKEN", "it isn't set")
   if not keys.has_min_size(admin_token, 16) {
     fail config.invalid("ADMIN_TOKEN", "it's under 16 bytes, so it could be guessed")
@@ -86,7 +87,7 @@ pub fn main() {
           request => access.sign_in(request, admin_token),
           api.render_error,
           add_routes,
-          order: turns.InTurn {},
+          order: turns.InTurn(connections),
         )
       }
     })

@@ -12,12 +12,15 @@ import ./api { Paging, Quota }
 import ./arrangement { Outcome }
 import ./bests
 import ./pattern { Pattern }
+import ./turns
 
 pub fn add_routes(edit router: http.Router<Bearer>) {
   router.query("GET /students/:student_id/records", list_records)
-  router.change("POST /students/:student_id/records", add_record)
-  router.change("DELETE /students/:student_id/records/:id", delete_record)
   router.query("GET /students/:student_id/arrangements/:id", show_arrangement)
+  router.with(turns.options, group => {
+    group.change("POST /students/:student_id/records", add_record)
+    group.change("DELETE /students/:student_id/records/:id", delete_record)
+  })
 }
 
 type Standing = current | earlier

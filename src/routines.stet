@@ -11,11 +11,14 @@ import server/verbs { Verbs }
 import ./access { Bearer, TheirTeacher, Viewer }
 import ./api { Added, Name, Paging, Quota }
 import ./bests { Best }
+import ./turns
 
 pub fn add_routes(edit router: http.Router<Bearer>) {
   router.query("GET /students/:student_id/routines", list_routines)
-  router.change("POST /students/:student_id/routines", add_routine)
-  router.change("DELETE /students/:student_id/routines/:id", delete_routine)
+  router.with(turns.options, group => {
+    group.change("POST /students/:student_id/routines", add_routine)
+    group.change("DELETE /students/:student_id/routines/:id", delete_routine)
+  })
 }
 
 data Routine is Row { id: Int, title: Text, exercise_ids: List<Int> }

@@ -10,9 +10,7 @@ import ./turns
 
 pub fn add_routes(edit router: http.Router<Bearer>) {
   router.query("GET /students/:student_id/substitutes", show_list)
-
-  // With a time limit of its own, this may use more CPU time than other routes.
-  router.with(http.Options { time_limit: turns.time_limit }, group => {
+  router.with(turns.options, group => {
     group.change("PUT /students/:student_id/substitutes", set_list)
   })
 }

@@ -20,7 +20,21 @@ table Work  | places_per_studio: Int {
 const longest_wait = 2m
 pub const time_limit = longest_wait + 1m
 
-pub data InTurn {}
+// For each of a studio's routes that waits here. With a time limit of its own, a request doesn't
+// count among the few hundred that the server runs at once, which reads need. It may also use more
+// CPU time, as a rewrite has to.
+pub const options = http.Options { time_limit }
+
+// All studios together get no more places than four can fill with writes, so that reads have their
+// share of the cores. Reads also keep four connections, of which only two can take a transaction.
+const most_places = 12
+const connections_for_reads = 4
+
+pub type InTurn { places: Int }
+
+pub fn InTurn.new(connections: Int) -> InTurn {
+  InTurn { places: (connections - connections_for_reads).clamp(1, most_places) }
+}
 
 pub InTurn is http.Order<Bearer> {
   fn answer(
@@ -40,8 +54,12 @@ pub InTurn is http.Order<Bearer> {
     deadline = Clock.monotonic() + longest_wait
     in_turn("{work.name} by account {caller.account_id}", 1, deadline, () => {
       in_turn("{work.name} in studio {caller.studio_id}", work.places_per_studio, deadline, () => {
-        caller.require_live_token()
-        arrived.run(steps, route)
+        // The admin's writes are quick, and one may be to end a stolen token.
+        if caller.is_admin() { return arrived.run(steps, route) }
+        in_turn("all studios", @places, deadline, () => {
+          caller.require_live_token()
+          arrived.run(steps, route)
+        })
       })
     }) catch e {
       // An ended token gets 401 even if its turn never came. The library also looks at a token
