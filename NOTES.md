@@ -89,7 +89,8 @@
   waits for its turn or for anyone else's write. One that's already running may finish. A request for
   gaps that's waiting gets 401 too.
 - A request only joins the queue for its turn once all of its body has arrived, so until then it
-  holds up no other. A body may be 1 MiB for an exercise, and otherwise 64 KiB.
+  holds up no other. Only if large bodies fill a quarter of the server's memory does the next large
+  one wait. A body may be 1 MiB for an exercise, and otherwise 64 KiB.
 - Each server finds the gaps for one of a studio's requests at a time, and the others wait.
 - Each server runs at most twelve writes and requests for gaps in all, or `SQL_POOL` less four if
   that's fewer, so that other reads don't wait. Several busy studios can thus hold up another's

@@ -43,8 +43,9 @@ fn add_routes(edit router: http.Router<Bearer>) {
     gaps.add_routes(edit group)
     routines.add_routes(edit group)
     records.add_routes(edit group)
-    group.health("/healthz", () => true)
   })
+
+  router.health("/healthz", () => true)
 }
 
 // HOSTS lists the names that the server answers to, and DATABASE_URL names the database.
