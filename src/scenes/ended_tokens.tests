@@ -35,25 +35,36 @@ fn Person.with_key(self, key: Str) -> Person {
   Person { id: @id, client: @client.with_header("idempotency-key", key) }
 }
 
+// A write waits in memory for its sender's rewrite on the same server. For any other, it waits in
+// the database.
+type Server = same | other
+
+fn Server.reach(self, person: Person) -> Person {
+  if self is :same { return person }
+  helpers.start_second_server()
+  person.at_second_server()
+}
+
 test "writes that wait behind a rewrite get 401 if their token is ended, however long they wait" {
   set_time_limit(5m)
 
   // The rewrite takes about 2, 10, 50 or 140 seconds.
-  delay = each(10ms, 50ms, 250ms, 700ms)
+  (delay, server) = (each(10ms, 50ms, 250ms, 700ms), each(Server.all))
   with_server(() => {
     lesson = Lesson.open()
     (sam, played) = (lesson.sam, lesson.played)
     _ = sam.record(1, played, 100)
     lesson.link_up_to(200)
 
+    sender = server.reach(sam)
     set_peer("sql", :slow(delay))
     replies = tasks.map_index(5, n => {
       if n > 0 { wait(delay * 20) }
       match n {
         0 => sam.replace_piece("snare", "pad")
-        1 => sam.with_key("slow").record(1, played, 120)
-        2 => sam.client.delete("{sam.path()}/records/1")
-        3 => sam.add_piece("cowbell")
+        1 => sender.with_key("slow").record(1, played, 120)
+        2 => sender.client.delete("{sam.path()}/records/1")
+        3 => sender.add_piece("cowbell")
         else => {
           wait(delay * 20)
           helpers.admin().post("/accounts/{sam.id}/token", "")
@@ -138,10 +149,7 @@ fn view(tess: Person, sam: Person) -> List<Text> {
   (parts + ["/exercises"]).map(path => tess.client.get(path).body)
 }
 
-// A write waits in memory for its sender's rewrite on the same server. For any other, it waits in
-// the database.
 type Rewriter = student | teacher
-type Server = same | other
 
 test "no write begins once its token is ended, whoever it waits for and on whichever server" {
   set_time_limit(10m)
@@ -154,8 +162,7 @@ test "no write begins once its token is ended, whoever it waits for and on which
     _ = (add_exercise(tess), sam.record(1, lesson.played, 100), add_routine(tess, sam, [1]))
     before = view(tess, sam)
 
-    if server is :other { helpers.start_second_server() }
-    sender = if server is :other { write.by.at_second_server() } else { write.by }
+    sender = server.reach(write.by)
     set_peer("sql", :slow(100ms))
     (rewrite, (reply, _)) = tasks.all(
       () => match rewriter {
