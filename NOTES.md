@@ -1,10 +1,7 @@
 # Notes
 
 ## Open questions about the spec
-- **Does a record on an earlier arrangement count toward a best?** No. The ticket "A speed to beat"
-  doesn't mention arrangements, but showing such a record as the speed to beat would break rule 7. So
-  after a change of notes there may be no best, and a slower record may become one. The alternative
-  is to show it in a field of its own, marked as earlier.
+None.
 
 ## Rules that must always hold
 1. I'm never asked to play two notes at once with one limb, or on one surface.
@@ -63,12 +60,14 @@
 - An upgrade rearranges no stored copy, since that could make a record earlier when nobody has changed
   anything. So a copy from an earlier release may have a note that was moved needlessly, until its
   kit, standing list or original is next saved.
-- Two arrangements are the same if the same limbs strike the same pieces on the same beats. So a
-  record becomes current again when its arrangement comes back, and a new title or priority that
-  changes no stroke leaves it current.
+- Two arrangements are the same if they have as many beats, and the same limbs strike the same pieces
+  on each. So adding a rest to the end makes another arrangement. A record becomes current again when
+  its arrangement comes back, and a new title or priority that changes no stroke leaves it current.
 - Every record is kept, not just the best.
 - A copy's best is the fastest of the student's current records on that exercise, from any release.
   So an unplayable or unlinked exercise has none, and a best comes back when its arrangement does.
+- A record on an earlier arrangement never counts toward a best, and gets no field of its own. So
+  after a change of notes there may be no best, and a slower record may become one.
 - Of equally fast records, the best is the one that was saved first, which has the lower id. That holds
   even if two that were sent at once have their `set_at` the other way round.
 - A routine's speed is the lowest of its exercises' bests, and it has none unless each has a best. So
