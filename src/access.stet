@@ -72,15 +72,15 @@ pub fn Bearer.require_live_token(self) {
 
 // Waits for each account's lock in turn, and keeps them until the commit. Fails with 401 if the
 // caller's token has been ended by then.
-fn lock(edit tx: Tx, by: Bearer, accounts: [Int]) {
+fn lock(edit tx: Tx, by: SignedIn<Bearer>, accounts: [Int]) {
   _ = tx.all<Text>("""
     select pg_advisory_xact_lock(hashtextextended(current_schema() || ' account ' || id, 0))::text
     from unnest({accounts}::bigint[]) id
     """)
 
   // This is a statement of its own, since the last one can't see what was saved while it waited.
-  hash = by.token_hash else return
-  if Accounts.whole().any_owner_lookup_in<TokenOwner>(edit tx, "token_hash", hash) is none {
+  hash = by.id.token_hash else return
+  if tx.one<Int>("select id from {own_account(by)} where token_hash = {hash}") is none {
     fail token_ended()
   }
 }
@@ -104,7 +104,7 @@ pub Teacher is verbs.Caller<Bearer> {
 }
 
 // A teacher who holds their lock.
-pub check Author { pub readonly teacher: Teacher, by: Bearer }
+pub check Author { pub readonly teacher: Teacher, by: SignedIn<Bearer> }
 
 pub Author is verbs.Caller<Bearer> {
   checks = ["teacher"]
@@ -115,8 +115,8 @@ pub Author is verbs.Caller<Bearer> {
     }
 
     teacher = teacher_of(by)
-    lock(edit tx, by.id, [teacher.id])
-    Author { teacher, by: by.id }
+    lock(edit tx, by, [teacher.id])
+    Author { teacher, by }
   }
 }
 
@@ -166,7 +166,7 @@ pub TheStudent is verbs.Caller<Bearer> {
       fail error.forbidden("only the student may do that")
     }
 
-    lock(edit tx, by.id, [viewer.student_id])
+    lock(edit tx, by, [viewer.student_id])
     TheStudent { viewer }
   }
 }
@@ -189,7 +189,7 @@ pub TheirTeacher is verbs.Caller<Bearer> {
       fail error.forbidden("only the teacher may do that")
     }
 
-    lock(edit tx, by.id, [viewer.teacher_id, viewer.student_id])
+    lock(edit tx, by, [viewer.teacher_id, viewer.student_id])
     TheirTeacher { viewer, teacher: Teacher { id: viewer.teacher_id } }
   }
 }
@@ -257,7 +257,7 @@ pub fn students_for_admin(
   admin: Staff<Bearer>,
   edit tx: Tx,
 ) -> sql.Writable<Students, sql.Everyone> {
-  lock(edit tx, admin.id, [admin_id])
+  lock(edit tx, http.caller_of_staff(admin), [admin_id])
   Students.whole().for_staff(admin)
 }
 
