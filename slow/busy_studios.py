@@ -1,7 +1,7 @@
 #!/usr/bin/env python3
 """Reads a kit while five studios, and then ten, rewrite the most copies of the hardest score.
 
-It takes about five minutes, and needs the machine to itself. Run it on an empty database:
+It takes about four minutes, and needs the machine to itself. Run it on an empty database:
 
     DATA=$(mktemp -d) PROGRAM=tmp/main PORT=8080 URL=http://127.0.0.1:8080 PYTHONPATH=test \\
       kit/bin/with-database slow/busy_studios.py
