@@ -88,7 +88,7 @@ test "a record gets 401 if its token is ended while its body is arriving" {
     Lesson { sam, played, .. } = Lesson.open()
     body =
       json.object().put("exercise_id", 1).put("arrangement_id", played).put("bpm", 120).finish()
-    head = sam.head("POST", "{sam.path()}/records", "content-length: {body.size}")
+    head = helpers.head(sam.client, "POST", "{sam.path()}/records", "content-length: {body.size}")
     expect send_part("record", head + body[..10]) is none
 
     renewed = signed_in("sam", sam.id)

@@ -86,9 +86,20 @@ pub fn add_student(name: Str, teacher: Person) -> Person {
 }
 
 // The start of a request, for a test that sends its body a part at a time.
-pub fn Person.head(self, method: Str, path: Str, framing: Str) -> Text {
-  headers = @client.headers.map(((name, value)) => "{name}: {value}\r\n").join("")
+pub fn head(client: TestClient, method: Str, path: Str, framing: Str) -> Text {
+  headers = client.headers.map(((name, value)) => "{name}: {value}\r\n").join("")
   "{method} {path} HTTP/1.1\r\nhost: localhost\r\n{headers}{framing}\r\n\r\n"
+}
+
+// A body either states its size, or comes in chunks.
+pub type Framing = sized | chunked
+
+pub fn Framing.request(self, client: TestClient, method: Str, path: Str, body: Str) -> Text {
+  match self {
+    :sized => head(client, method, path, "content-length: {body.size}") + body
+    :chunked => head(client, method, path, "transfer-encoding: chunked")
+      + "{body.size.hex(1)}\r\n{body}\r\n0\r\n\r\n"
+  }
 }
 
 // Sends more of a request, and returns the status of a reply that comes within a second.

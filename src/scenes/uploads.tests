@@ -2,7 +2,8 @@
 import keys
 import server/scenarios
 import ./helpers {
-  Person, add_exercise, add_routine, add_student, add_teacher, groove, link, send_part, with_server,
+  Framing, Person, add_exercise, add_routine, add_student, add_teacher, groove, link, send_part,
+  with_server,
 }
 
 with scenarios
@@ -15,7 +16,7 @@ test "a teacher's stalled upload doesn't hold up her next write" {
     _ = link(tess, sam, id)
 
     body = groove.pad_end(230_000)
-    head = tess.head("POST", "/exercises", "content-length: {body.size}")
+    head = helpers.head(tess.client, "POST", "/exercises", "content-length: {body.size}")
     expect send_part("upload", head + body[..70_000]) is none
 
     began = Clock.monotonic()
@@ -25,17 +26,6 @@ test "a teacher's stalled upload doesn't hold up her next write" {
     scenarios.wait(2s)
     expect send_part("upload", body[70_000..]) == 201
   })
-}
-
-// A body either states its size, or comes in chunks.
-type Framing = sized | chunked
-
-fn Framing.request(self, by: Person, method: Str, path: Str, body: Str) -> Text {
-  match self {
-    :sized => by.head(method, path, "content-length: {body.size}") + body
-    :chunked => by.head(method, path, "transfer-encoding: chunked")
-      + "{body.size.hex(1)}\r\n{body}\r\n0\r\n\r\n"
-  }
 }
 
 fn sender_for(method: Str, pattern: Str, teacher: Person, student: Person) -> Person {
@@ -60,7 +50,7 @@ test "no request that's still arriving holds up its sender, and one that's too l
       if method == "GET" and not pattern.ends_with("/gaps") { continue }
       sender = sender_for(method, pattern, tess, sam)
       path = scenarios.fill_in_path(pattern.replace(":student_id", "{sam.id}"), ["99"])[0]
-      request = framing.request(sender, method, path, "\{}".pad_end(size))
+      request = framing.request(sender.client, method, path, "\{}".pad_end(size))
       early = send_part("upload {n}", request[..request.size - 100])
 
       began = Clock.monotonic()
