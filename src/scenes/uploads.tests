@@ -65,6 +65,32 @@ test "no request that's still arriving holds up its sender, and one that's too l
   })
 }
 
+// A server that hasn't answered is holding all that it has been sent. This finds each route by
+// itself, even a new one.
+test "without a token, no request gets more than 64 KiB of its body in before it's refused" {
+  set_time_limit(5m)
+  (framing, size) = (each(Framing.all), each(65_538, 1_048_576, 1_048_577))
+  has_ended_token = each(false, true)
+  with_server(() => {
+    stranger = if has_ended_token { add_teacher("tess").client } else { scenarios.anonymous() }
+    if has_ended_token { _ = helpers.signed_in("tess", 2) }
+
+    routes = scenarios.served_routes()
+    expect routes.has(("GET", "/healthz"))
+    others: List<(Text, Text)> = [
+      ("HEAD", "/healthz"),
+      ("OPTIONS", "/exercises"),
+      ("POST", "/nowhere"),
+    ]
+    body = " ".repeat(size)
+    for n, (method, pattern) in routes + others {
+      request = framing.request(stranger, method, scenarios.fill_in_path(pattern, ["1"])[0], body)
+      body_start = request.find_bytes("  ") else panic("the body is spaces")
+      expect send_part("upload {n}", request[..body_start + 65_537]) is some(401 | 404 | 405 | 413)
+    }
+  })
+}
+
 test "an upload may take longer to arrive than a write may wait" {
   with_server(() => {
     tess = add_teacher("tess").client.with_timeout(10m).with_slow_body(230s)
