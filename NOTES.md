@@ -23,6 +23,9 @@ None.
 13. A piece that replaces a drum stands in for that drum, and for every other instrument that either
     stood in for.
 14. Once my token is ended, no write that was sent with it begins.
+15. Nobody without a token can make the server hold more than 64 KiB of a request's body.
+16. A request that's still arriving holds up no other. The one exception is that if large bodies fill
+    a quarter of the server's memory, the next large one waits.
 
 ## Other rules
 - A student has one teacher, who can't be changed. The admin sees no exercises, kits or practice.
@@ -87,9 +90,9 @@ None.
 - A write gets 401 and saves nothing if its token is ended while its body is arriving, or while it
   waits for its turn or for anyone else's write. One that's already running may finish. A request for
   gaps that's waiting gets 401 too.
-- A request only joins the queue for its turn once all of its body has arrived, so until then it
-  holds up no other. Only if large bodies fill a quarter of the server's memory does the next large
-  one wait. A body may be 1 MiB for an exercise, and otherwise 64 KiB.
+- A request only joins the queue for its turn once all of its body has arrived.
+- A body may be 1 MiB for an exercise, and otherwise 64 KiB, even for `GET /healthz`. One that states
+  a larger size is answered without waiting for the rest of it.
 - Each server finds the gaps for one of a studio's requests at a time, and the others wait.
 - Each server runs at most twelve writes and requests for gaps in all, or `SQL_POOL` less four if
   that's fewer, so that other reads don't wait. Several busy studios can thus hold up another's

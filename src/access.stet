@@ -85,7 +85,7 @@ fn lock(edit tx: Tx, by: SignedIn<Bearer>, accounts: [Int]) {
   }
 }
 
-fn teacher_of(caller: SignedIn<Bearer>) -> Teacher {
+pub fn teacher_of(caller: SignedIn<Bearer>) -> Teacher {
   if caller.role != Int(Role.teacher) { fail error.forbidden("only a teacher may do that") }
   Teacher { id: caller.id.account_id }
 }

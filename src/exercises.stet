@@ -10,15 +10,14 @@ import ./access { Author, Bearer, Teacher }
 import ./api { Added, Name, Paging, Quota }
 import ./copies
 import ./score { Score }
-import ./turns
+import ./turns { InTurn }
+import ./uploads
 
-pub fn add_routes(edit router: http.Router<Bearer>) {
+pub fn add_routes(edit router: http.Router<Bearer>, in_turn: InTurn) {
   router.read("GET /exercises", list_exercises)
   router.query("GET /exercises/:id", show_exercise)
-  router.with(http.Options { ..turns.options, max_body: api.max_score_body }, group => {
-    group.change("POST /exercises", add_exercise)
-    group.change("PUT /exercises/:id", revise_exercise)
-  })
+  uploads.change(edit router, in_turn, "POST /exercises", add_exercise)
+  uploads.change(edit router, in_turn, "PUT /exercises/:id", revise_exercise)
 }
 
 data Summary is Json, Row { id: Int, title: Text }

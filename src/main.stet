@@ -20,7 +20,8 @@ import ./kits
 import ./records
 import ./routines
 import ./substitutes
-import ./turns
+import ./turns { InTurn }
+import ./uploads
 
 // No route writes a copy except from the arranger's outcome, or to unlink it.
 claim never uses access.copies_to_write except [
@@ -33,18 +34,15 @@ claim never uses access.copies_to_write except [
 claim never uses access.own_student except [kits.change_kit]
 claim never uses access.standing_list_to_write except [substitutes.set_list]
 
-fn add_routes(edit router: http.Router<Bearer>) {
-  router.with(http.Options { max_body: api.max_body }, group => {
-    accounts.add_routes(edit group)
-    exercises.add_routes(edit group)
-    kits.add_routes(edit group)
-    substitutes.add_routes(edit group)
-    copies.add_routes(edit group)
-    gaps.add_routes(edit group)
-    routines.add_routes(edit group)
-    records.add_routes(edit group)
-  })
-
+fn add_routes(edit router: http.Router<Bearer>, in_turn: InTurn) {
+  accounts.add_routes(edit router)
+  exercises.add_routes(edit router, in_turn)
+  kits.add_routes(edit router)
+  substitutes.add_routes(edit router)
+  copies.add_routes(edit router)
+  gaps.add_routes(edit router)
+  routines.add_routes(edit router)
+  records.add_routes(edit router)
   router.health("/healthz", () => true)
 }
 
@@ -54,15 +52,16 @@ pub fn main() {
   host = settings.host("HOST") else "127.0.0.1"
   port = settings.port("PORT") else 8080
   connections = settings.int("SQL_POOL", 1) else 16  // as the library reads it
+  in_turn = InTurn(connections)
   admin_token = Keys.get("ADMIN_TOKEN") else fail config.invalid("ADMIN_TOKEN", "it isn't set")
   if not keys.has_min_size(admin_token, 16) {
     fail config.invalid("ADMIN_TOKEN", "it's under 16 bytes, so it could be guessed")
   }
 
-  // A body over this max_body would be read in its route, and so in its sender's turn. So this is
-  // the most that any route takes, and add_routes lowers it for the others.
+  // The health check takes this max_body from anyone, whatever group it's in. So keep it small, and
+  // see uploads.stet for the routes that need more.
   http_config = http.Config {
-    max_body: api.max_score_body,
+    max_body: api.max_body,
     time_limit: turns.time_limit,
     staff_role: Int(Role.admin),
   }
@@ -86,9 +85,9 @@ pub fn main() {
           port,
           http_config,
           request => access.sign_in(request, admin_token),
-          api.render_error,
-          add_routes,
-          order: turns.InTurn(connections),
+          uploads.render_error,
+          router => add_routes(edit router, in_turn),
+          order: in_turn,
         )
       }
     })

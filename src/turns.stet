@@ -7,12 +7,13 @@ import server/slots
 import ./access { Bearer }
 import ./api
 import ./gaps
+import ./uploads
 
 // How many of a studio's requests of each kind may run at once. Each person only has one of those
 // places.
-table Work  | places_per_studio: Int {
-  write     | 3
-  find_gaps | 1
+pub table Work | places_per_studio: Int {
+  write        | 3
+  find_gaps    | 1
 }
 
 // The most copies of the hardest score take under 30 seconds to rewrite, and a write may have to
@@ -49,24 +50,38 @@ pub InTurn is http.Order<Bearer> {
     caller = arrived.caller() else return arrived.run(steps, route)
 
     // A body that's slow to arrive mustn't hold a place. `run` refuses one that's too large.
-    arrived.read_body(steps, api.max_score_body) catch error.Error { status: 413, .. } {}
+    is_upload = uploads.routes.has("{route.method} {arrived.pattern(route)}")
+    limit = if is_upload { api.max_score_body } else { api.max_body }
+    arrived.read_body(steps, limit) catch error.Error { status: 413, .. } {}
 
-    deadline = Clock.monotonic() + longest_wait
-    in_turn("{work.name} by account {caller.account_id}", 1, deadline, () => {
-      in_turn("{work.name} in studio {caller.studio_id}", work.places_per_studio, deadline, () => {
-        // The admin's writes are quick, and one may be to end a stolen token.
-        if caller.is_admin() { return arrived.run(steps, route) }
-        in_turn("all studios", @places, deadline, () => {
-          caller.require_live_token()
-          arrived.run(steps, route)
-        })
+    // An upload's body is still unread, so it takes its turn later.
+    if is_upload { return arrived.run(steps, route) }
+    @run(caller, work, () => arrived.run(steps, route))
+  }
+}
+
+// Waits for the caller's turn, and holds it during `run`. All of the body has to have arrived.
+pub fn InTurn.run(
+  self,
+  caller: Bearer,
+  work: Work,
+  run: fn() -> http.Response fails error.Error,
+) -> http.Response {
+  deadline = Clock.monotonic() + longest_wait
+  in_turn("{work.name} by account {caller.account_id}", 1, deadline, () => {
+    in_turn("{work.name} in studio {caller.studio_id}", work.places_per_studio, deadline, () => {
+      // The admin's writes are quick, and one may be to end a stolen token.
+      if caller.is_admin() { return run() }
+      in_turn("all studios", @places, deadline, () => {
+        caller.require_live_token()
+        run()
       })
-    }) catch e {
-      // An ended token gets 401 even if its turn never came. The library also looks at a token
-      // after a long wait, and says that the request timed out if it has only just been ended.
-      if e.status == 429 or e.cause is :not_started { caller.require_live_token() }
-      fail e
-    }
+    })
+  }) catch e {
+    // An ended token gets 401 even if its turn never came. The library also looks at a token
+    // after a long wait, and says that the request timed out if it has only just been ended.
+    if e.status == 429 or e.cause is :not_started { caller.require_live_token() }
+    fail e
   }
 }
 

@@ -1,9 +1,10 @@
 // Requests whose bodies are slow to arrive.
 import keys
-import server/scenarios
+import tasks
+import server/scenarios { Reply, set_peer, wait }
 import ./helpers {
-  Framing, Person, add_exercise, add_routine, add_student, add_teacher, groove, link, send_part,
-  with_server,
+  Framing, Person, add_exercise, add_routine, add_student, add_teacher, groove, link, may,
+  send_part, set_list, with_server,
 }
 
 with scenarios
@@ -23,7 +24,7 @@ test "a teacher's stalled upload doesn't hold up her next write" {
     expect add_routine(tess, sam, [id]).status() == 201
     expect Clock.monotonic() - began < 1s
 
-    scenarios.wait(2s)
+    wait(2s)
     expect send_part("upload", body[70_000..]) == 201
   })
 }
@@ -95,5 +96,158 @@ test "an upload may take longer to arrive than a write may wait" {
   with_server(() => {
     tess = add_teacher("tess").client.with_timeout(10m).with_slow_body(230s)
     expect tess.post("/exercises", groove.pad_end(230_000)).status() == 201
+  })
+}
+
+// ## The routes that take a score
+
+const left_hand: Str =
+  `{"title":"One","score":{"beats":[[{"limb":"left_hand","instrument":"snare"}]]}}`
+
+test "an exercise may be 1 MiB, and a kit 64 KiB" {
+  with_server(() => {
+    tess = add_teacher("tess")
+    sam = add_student("sam", tess)
+    expect tess.client.post("/exercises", groove.pad_end(1_048_576)).status() == 201
+    expect tess.client.post("/exercises", groove.pad_end(1_048_577)).status() == 413
+
+    kit = `{"pieces":[{"instrument":"pad"}]}`
+    expect sam.client.put("{sam.path()}/kit", kit.pad_end(65_536)).status() == 200
+    expect sam.client.put("{sam.path()}/kit", kit.pad_end(65_537)).status() == 413
+  })
+}
+
+test "a stalled revision doesn't hold up a standing list, and then reaches the copy" {
+  framing = each(Framing.all)
+  with_server(() => {
+    tess = add_teacher("tess")
+    (sam, id) = (add_student("sam", tess), add_exercise(tess, left_hand))
+    _ = link(tess, sam, id)
+
+    body = left_hand.replace("left_hand", "right_hand").pad_end(1_048_576)
+    request = framing.request(tess.client, "PUT", "/exercises/{id}", body)
+    expect send_part("revision", request[..500_000]) is none
+
+    began = Clock.monotonic()
+    expect set_list(tess, sam, [may("snare", "pad")]).status() == 200
+    expect Clock.monotonic() - began < 1s
+
+    expect send_part("revision", request[500_000..]) == 204
+    expect sam.copy_of(id).text_at("beats.0.notes.0.played.limb") == "right_hand"
+    expect sam.plays(id) == "snare"
+  })
+}
+
+test "a bad key is refused first, then a student, then a bad id, and only then a body's size" {
+  set_time_limit(5m)
+  (framing, size) = (each(Framing.all), each(1_000, 65_537, 1_048_577))
+  with_server(() => {
+    tess = add_teacher("tess")
+    (sam, id) = (add_student("sam", tess), add_exercise(tess))
+    refusals = [
+      (sam.client.with_header("idempotency-key", ""), "PUT", "/exercises/x", 400),
+      (sam.client, "POST", "/exercises", 403),
+      (sam.client, "PUT", "/exercises/x", 403),
+      (tess.client, "PUT", "/exercises/x", 404),
+      (tess.client, "PUT", "/exercises/{id + 1}", if size > 1_048_576 { 413 } else { 404 }),
+    ]
+    for n, (client, method, path, status) in refusals {
+      request = framing.request(client, method, path, groove.pad_end(size))
+      expect send_part("upload {n}", request) == status
+    }
+  })
+}
+
+test "an exercise that's repeated under a key is only added once" {
+  (framing, size) = (each(Framing.all), each(1_000, 65_537))
+  with_server(() => {
+    tess = add_teacher("tess").client.with_header("idempotency-key", "once")
+    for n, (body, status) in [(groove, 201), (groove, 201), (left_hand, 409)] {
+      request = framing.request(tess, "POST", "/exercises", body.pad_end(size))
+      expect send_part("upload {n}", request) == status
+    }
+
+    expect tess.get("/exercises").int_at("items.size") == 1
+  })
+}
+
+test "an exercise gets 401 if its token is ended while it's arriving" {
+  (framing, size) = (each(Framing.all), each(1_000, 65_537))
+  with_server(() => {
+    tess = add_teacher("tess")
+    request = framing.request(tess.client, "POST", "/exercises", groove.pad_end(size))
+    expect send_part("upload", request[..500]) is none
+
+    renewed = helpers.signed_in("tess", tess.id)
+    expect send_part("upload", request[500..]) == 401
+    expect renewed.client.get("/exercises").int_at("items.size") == 0
+  })
+}
+
+// Sends a large exercise. Just before it has arrived, the teacher's turn goes to a rewrite that
+// takes about 200 times `delay`.
+fn upload_behind_rewrite(tess: Person, delay: Duration, arrives_in: Duration) -> Reply {
+  sam = add_student("sam", tess)
+  _ = link(tess, sam, add_exercise(tess))
+  helpers.multiply(1, 199)
+  (reply, _) = tasks.all(
+    () => {
+      upload = tess.client.with_timeout(10m).with_slow_body(arrives_in)
+      upload.post("/exercises", groove.pad_end(230_000))
+    },
+    () => {
+      wait(arrives_in - 5s)
+      set_peer("sql", :slow(delay))
+      set_list(tess.patient(), sam, [may("snare", "pad")])
+    },
+  )
+
+  set_peer("sql", :ok)
+  reply
+}
+
+test "an exercise may wait two minutes for its turn, however long it took to arrive" {
+  set_time_limit(5m)
+  arrives_in = each(10s, 200s)
+  (delay, status) = each((500ms, 201), (700ms, 429))
+  with_server(() => {
+    tess = add_teacher("tess")
+    expect upload_behind_rewrite(tess, delay, arrives_in).status() == status
+    expect (tess.client.get("/exercises/201").status() == 200) == (status == 201)
+  })
+}
+
+test "an exercise that's still waiting when the server stops is told that nothing was done" {
+  with_server(() => {
+    tess = add_teacher("tess")
+    (reply, _) = tasks.all(
+      () => upload_behind_rewrite(tess, 500ms, 10s),
+      () => {
+        wait(20s)
+        scenarios.send_sigterm()
+      },
+    )
+
+    expect reply.status() == 503 and reply.header("retry-after") == "1"
+    expect reply.text_at("error") == "the request timed out before it started, so nothing was done"
+  })
+}
+
+test "a revision that's running when the server stops isn't told that nothing was done" {
+  with_server(() => {
+    tess = add_teacher("tess").patient()
+    id = add_exercise(tess)
+    for n in 0..20 { _ = link(tess, add_student("student {n}", tess), id) }
+
+    set_peer("sql", :slow(700ms))
+    (reply, _) = tasks.all(
+      () => tess.client.put("/exercises/{id}", left_hand),
+      () => {
+        wait(10s)
+        scenarios.send_sigterm()
+      },
+    )
+
+    expect reply.status() == 504
   })
 }
