@@ -3,7 +3,8 @@ import keys
 import tasks
 import server/scenarios { set_peer, wait }
 import ./helpers {
-  Person, add_exercise, add_student, add_teacher, groove, link, may, set_list, with_server,
+  Person, add_exercise, add_student, add_teacher, groove, link, may, revise, set_list, unlink,
+  with_server,
 }
 
 with scenarios
@@ -43,17 +44,17 @@ test "a record on other notes is never the best, and counts again when its notes
 
 test "a best follows a revision, a standing list and a new link" {
   with_best((tess, sam, id) => {
-    _ = tess.client.put("/exercises/{id}", groove.replace("Groove", "Rock"))
+    _ = revise(tess, id, groove.replace("Groove", "Rock"))
     expect sam.best(id) == "120 by record 1"
 
-    _ = tess.client.put("/exercises/{id}", groove.replace("snare", "rim"))
+    _ = revise(tess, id, groove.replace("snare", "rim"))
     expect sam.best(id) == "none"
     _ = set_list(tess, sam, [may("rim", "ride")])
     expect sam.best(id) == "none"
     _ = set_list(tess, sam, [may("rim", "snare")])
     expect sam.best(id) == "120 by record 1"
 
-    _ = tess.client.delete("{sam.path()}/copies/{id}")
+    _ = unlink(tess, sam, id)
     _ = link(tess, sam, id)
     expect sam.best(id) == "120 by record 1"
   })
@@ -93,7 +94,7 @@ test "each page of copies shows the same bests as the copies do, with their reco
 test "a repeat gets the first reply, even if its record has since been beaten" {
   with_best((_, sam, id) => {
     played = sam.arrangement_of(id)
-    retrying = Person { id: sam.id, client: sam.client.with_header("idempotency-key", "k") }
+    retrying = sam.with_key("k")
     expect retrying.record(id, played, 130).body == `{"id":2,"is_best":true}`
     _ = sam.record(id, played, 140)
     expect retrying.record(id, played, 130).body == `{"id":2,"is_best":true}`

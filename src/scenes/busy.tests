@@ -7,8 +7,9 @@ import server/scenarios { Reply, kill, set_peer, start, wait }
 import server/test_db
 import /src/database
 import /src/main
+import /src/kit { Kit }
 import ./helpers {
-  Person, add_exercise, add_routine, add_student, add_teacher, groove, link, may, set_list,
+  Person, add_exercise, add_routine, add_student, add_teacher, groove, link, may, revise, set_list,
   with_server,
 }
 
@@ -49,11 +50,8 @@ type Write =
 
 fn Studio.send(self, write: Write) -> Reply {
   match write {
-    :revise => @teacher.client.put("/exercises/{@exercise_id}", groove)
-    :change_kit => @student.client.put(
-      "{@student.path()}/kit",
-      `{"pieces":[{"instrument":"kick"},{"instrument":"snare"},{"instrument":"hi_hat"}]}`,
-    )
+    :revise => revise(@teacher, @exercise_id, groove)
+    :change_kit => @student.set_kit(Kit.of(["kick", "snare", "hi_hat"]))
     :set_list => set_list(@teacher, @student, [may("snare", "pad")])
     :add_exercise => @teacher.client.post("/exercises", groove)
     :link => link(@teacher, @student, @exercise_id)
@@ -83,8 +81,8 @@ test "a slow revision is saved while a student keeps changing their kit" {
   with_server(() => {
     studio = Studio.open("tess", 20)
     expect_saved_despite(
-      () => studio.teacher.client.put("/exercises/{studio.exercise_id}", groove),
-      () => studio.student.client.put("{studio.student.path()}/kit", `{"pieces":[]}`),
+      () => revise(studio.teacher, studio.exercise_id, groove),
+      () => studio.student.set_kit(Kit.of([])),
     )
   })
 }

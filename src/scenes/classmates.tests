@@ -1,6 +1,5 @@
 // Two students of one teacher may have the same exercises, but share nothing else. The searches
 // find each route by themselves, even a new one.
-import json
 import keys
 import server/access_test { Customer }
 import server/scenarios
@@ -8,8 +7,8 @@ import server/test_db
 import server/two_worlds
 import /src/kit { Kit }
 import ./helpers {
-  add_exercise, add_routine, add_student, add_teacher, groove, link, may, new_teacher_id, set_list,
-  with_server, with_stored_token,
+  add_exercise, add_routine, add_student, add_teacher, groove, link, may, new_teacher_id, revise,
+  set_list, unlink, with_server, with_stored_token,
 }
 
 with scenarios
@@ -33,14 +32,9 @@ fn set_up_student(name: Str) -> Customer {
   exercise = groove.replace("Groove", "{name}'s groove")
   own_id = add_exercise(tess, exercise)
   for id in [own_id, shared_id] { _ = link(tess, student, id) }
-  _ = tess.client.put("/exercises/{own_id}", exercise)
+  _ = revise(tess, own_id, exercise)
   _ = student.copy_of(own_id)
-  _ = student.client.put("{student.path()}/kit", json.encode(Kit.of([
-    "snare",
-    "kick",
-    "ride",
-    name,
-  ])))
+  _ = student.set_kit(Kit.of(["snare", "kick", "ride", name]))
   _ = student.replace_piece("snare", "pad")
   _ = set_list(tess, student, [may("hi_hat", name)])
   for bpm in [100, 120] {
@@ -92,7 +86,7 @@ test "no reply to a student depends on a classmate's practice" {
     } else {
       _ = sam.client.delete("{sam.path()}/records/{record.int_at("id")}")
       _ = tess.client.delete("{sam.path()}/routines/{routine.int_at("id")}")
-      tess.client.delete("{sam.path()}/copies/{id}")
+      unlink(tess, sam, id)
     })
 
     // The search changes one input at a time, so it wouldn't find a record that's accepted.

@@ -1,6 +1,7 @@
 import keys
 import server/scenarios
-import ./helpers { add_exercise, add_student, add_teacher, link, with_server }
+import /src/kit { Kit }
+import ./helpers { add_exercise, add_student, add_teacher, link, unlink, with_server }
 
 with scenarios
 with Keys, keys.KeyChecks = helpers.fake_keys()
@@ -9,7 +10,7 @@ test "a linked exercise is arranged for the kit that the student has" {
   with_server(() => {
     tess = add_teacher("tess")
     (sam, sue, id) = (add_student("sam", tess), add_student("sue", tess), add_exercise(tess))
-    _ = sue.client.put("{sue.path()}/kit", `{"pieces":[{"instrument":"pad"}]}`)
+    _ = sue.set_kit(Kit.of(["pad"]))
     expect link(tess, sam, id).status() == 204 and link(tess, sue, id).status() == 204
 
     expect sam.plays(id) == "kick hi_hat | snare hi_hat"
@@ -44,8 +45,8 @@ test "only the student's teacher links and unlinks, and only their own exercises
     expect sam.copy_of(id).status() == 404
 
     expect link(tess, sam, id).status() == 204 and link(tess, sam, id).status() == 204
-    expect sam.client.delete("{sam.path()}/copies/{id}").status() == 403
-    expect tess.client.delete("{sam.path()}/copies/{id}").status() == 204
+    expect unlink(sam, sam, id).status() == 403
+    expect unlink(tess, sam, id).status() == 204
     expect sam.copy_of(id).status() == 404
   })
 }

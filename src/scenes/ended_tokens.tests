@@ -5,15 +5,12 @@ import tasks
 import server/scenarios { Reply, set_peer, wait }
 import /src/kit { Kit }
 import ./helpers {
-  Person, add_exercise, add_routine, add_student, add_teacher, link, send_part, set_list, signed_in,
-  with_server,
+  Person, add_exercise, add_routine, add_student, add_teacher, link, one_beat, send_part, set_list,
+  signed_in, with_server,
 }
 
 with scenarios
 with Keys, keys.KeyChecks = helpers.fake_keys()
-
-const one_beat: Str =
-  `{"title":"One","score":{"beats":[[{"limb":"right_foot","instrument":"kick"}]]}}`
 
 // Sam has a copy of exercise 1, which is one beat.
 data Lesson { tess: Person, sam: Person, played: Text }
@@ -21,7 +18,7 @@ data Lesson { tess: Person, sam: Person, played: Text }
 fn Lesson.open() -> Lesson {
   tess = add_teacher("tess").patient()
   sam = add_student("sam", tess).patient()
-  _ = link(tess, sam, add_exercise(tess, one_beat))
+  _ = link(tess, sam, add_exercise(tess, one_beat(:right_foot, "kick")))
   Lesson { tess, sam, played: sam.arrangement_of(1) }
 }
 
@@ -29,10 +26,6 @@ fn Lesson.open() -> Lesson {
 fn Lesson.link_up_to(self, last: Int) {
   _ = link(@tess, @sam, add_exercise(@tess))
   helpers.multiply(2, last - 2)
-}
-
-fn Person.with_key(self, key: Str) -> Person {
-  Person { id: @id, client: @client.with_header("idempotency-key", key) }
 }
 
 // A write waits in memory for its sender's rewrite on the same server. For any other, it waits in
@@ -114,7 +107,7 @@ fn Lesson.writes(self) -> List<Write> {
     Write { by: sam, method: "DELETE", path: "{at}/kit/pieces/kick" },
     Write { by: sam, method: "POST", path: "{at}/records", body: record.finish() },
     Write { by: sam, method: "DELETE", path: "{at}/records/1" },
-    Write { by: tess, method: "POST", path: "/exercises", body: one_beat },
+    Write { by: tess, method: "POST", path: "/exercises", body: helpers.groove },
     Write { by: tess, method: "PUT", path: "/exercises/1", body: helpers.groove },
     Write { by: tess, method: "PUT", path: "{at}/copies/61" },
     Write { by: tess, method: "DELETE", path: "{at}/copies/1" },
@@ -166,7 +159,7 @@ test "no write begins once its token is ended, whoever it waits for and on which
     set_peer("sql", :slow(100ms))
     (rewrite, (reply, _)) = tasks.all(
       () => match rewriter {
-        :student => sam.client.put("{sam.path()}/kit", json.encode(Kit.full()))
+        :student => sam.set_kit(Kit.full())
         :teacher => set_list(tess, sam, [])
       },
       () => {

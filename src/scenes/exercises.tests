@@ -1,6 +1,8 @@
 import keys
 import server/scenarios
-import ./helpers { add_exercise, add_student, add_teacher, admin, groove, link, with_server }
+import ./helpers {
+  add_exercise, add_student, add_teacher, admin, groove, link, revise, with_server,
+}
 
 with scenarios
 with Keys, keys.KeyChecks = helpers.fake_keys()
@@ -38,11 +40,11 @@ test "revising an exercise rewrites each of its copies, for that student's kit" 
     }
 
     revised = groove.replace(`"to":"pad"`, `"to":"high_tom"`).replace("kick", "hi_hat_pedal")
-    expect tom.client.put("/exercises/{id}", revised).status() == 404
-    expect sue.client.put("/exercises/{id}", revised).status() == 403
+    expect revise(tom, id, revised).status() == 404
+    expect revise(sue, id, revised).status() == 403
     expect sue.plays(id) == "loses_essential_notes"
 
-    expect tess.client.put("/exercises/{id}", revised).status() == 204
+    expect revise(tess, id, revised).status() == 204
     expect sam.plays(id) == "hi_hat_pedal hi_hat | snare hi_hat"
     expect sue.plays(id) == "hi_hat_pedal hi_hat | hi_hat high_tom"
     expect sue.plays(other) == "loses_essential_notes"

@@ -1,10 +1,8 @@
-import json
 import keys
 import server/scenarios
 import /src/score { Instrument, Note, Score }
-import ./helpers {
-  add_exercise, add_student, add_teacher, groove, link, may, set_list, with_server,
-}
+import /src/kit { Kit, Piece }
+import ./helpers { add_exercise, add_student, add_teacher, draft, link, may, set_list, with_server }
 
 with scenarios
 with Keys, keys.KeyChecks = helpers.fake_keys()
@@ -16,10 +14,13 @@ test "only a substitute that's in the kit closes a gap, and a collision doesn't 
     _ = link(tess, sam, id)
     expect sam.gaps() == []
 
-    _ = sam.client.put(
-      "{sam.path()}/kit",
-      `{"pieces":[{"instrument":"z","replaces":["snare"]},{"instrument":"a","replaces":["kick","snare"]}]}`,
-    )
+    _ = sam.set_kit(Kit {
+      pieces: [
+        Piece { instrument: "z", replaces: ["snare"] },
+        Piece { instrument: "a", replaces: ["kick", "snare"] },
+      ],
+    })
+
     expect sam.gaps() == ["hi_hat [1] [] []", `kick [1] [] ["a"]`, `snare [1] [1] ["z","a"]`]
 
     _ = set_list(tess, sam, [may("kick", "a"), may("snare", "kick"), may("hi_hat", "ride")])
@@ -36,7 +37,7 @@ test "gaps are paged in order of character code" {
     sam = add_student("sam", tess)
     names: List<Instrument> = ["toma", "tom_b", "null", "tom10", "tom9", "_z"]
     score = Score { beats: names.map(instrument => [Note { limb: :left_hand, instrument }]) }
-    body = json.object().put("title", "Toms").put("score", score).finish()
+    body = draft(score)
     for id in [add_exercise(tess, body), add_exercise(tess, body)].reversed() {
       _ = link(tess, sam, id)
     }

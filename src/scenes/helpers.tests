@@ -5,13 +5,15 @@ import json
 import keys { FakeKeys }
 import sha256
 import sql
+import system { FakeLog }
 import server/db { Schema }
 import server/scenarios { Reply, TestClient, as_user }
 import server/test_db
 import /src/arrangement { ArrangedBeat }
 import /src/database
+import /src/kit { Kit }
 import /src/main
-import /src/score { Instrument, Limb, Substitute }
+import /src/score { Instrument, Limb, Note, Score, Substitute, Substitutes }
 
 const admin_token: Str = "the admin's token for tests"
 
@@ -37,6 +39,10 @@ pub fn signed_in(name: Str, id: Int) -> Person {
 // Waits for a reply for longer than the server makes anyone wait.
 pub fn Person.patient(self) -> Person { Person { id: @id, client: @client.with_timeout(5m) } }
 
+pub fn Person.with_key(self, key: Str) -> Person {
+  Person { id: @id, client: @client.with_header("idempotency-key", key) }
+}
+
 const second_port = 9090
 
 // Starts another server on the same database. A server makes some requests wait for each other in
@@ -57,6 +63,19 @@ pub fn execute(statement: sql.Statement) {
   with db.Pool = db.new_pool(), db.Db = test_db.of_scene() {
     db.transaction(tx => tx.execute(statement))
   }
+}
+
+// Whether the database refuses a statement, and for this reason. That's a constraint's name, or
+// else part of the error's message, which for some errors is only in the log.
+pub fn is_refused_by(reason: Str, statement: sql.Statement) -> Bool {
+  with Log = FakeLog.new() {
+    execute(statement) catch e {
+      if e.cause is :constraint(name) | :foreign_key(name) { return name == reason }
+      return "{e.detail()}".contains(reason) or Log.lines.any(line => line.contains(reason))
+    }
+  }
+
+  false
 }
 
 // Stores a token without a request for it. The request search replays the requests of its set-up,
@@ -112,6 +131,8 @@ pub fn send_part(connection: Str, part: Str) -> Int? {
 // Where a student's kit, copies, routines and records are.
 pub fn Person.path(self) -> Text { "/students/{@id}" }
 
+pub fn Person.set_kit(self, kit: Kit) -> Reply { @client.put("{@path()}/kit", json.encode(kit)) }
+
 pub fn Person.add_piece(self, instrument: Str) -> Reply {
   @client.post("{@path()}/kit/pieces", json.object().put("instrument", instrument).finish())
 }
@@ -150,6 +171,16 @@ pub fn Person.gaps(self, query: Str = "") -> List<Text> {
   })
 }
 
+// The body that adds or revises an exercise.
+pub fn draft(score: Score, title: Str = "Study") -> Text {
+  json.object().put("title", title).put("score", score).finish()
+}
+
+// The draft of an exercise that has just one note.
+pub fn one_beat(limb: Limb, instrument: Instrument, substitutes: Substitutes = []) -> Text {
+  draft(Score { beats: [[Note { limb, instrument }]], substitutes })
+}
+
 // A rock beat. Its snare is essential, and shares the second beat with the hi-hat. Both may move to
 // a pad, and the kick may move nowhere.
 pub const groove: Str = `
@@ -165,8 +196,16 @@ pub fn add_exercise(teacher: Person, body: Str = groove) -> Int {
   teacher.client.post("/exercises", body).int_at("id")
 }
 
+pub fn revise(teacher: Person, exercise_id: Int, body: Str) -> Reply {
+  teacher.client.put("/exercises/{exercise_id}", body)
+}
+
 pub fn link(teacher: Person, student: Person, exercise_id: Int) -> Reply {
   teacher.client.put("{student.path()}/copies/{exercise_id}", "")
+}
+
+pub fn unlink(teacher: Person, student: Person, exercise_id: Int) -> Reply {
+  teacher.client.delete("{student.path()}/copies/{exercise_id}")
 }
 
 // Adds `count` exercises just like one that has never been revised, and gives them to the students

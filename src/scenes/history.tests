@@ -11,7 +11,8 @@ import /src/pattern { Pattern }
 import /src/placement { Placed, Stroke }
 import /src/score { Score, Substitute }
 import ./helpers {
-  Person, add_exercise, add_routine, add_student, add_teacher, link, may, set_list, with_server,
+  Person, add_exercise, add_routine, add_student, add_teacher, groove, may, revise, set_list,
+  with_server,
 }
 
 with scenarios
@@ -265,12 +266,8 @@ fn Studio.act(edit self, action: Action) {
         replaces: if drum == :pad { [replaced.name] } else { [] },
       })
 
-      person = copy @students[Int(who)].person
-      @change_kit(
-        who,
-        person.client.put("{person.path()}/kit", json.encode(Kit { pieces })),
-        pieces,
-      )
+      reply = @students[Int(who)].person.set_kit(Kit { pieces })
+      @change_kit(who, reply, pieces)
     }
     :set_list(who, entries) => @change_list(who, entries.filter_map(entry => entry.substitute()))
     :add_entry(who, entry, pick) => {
@@ -289,7 +286,7 @@ fn Studio.act(edit self, action: Action) {
     }
     :revise(which, version) => {
       id = @exercise_id(which)
-      expect @teacher.client.put("/exercises/{id}", version.exercise()).status() == 204
+      expect revise(@teacher, id, version.exercise()).status() == 204
       @originals[id] = version.score()
     }
     :toggle_link(who, which) => {

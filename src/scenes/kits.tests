@@ -3,7 +3,9 @@ import keys
 import server/scenarios
 import /src/kit { Kit, Piece }
 import /src/score { Instrument }
-import ./helpers { Person, add_exercise, add_student, add_teacher, admin, link, with_server }
+import ./helpers {
+  Person, add_exercise, add_student, add_teacher, admin, link, may, one_beat, with_server,
+}
 
 with scenarios
 with Keys, keys.KeyChecks = helpers.fake_keys()
@@ -59,10 +61,7 @@ test "each change to a kit rewrites the student's copies, and says what it did" 
 
     _ = sam.add_piece("snare")
     expect sam.plays(id) == "kick | snare"
-    _ = sam.client.put(
-      "{sam.path()}/kit",
-      `{"pieces":[{"instrument":"snare"},{"instrument":"hi_hat"}]}`,
-    )
+    _ = sam.set_kit(Kit.of(["snare", "hi_hat"]))
     expect sam.plays(id) == "hi_hat | snare hi_hat"
   })
 }
@@ -91,20 +90,14 @@ test "a body that's too large is refused" {
   })
 }
 
-fn Person.set_kit(self, pieces: List<Piece>) {
-  expect @client.put("{@path()}/kit", json.encode(Kit { pieces })).status() == 200
-}
-
 fn Person.pieces(self) -> List<Piece> { json.decode<Kit>(@client.get("{@path()}/kit").body).pieces }
 
 test "one pad replaces a second drum, and takes its notes" {
   with_server(() => {
     tess = add_teacher("tess")
     sam = add_student("sam", tess)
-    id = add_exercise(tess, `
-      {"title":"Time","score":{"beats":[[{"limb":"right_hand","instrument":"hi_hat"}]],
-      "substitutes":[{"from":"hi_hat","to":"crash"},{"from":"hi_hat","to":"pad"}]}}
-      `)
+    time = one_beat(:right_hand, "hi_hat", [may("hi_hat", "crash"), may("hi_hat", "pad")])
+    id = add_exercise(tess, time)
     _ = (link(tess, sam, id), sam.replace_piece("snare", "pad"))
 
     reply = sam.replace_piece("hi_hat", "pad")
@@ -119,10 +112,14 @@ test "one pad replaces a second drum, and takes its notes" {
 test "a pad that replaces another stands in for what either did" {
   with_server(() => {
     sam = add_student("sam", add_teacher("tess"))
-    sam.set_kit([
-      Piece { instrument: "pad", replaces: ["snare", "ride"] },
-      Piece { instrument: "pad_2", replaces: ["hi_hat", "snare", "pad"] },
-    ])
+    pads = Kit {
+      pieces: [
+        Piece { instrument: "pad", replaces: ["snare", "ride"] },
+        Piece { instrument: "pad_2", replaces: ["hi_hat", "snare", "pad"] },
+      ],
+    }
+
+    expect sam.set_kit(pads).status() == 200
     expect sam.replace_piece("pad_2", "pad").status() == 200
     expect sam.pieces()
       == [Piece { instrument: "pad", replaces: ["snare", "ride", "hi_hat", "pad_2"] }]
@@ -141,12 +138,13 @@ test "a pad that's in the kit can stand in for 32 drums, and no more" {
   with_server(() => {
     (sam, crash) = (add_student("sam", add_teacher("tess")), Piece { instrument: "crash" })
     worn_out = Piece { instrument: "pad", replaces: numbered(32) }
-    sam.set_kit([crash, worn_out])
+    expect sam.set_kit(Kit { pieces: [crash, worn_out] }).status() == 200
     reply = sam.replace_piece("crash", "pad")
     expect reply.status() == 409 and reply.text_at("code") == "replaced_too_often"
     expect sam.pieces() == [crash, worn_out]
 
-    sam.set_kit([crash, Piece { instrument: "pad", replaces: numbered(31) }])
+    with_room = Piece { instrument: "pad", replaces: numbered(31) }
+    expect sam.set_kit(Kit { pieces: [crash, with_room] }).status() == 200
     expect sam.replace_piece("crash", "pad").status() == 200
     expect sam.pieces() == [Piece { instrument: "pad", replaces: numbered(31) + ["crash"] }]
   })

@@ -1,25 +1,24 @@
 // A server from before standing lists may be left running through an upgrade. These send the
 // database the statements that it would.
+import json
 import keys
 import sql
 import server/scenarios
+import /src/kit { Kit }
+import /src/score { Note, Score }
 import ./helpers {
-  Person, add_exercise, add_student, add_teacher, execute, link, may, set_list, with_server,
+  Person, add_exercise, add_student, add_teacher, draft, is_refused_by, link, may, revise, set_list,
+  with_server,
 }
 
 with scenarios
 with Keys, keys.KeyChecks = helpers.fake_keys()
 
-// These are written as they're stored.
-const pad_alone: Str = `{"pieces":[{"instrument":"pad","replaces":[]}]}`
-const pad_and_cowbell = pad_alone.replace("]}]", `]},{"instrument":"cowbell","replaces":[]}]`)
-const first_score: Str = `
-  {"beats":[[{"limb":"left_hand","instrument":"snare","priority":0,"essential":true}]],
-  "substitutes":[],"own_substitutes_only":[]}
-  `
-const revised_score = first_score.replace("left_hand", "right_hand")
-
-fn draft(score: Str) -> Text { "\{\"title\":\"Study\",\"score\":{score}}" }
+const pad_alone = Kit.of(["pad"])
+const pad_and_cowbell = Kit.of(["pad", "cowbell"])
+const snare = Note { limb: :left_hand, instrument: "snare", is_essential: true }
+const first_score = Score { beats: [[snare]] }
+const revised_score = Score { beats: [[Note { ..snare, limb: :right_hand }]] }
 
 // What the score comes to without the list.
 const lost: Str = `
@@ -33,7 +32,7 @@ fn with_standing_list(scene: fn(Person, Person)) {
   with_server(() => {
     tess = add_teacher("tess")
     sam = add_student("sam", tess)
-    _ = sam.client.put("{sam.path()}/kit", pad_alone)
+    _ = sam.set_kit(pad_alone)
     for _ in 1..=2 { _ = add_exercise(tess, draft(first_score)) }
     _ = (link(tess, sam, 1), set_list(tess, sam, [may("snare", "pad")]))
     expect sam.plays(1) == "pad"
@@ -52,11 +51,11 @@ fn view(tess: Person, sam: Person) -> List<Text> {
 type Release = first | with_versions
 
 // Every way in which they saved a copy. A kit or a score may be sent again just as it was.
-type Write = change_kit | resend_kit | revise | resend_score | link
+type OldWrite = change_kit | resend_kit | revise | resend_score | link
 
-fn Release.statement(self, write: Write) -> sql.Statement {
-  kit = if write is :change_kit { pad_and_cowbell } else { pad_alone }
-  score = if write is :revise { revised_score } else { first_score }
+fn Release.statement(self, write: OldWrite) -> sql.Statement {
+  kit = json.encode(if write is :change_kit { pad_and_cowbell } else { pad_alone })
+  score = json.encode(if write is :revise { revised_score } else { first_score })
   match (self, write) {
     (:first, :change_kit | :resend_kit) => """
       with changed as (update student set kit = {kit}::text::jsonb)
@@ -90,20 +89,24 @@ fn Release.statement(self, write: Write) -> sql.Statement {
   }
 }
 
-fn is_refused(statement: sql.Statement) -> Bool {
-  execute(statement) catch _ { return true }
-  false
+// The constraint or the column that stops each of those. The log escapes a message's quotes.
+table obstacle(release: Release, write: OldWrite) -> Str {
+  :first         | :change_kit                  => "changed_kit_has_new_version"
+  :first         | :revise                      => "changed_score_has_new_version"
+  :first         | :resend_kit or :resend_score => "changed_copy_has_new_version"
+  :first         | :link                        => "setup_version"
+  :with_versions | _                            => `column \x22kit_version\x22 of relation`
 }
 
 test "no server from before standing lists can save a copy without one, and this one carries on" {
-  (release, write) = (each(Release.all), each(Write.all))
+  (release, write) = (each(Release.all), each(OldWrite.all))
   with_standing_list((tess, sam) => {
     before = view(tess, sam)
-    expect is_refused(release.statement(write))
+    expect is_refused_by(obstacle(release, write), release.statement(write))
     expect view(tess, sam) == before
 
     expect sam.add_piece("cowbell").status() == 200
-    expect tess.client.put("/exercises/1", draft(revised_score)).status() == 204
+    expect revise(tess, 1, draft(revised_score)).status() == 204
     expect link(tess, sam, 2).status() == 204
     expect sam.plays(1) == "pad" and sam.plays(2) == "pad"
   })

@@ -1,5 +1,4 @@
 // Who may see and change what. The searches find each route by themselves, even a new one.
-import json
 import keys
 import server/access_test { Customer }
 import server/request_search
@@ -8,7 +7,7 @@ import server/test_db
 import /src/kit { Kit }
 import ./helpers {
   add_exercise, add_routine, add_student, add_teacher, groove, link, may, new_student_id,
-  new_teacher_id, set_list, with_server, with_stored_token,
+  new_teacher_id, revise, set_list, with_server, with_stored_token,
 }
 
 with scenarios
@@ -21,7 +20,7 @@ fn set_up_studio(name: Str) -> Customer {
   classmate = add_student("{name} two", teacher)
   exercise = groove.replace("Groove", "{name}'s groove")
   (id, other) = (add_exercise(teacher, exercise), add_exercise(teacher, exercise))
-  _ = teacher.client.put("/exercises/{id}", exercise)
+  _ = revise(teacher, id, exercise)
   for each_student in [student, classmate] {
     for each_id in [id, other] { _ = link(teacher, each_student, each_id) }
     _ = set_list(teacher, each_student, [may("snare", "{name}_pad")])
@@ -36,7 +35,7 @@ fn set_up_studio(name: Str) -> Customer {
   // The pieces are put back, so that these work again when they're replayed.
   _ = student.remove_piece("crash")
   _ = student.replace_piece("ride", "pad")
-  _ = student.client.put("{student.path()}/kit", json.encode(Kit.full()))
+  _ = student.set_kit(Kit.full())
   mistake = student.record(id, student.arrangement_of(id), 1200).int_at("id")
   _ = student.client.delete("{student.path()}/records/{mistake}")
   lists = ["copies", "routines", "records"].map(list => "{student.path()}/{list}")

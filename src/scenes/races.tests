@@ -4,7 +4,7 @@ import tasks
 import server/scenarios { Reply, wait }
 import /src/turns
 import ./helpers {
-  Person, add_exercise, add_student, add_teacher, groove, link, may, set_list, with_server,
+  Person, add_exercise, add_student, add_teacher, groove, link, may, revise, set_list, with_server,
 }
 
 with scenarios
@@ -23,7 +23,7 @@ test "a link, a revision and two kit changes at once all reach the copy" {
   with_lesson((tess, sam, id) => {
     statuses = simulate(only: [], () => tasks.map_index(4, i => match i {
       0 => link(tess, sam, id).status()
-      1 => tess.client.put("/exercises/{id}", groove.replace("kick", "hi_hat_pedal")).status()
+      1 => revise(tess, id, groove.replace("kick", "hi_hat_pedal")).status()
       2 => sam.replace_piece("snare", "pad").status()
       else => sam.remove_piece("hi_hat").status()
     }))
@@ -39,7 +39,7 @@ test "a list, a link, a revision and a kit change at once all reach the copy" {
     statuses = simulate(only: [], () => tasks.map_index(4, i => match i {
       0 => set_list(tess, sam, [may("crash", "ride")]).status()
       1 => link(tess, sam, id).status()
-      2 => tess.client.put("/exercises/{id}", groove.replace("snare", "crash")).status()
+      2 => revise(tess, id, groove.replace("snare", "crash")).status()
       else => sam.remove_piece("crash").status()
     }))
 
@@ -143,7 +143,7 @@ test "whatever fails, an original and all of its copies change together or not a
   with_class((tess, students, id) => {
     sam = students[0]
     _ = sam.record(id, sam.arrangement_of(id), 120)
-    reply = simulate(() => tess.client.put("/exercises/{id}", on_pedal))
+    reply = simulate(() => revise(tess, id, on_pedal))
     wait_for_end_of(reply)
 
     is_revised = tess.client.get("/exercises/{id}").contains("hi_hat_pedal")
@@ -170,7 +170,7 @@ test "a revision and each student's kit change at once all reach the copies" {
       0 => students[0].remove_piece("snare").status()
       1 => students[1].remove_piece("hi_hat").status()
       2 => students[2].add_piece("hi_hat_pedal").status()
-      else => tess.client.put("/exercises/{id}", on_pedal).status()
+      else => revise(tess, id, on_pedal).status()
     }))
 
     expect statuses == [200, 200, 200, 204]
@@ -184,7 +184,7 @@ test "a retry doesn't set a record twice, even if a reply is lost" {
   with_lesson((tess, sam, id) => {
     _ = link(tess, sam, id)
     played = sam.arrangement_of(id)
-    retrying = Person { id: sam.id, client: sam.client.with_header("idempotency-key", "k") }
+    retrying = sam.with_key("k")
     _ = simulate(only: [:lost_reply], () => retrying.record(id, played, 120))
     expect retrying.record(id, played, 120).status() == 201 and sam.records() == ["120 current"]
   })

@@ -1,6 +1,8 @@
 import keys
 import server/scenarios
-import ./helpers { Person, add_exercise, add_student, add_teacher, groove, link, with_server }
+import ./helpers {
+  Person, add_exercise, add_student, add_teacher, groove, link, revise, unlink, with_server,
+}
 
 with scenarios
 with Keys, keys.KeyChecks = helpers.fake_keys()
@@ -38,19 +40,16 @@ test "a record is current only while the student plays the same notes" {
 test "a record outlasts a revision or an unlinking, and its notes can still be seen" {
   with_record((tess, sam, id) => {
     first = sam.arrangement_of(id)
-    _ = tess.client.put(
-      "/exercises/{id}",
-      groove.replace("Groove", "Rock").replace("true", "false"),
-    )
+    _ = revise(tess, id, groove.replace("Groove", "Rock").replace("true", "false"))
     expect sam.records() == ["120 current"]
 
-    _ = tess.client.put("/exercises/{id}", groove.replace("snare", "ride"))
+    _ = revise(tess, id, groove.replace("snare", "ride"))
     expect sam.records() == ["120 earlier"]
     expect tess.client.get("{sam.path()}/arrangements/{first}").json_at("beats.1.1")
       == `{"limb":"left_hand","instrument":"snare"}`
 
-    _ = tess.client.put("/exercises/{id}", groove)
-    _ = tess.client.delete("{sam.path()}/copies/{id}")
+    _ = revise(tess, id, groove)
+    _ = unlink(tess, sam, id)
     expect sam.records() == ["120 earlier"]
     _ = link(tess, sam, id)
     expect sam.records() == ["120 current"]
@@ -62,7 +61,7 @@ test "a record goes by its own student's copy of its own exercise" {
     (sue, twin) = (add_student("sue", tess), add_exercise(tess))
     _ = (link(tess, sue, id), link(tess, sam, twin))
     _ = sam.record(twin, sam.arrangement_of(twin), 90)
-    _ = tess.client.delete("{sam.path()}/copies/{id}")
+    _ = unlink(tess, sam, id)
     expect sam.records() == ["120 earlier", "90 current"] and sue.records() == []
     expect sam.records("?exercise_id={twin}") == ["90 current"]
   })

@@ -1,7 +1,7 @@
 import keys
 import server/scenarios
 import ./helpers {
-  Person, add_exercise, add_routine, add_student, add_teacher, groove, link, with_server,
+  Person, add_exercise, add_routine, add_student, add_teacher, groove, link, unlink, with_server,
 }
 
 with scenarios
@@ -34,7 +34,7 @@ test "both see that a routine is playable only while all of its exercises are" {
     _ = sam.add_piece("pad")
     expect states(sam, sam) == ["true []", "true []"]
 
-    _ = tess.client.delete("{sam.path()}/copies/{on_snare}")
+    _ = unlink(tess, sam, on_snare)
     expect states(sam, sam) == ["false [1]", "false [1]"]
   })
 }
@@ -59,7 +59,7 @@ test "a routine has its lowest best as its speed, but only while each of its exe
     _ = sam.record(on_ride, sam.arrangement_of(on_ride), 150)
     expect sam.routine_speeds() == ["120", "120"]
 
-    _ = tess.client.delete("{sam.path()}/copies/{on_snare}")
+    _ = unlink(tess, sam, on_snare)
     expect sam.routine_speeds() == ["none", "none"]
   })
 }

@@ -2,7 +2,10 @@
 import keys
 import sql
 import server/scenarios
-import ./helpers { Person, add_exercise, add_student, add_teacher, execute, link, with_server }
+import ./helpers {
+  Person, add_exercise, add_student, add_teacher, execute, is_refused_by, link, revise, unlink,
+  with_server,
+}
 
 with scenarios
 with Keys, keys.KeyChecks = helpers.fake_keys()
@@ -15,18 +18,6 @@ fn with_copies(scene: fn(Person, Person)) {
     _ = (sue.remove_piece("snare"), link(tess, sam, id), link(tess, sue, id))
     scene(tess, sam)
   })
-}
-
-fn is_refused_by(rule: Str, statement: sql.Statement) -> Bool {
-  execute(statement) catch e {
-    return if e.cause is :constraint(name) | :foreign_key(name) {
-      name == rule
-    } else {
-      "{e.detail()}".contains(rule)
-    }
-  }
-
-  false
 }
 
 test "a copy's arrangement id can't differ from its outcome's" {
@@ -93,7 +84,7 @@ test "a standing list can't change unless each of the student's copies is rewrit
 
 test "a copy can't be made from an earlier kit or an earlier original" {
   with_copies((tess, sam) => {
-    _ = (sam.remove_piece("kick"), tess.client.put("/exercises/1", helpers.groove))
+    _ = (sam.remove_piece("kick"), revise(tess, 1, helpers.groove))
     expect is_refused_by("copy_is_for_current_kit", "update exercise_copy set setup_version = 0")
     expect is_refused_by("copy_is_of_current_score", "update exercise_copy set score_version = 0")
   })
@@ -118,7 +109,7 @@ test "a record can't be set on other notes, or moved to them" {
     _ = sam.replace_piece("snare", "pad")
     current = sam.arrangement_of(1)
     _ = sam.record(1, current, 140)
-    _ = tess.client.delete("{sam.path()}/copies/2")
+    _ = unlink(tess, sam, 2)
 
     for (exercise_id, arrangement_id) in [(1, earlier), (2, current)] {
       expect is_refused_by(

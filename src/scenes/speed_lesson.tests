@@ -1,9 +1,9 @@
 // One story of two students who set speeds to beat. Each part goes on from the one before.
-import json
 import keys
 import server/scenarios { wait }
-import /src/score { Note, Score }
-import ./helpers { Person, add_exercise, add_routine, add_student, add_teacher, link, with_server }
+import ./helpers {
+  Person, add_exercise, add_routine, add_student, add_teacher, link, one_beat, with_server,
+}
 
 with scenarios
 with Keys, keys.KeyChecks = helpers.fake_keys()
@@ -11,10 +11,6 @@ with Keys, keys.KeyChecks = helpers.fake_keys()
 // The ids of the exercises.
 const a = 1
 const b = 2
-
-fn one_beat(note: Note) -> Text {
-  json.object().put("title", "Study").put("score", Score { beats: [[note]] }).finish()
-}
 
 // Sets a record a minute after the last, and returns the reply's body.
 fn Person.play(self, exercise_id: Int, bpm: Int) -> Text {
@@ -34,8 +30,8 @@ data Lesson { tess: Person, sam: Person, ann: Person }
 fn Lesson.open() -> Lesson {
   tess = add_teacher("tess")
   (sam, ann) = (add_student("sam", tess), add_student("ann", tess))
-  expect add_exercise(tess, one_beat(Note { limb: :right_hand, instrument: "snare" })) == a
-  expect add_exercise(tess, one_beat(Note { limb: :right_foot, instrument: "kick" })) == b
+  expect add_exercise(tess, one_beat(:right_hand, "snare")) == a
+  expect add_exercise(tess, one_beat(:right_foot, "kick")) == b
   for student in [sam, ann] {
     for id in [a, b] { _ = link(tess, student, id) }
   }

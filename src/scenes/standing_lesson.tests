@@ -4,9 +4,10 @@ import keys
 import server/scenarios
 import /src/arrangement { ArrangedBeat }
 import /src/score { Beats, Note, Score }
+import /src/kit { Kit, Piece }
 import ./helpers {
-  Person, add_exercise, add_routine, add_student, add_teacher, admin, link, may, set_list,
-  with_server,
+  Person, add_exercise, add_routine, add_student, add_teacher, admin, draft, link, may, revise,
+  set_list, with_server,
 }
 
 with scenarios
@@ -21,14 +22,18 @@ const d = 4
 const hi_hat = Note { limb: :right_hand, instrument: "hi_hat" }
 const hi_hat_study: Beats = [[Note { ..hi_hat, is_essential: true }]]
 
+const two_pads = Kit {
+  pieces: [
+    Piece { instrument: "kick" },
+    Piece { instrument: "pad", replaces: ["snare"] },
+    Piece { instrument: "pad_2" },
+  ],
+}
+
 const backbeat: Beats = [
   [hi_hat, Note { limb: :right_foot, instrument: "kick" }],
   [hi_hat, Note { limb: :left_hand, instrument: "snare", is_essential: true }],
 ]
-
-fn draft(score: Score) -> Text {
-  json.object().put("title", "Study").put("score", score).finish()
-}
 
 // What becomes of each note, as in "kick>kick -hi_hat | snare>pad".
 fn Person.moves(self, exercise_id: Int) -> Text {
@@ -57,10 +62,7 @@ fn Lesson.open() -> Lesson {
   expect add_exercise(tess, draft(Score { beats: hi_hat_study, own_substitutes_only: ["hi_hat"] }))
     == c
   for student in [sam, ann] {
-    _ = student.client.put(
-      "{student.path()}/kit",
-      `{"pieces":[{"instrument":"kick"},{"instrument":"pad","replaces":["snare"]},{"instrument":"pad_2"}]}`,
-    )
+    _ = student.set_kit(two_pads)
     for id in [a, b, c] { _ = link(tess, student, id) }
   }
 
@@ -118,7 +120,7 @@ fn Lesson.remove_a_pad_and_put_it_back(self) {
 }
 
 fn Lesson.let_the_study_use_the_list(self) {
-  expect @tess.client.put("/exercises/{c}", draft(Score { beats: hi_hat_study })).status() == 204
+  expect revise(@tess, c, draft(Score { beats: hi_hat_study })).status() == 204
   expect @sam.copy_of(c).json_at("beats.0.notes.0.played")
     == `{"limb":"right_hand","instrument":"pad_2"}`
   expect @ann.plays(c) == "loses_essential_notes" and @ann.gaps()[0] == "hi_hat [1,3] [3] []"

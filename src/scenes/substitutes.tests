@@ -3,7 +3,7 @@ import keys
 import server/scenarios
 import /src/score { Substitute }
 import ./helpers {
-  add_exercise, add_student, add_teacher, admin, groove, link, may, set_list, with_server,
+  add_exercise, add_student, add_teacher, admin, groove, link, may, revise, set_list, with_server,
 }
 
 with scenarios
@@ -74,7 +74,7 @@ test "a list counts in copies that are linked or revised later, once the kit has
 
     _ = sam.add_piece("cajon")
     expect sam.plays(id) == "hi_hat cajon | snare hi_hat"
-    _ = tess.client.put("/exercises/{id}", groove.replace("kick", "crash"))
+    _ = revise(tess, id, groove.replace("kick", "crash"))
     expect sam.plays(id) == "hi_hat ride | snare hi_hat"
   })
 }
@@ -92,7 +92,7 @@ test "a list rewrites the student's copies, and leaves the original and a classm
     expect tess.client.get("/exercises/{id}").body == original.body and sue.copy_of(id).body == sues
 
     // A revision makes both copies again, each with its own student's list.
-    _ = tess.client.put("/exercises/{id}", groove)
+    _ = revise(tess, id, groove)
     expect sam.plays(id) == "kick hi_hat | hi_hat ride" and sue.copy_of(id).body == sues
     expect set_list(tess, sam, []).body == `{"rearranged":[],"unplayable":[1]}`
   })

@@ -3,8 +3,8 @@ import keys
 import tasks
 import server/scenarios { set_peer }
 import ./helpers {
-  Person, add_exercise, add_routine, add_student, add_teacher, groove, link, may, set_list,
-  with_server,
+  Person, add_exercise, add_routine, add_student, add_teacher, groove, link, may, revise, set_list,
+  unlink, with_server,
 }
 
 with scenarios
@@ -45,10 +45,10 @@ type Write =
 fn Lesson.send(self, write: Write) -> Int {
   revised = exercise.replace("kick", "hi_hat_pedal")
   reply = match write {
-    :revise_linked => @teacher.client.put("/exercises/{@linked}", revised)
-    :revise_other => @teacher.client.put("/exercises/{@other}", revised)
+    :revise_linked => revise(@teacher, @linked, revised)
+    :revise_other => revise(@teacher, @other, revised)
     :link_other => link(@teacher, @student, @other)
-    :unlink => @teacher.client.delete("{@student.path()}/copies/{@linked}")
+    :unlink => unlink(@teacher, @student, @linked)
     :add_routine => add_routine(@teacher, @student, [@linked])
     :set_list => set_list(@teacher, @student, [
       may("snare", "pad", :left_foot),

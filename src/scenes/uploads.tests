@@ -3,8 +3,8 @@ import keys
 import tasks
 import server/scenarios { Reply, set_peer, wait }
 import ./helpers {
-  Framing, Person, add_exercise, add_routine, add_student, add_teacher, groove, link, may,
-  send_part, set_list, with_server,
+  Framing, Person, add_exercise, add_routine, add_student, add_teacher, groove, link, may, one_beat,
+  revise, send_part, set_list, with_server,
 }
 
 with scenarios
@@ -101,9 +101,6 @@ test "an upload may take longer to arrive than a write may wait" {
 
 // ## The routes that take a score
 
-const left_hand: Str =
-  `{"title":"One","score":{"beats":[[{"limb":"left_hand","instrument":"snare"}]]}}`
-
 test "an exercise may be 1 MiB, and a kit 64 KiB" {
   with_server(() => {
     tess = add_teacher("tess")
@@ -121,10 +118,10 @@ test "a stalled revision doesn't hold up a standing list, and then reaches the c
   framing = each(Framing.all)
   with_server(() => {
     tess = add_teacher("tess")
-    (sam, id) = (add_student("sam", tess), add_exercise(tess, left_hand))
+    (sam, id) = (add_student("sam", tess), add_exercise(tess, one_beat(:left_hand, "snare")))
     _ = link(tess, sam, id)
 
-    body = left_hand.replace("left_hand", "right_hand").pad_end(1_048_576)
+    body = one_beat(:right_hand, "snare").pad_end(1_048_576)
     request = framing.request(tess.client, "PUT", "/exercises/{id}", body)
     expect send_part("revision", request[..500_000]) is none
 
@@ -145,7 +142,7 @@ test "a bad key is refused first, then a student, then a bad id, and only then a
     tess = add_teacher("tess")
     (sam, id) = (add_student("sam", tess), add_exercise(tess))
     refusals = [
-      (sam.client.with_header("idempotency-key", ""), "PUT", "/exercises/x", 400),
+      (sam.with_key("").client, "PUT", "/exercises/x", 400),
       (sam.client, "POST", "/exercises", 403),
       (sam.client, "PUT", "/exercises/x", 403),
       (tess.client, "PUT", "/exercises/x", 404),
@@ -161,8 +158,8 @@ test "a bad key is refused first, then a student, then a bad id, and only then a
 test "an exercise that's repeated under a key is only added once" {
   (framing, size) = (each(Framing.all), each(1_000, 65_537))
   with_server(() => {
-    tess = add_teacher("tess").client.with_header("idempotency-key", "once")
-    for n, (body, status) in [(groove, 201), (groove, 201), (left_hand, 409)] {
+    tess = add_teacher("tess").with_key("once").client
+    for n, (body, status) in [(groove, 201), (groove, 201), (one_beat(:left_hand, "snare"), 409)] {
       request = framing.request(tess, "POST", "/exercises", body.pad_end(size))
       expect send_part("upload {n}", request) == status
     }
@@ -241,7 +238,7 @@ test "a revision that's running when the server stops isn't told that nothing wa
 
     set_peer("sql", :slow(700ms))
     (reply, _) = tasks.all(
-      () => tess.client.put("/exercises/{id}", left_hand),
+      () => revise(tess, id, one_beat(:left_hand, "snare")),
       () => {
         wait(10s)
         scenarios.send_sigterm()
