@@ -2,28 +2,14 @@
 import keys
 import tasks
 import server/scenarios { set_peer, wait }
-import ./helpers {
-  Person, add_exercise, add_student, add_teacher, groove, link, may, revise, set_list, unlink,
-  with_server,
-}
+import ./helpers { add_exercise, add_student, groove, link, may, revise, set_list, unlink }
+import ./lessons { with_record }
 
 with scenarios
 with Keys, keys.KeyChecks = helpers.fake_keys()
 
-// A teacher, their student, and an exercise on which the student's record 1 is 120.
-fn with_best(scene: fn(Person, Person, Int)) {
-  with_server(() => {
-    tess = add_teacher("tess")
-    (sam, id) = (add_student("sam", tess), add_exercise(tess))
-    _ = link(tess, sam, id)
-    _ = sam.record(id, sam.arrangement_of(id), 120)
-    expect sam.best(id) == "120 by record 1"
-    scene(tess, sam, id)
-  })
-}
-
 test "a record on other notes is never the best, and counts again when its notes come back" {
-  with_best((_, sam, id) => {
+  with_record((_, sam, id) => {
     _ = sam.remove_piece("ride")
     expect sam.best(id) == "120 by record 1"
 
@@ -43,7 +29,7 @@ test "a record on other notes is never the best, and counts again when its notes
 }
 
 test "a best follows a revision, a standing list and a new link" {
-  with_best((tess, sam, id) => {
+  with_record((tess, sam, id) => {
     _ = revise(tess, id, groove.replace("Groove", "Rock"))
     expect sam.best(id) == "120 by record 1"
 
@@ -61,7 +47,7 @@ test "a best follows a revision, a standing list and a new link" {
 }
 
 test "a record on the same notes doesn't count for another exercise or another student" {
-  with_best((tess, sam, id) => {
+  with_record((tess, sam, id) => {
     (sue, twin) = (add_student("sue", tess), add_exercise(tess))
     _ = (link(tess, sue, id), link(tess, sam, twin))
     expect sam.best(twin) == "none" and sue.best(id) == "none"
@@ -73,7 +59,7 @@ test "a record on the same notes doesn't count for another exercise or another s
 }
 
 test "each page of copies shows the same bests as the copies do, with their records' times" {
-  with_best((tess, sam, id) => {
+  with_record((tess, sam, id) => {
     other = add_exercise(tess)
     _ = link(tess, sam, other)
     for bpm in [90, 100, 100] {
@@ -92,7 +78,7 @@ test "each page of copies shows the same bests as the copies do, with their reco
 }
 
 test "a repeat gets the first reply, even if its record has since been beaten" {
-  with_best((_, sam, id) => {
+  with_record((_, sam, id) => {
     played = sam.arrangement_of(id)
     retrying = sam.with_key("k")
     expect retrying.record(id, played, 130).body == `{"id":2,"is_best":true}`
@@ -103,7 +89,7 @@ test "a repeat gets the first reply, even if its record has since been beaten" {
 }
 
 test "of two equal records that are sent to two servers at once, just one becomes the best" {
-  with_best((_, sam, id) => {
+  with_record((_, sam, id) => {
     played = sam.arrangement_of(id)
     helpers.start_second_server()
     senders = [sam, sam.at_second_server()]

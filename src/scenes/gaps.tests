@@ -3,15 +3,14 @@ import server/scenarios
 import /src/score { Instrument, Note, Score }
 import /src/kit { Kit, Piece }
 import ./helpers { add_exercise, add_student, add_teacher, draft, link, may, set_list, with_server }
+import ./lessons { with_lesson }
 
 with scenarios
 with Keys, keys.KeyChecks = helpers.fake_keys()
 
 test "only a substitute that's in the kit closes a gap, and a collision doesn't open one" {
-  with_server(() => {
-    tess = add_teacher("tess")
-    (sam, id, _unlinked) = (add_student("sam", tess), add_exercise(tess), add_exercise(tess))
-    _ = link(tess, sam, id)
+  with_lesson((tess, sam, id) => {
+    _unlinked = add_exercise(tess)
     expect sam.gaps() == []
 
     _ = sam.set_kit(Kit {

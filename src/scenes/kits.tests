@@ -3,9 +3,8 @@ import keys
 import server/scenarios
 import /src/kit { Kit, Piece }
 import /src/score { Instrument }
-import ./helpers {
-  Person, add_exercise, add_student, add_teacher, admin, link, may, one_beat, with_server,
-}
+import ./helpers { Person, add_student, add_teacher, admin, link, may, one_beat, with_server }
+import ./lessons { with_lesson }
 
 with scenarios
 with Keys, keys.KeyChecks = helpers.fake_keys()
@@ -43,11 +42,7 @@ test "the teacher sees a kit but can't change it, and nobody else sees it" {
 }
 
 test "each change to a kit rewrites the student's copies, and says what it did" {
-  with_server(() => {
-    tess = add_teacher("tess")
-    (sam, id) = (add_student("sam", tess), add_exercise(tess))
-    _ = link(tess, sam, id)
-
+  with_lesson((_, sam, id) => {
     expect sam.remove_piece("ride").body == `{"rearranged":[],"unplayable":[]}`
     expect sam.replace_piece("snare", "pad").body == `{"rearranged":[1],"unplayable":[]}`
     expect sam.plays(id) == "kick hi_hat | hi_hat pad"
@@ -67,10 +62,9 @@ test "each change to a kit rewrites the student's copies, and says what it did" 
 }
 
 test "a change to a kit leaves the original and other students' copies as they were" {
-  with_server(() => {
-    tess = add_teacher("tess")
-    (sam, sue, id) = (add_student("sam", tess), add_student("sue", tess), add_exercise(tess))
-    for student in [sam, sue] { _ = link(tess, student, id) }
+  with_lesson((tess, sam, id) => {
+    sue = add_student("sue", tess)
+    _ = link(tess, sue, id)
     (original, sues) = (tess.client.get("/exercises/{id}").body, sue.copy_of(id).body)
 
     expect sam.replace_piece("snare", "pad").int_at("rearranged.0") == id
@@ -93,12 +87,9 @@ test "a body that's too large is refused" {
 fn Person.pieces(self) -> List<Piece> { json.decode<Kit>(@client.get("{@path()}/kit").body).pieces }
 
 test "one pad replaces a second drum, and takes its notes" {
-  with_server(() => {
-    tess = add_teacher("tess")
-    sam = add_student("sam", tess)
-    time = one_beat(:right_hand, "hi_hat", [may("hi_hat", "crash"), may("hi_hat", "pad")])
-    id = add_exercise(tess, time)
-    _ = (link(tess, sam, id), sam.replace_piece("snare", "pad"))
+  time = one_beat(:right_hand, "hi_hat", [may("hi_hat", "crash"), may("hi_hat", "pad")])
+  with_lesson(time, (_, sam, id) => {
+    _ = sam.replace_piece("snare", "pad")
 
     reply = sam.replace_piece("hi_hat", "pad")
     expect reply.status() == 200 and reply.body == `{"rearranged":[1],"unplayable":[]}`

@@ -6,10 +6,8 @@ import sql
 import server/scenarios
 import /src/kit { Kit }
 import /src/score { Note, Score }
-import ./helpers {
-  Person, add_exercise, add_student, add_teacher, draft, is_refused_by, link, may, revise, set_list,
-  with_server,
-}
+import ./helpers { Person, add_exercise, draft, is_refused_by, link, may, revise, set_list }
+import ./lessons { with_lesson }
 
 with scenarios
 with Keys, keys.KeyChecks = helpers.fake_keys()
@@ -29,12 +27,9 @@ const lost: Str = `
 // Student 3 has only a pad. They have a copy of exercise 1, which needs their standing list, and
 // none of exercise 2.
 fn with_standing_list(scene: fn(Person, Person)) {
-  with_server(() => {
-    tess = add_teacher("tess")
-    sam = add_student("sam", tess)
-    _ = sam.set_kit(pad_alone)
-    for _ in 1..=2 { _ = add_exercise(tess, draft(first_score)) }
-    _ = (link(tess, sam, 1), set_list(tess, sam, [may("snare", "pad")]))
+  with_lesson(draft(first_score), (tess, sam, _) => {
+    _ = add_exercise(tess, draft(first_score))
+    _ = (sam.set_kit(pad_alone), set_list(tess, sam, [may("snare", "pad")]))
     expect sam.plays(1) == "pad"
     scenarios.allow_wrong_statements()
     scene(tess, sam)

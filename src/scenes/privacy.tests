@@ -6,9 +6,10 @@ import server/scenarios
 import server/test_db
 import /src/kit { Kit }
 import ./helpers {
-  add_exercise, add_routine, add_student, add_teacher, groove, link, may, new_student_id,
-  new_teacher_id, revise, set_list, with_server, with_stored_token,
+  add_exercise, add_routine, add_student, groove, link, may, new_student_id, new_teacher_id, revise,
+  set_list, with_server, with_stored_token,
 }
+import ./lessons { with_lesson }
 
 with scenarios
 with Keys, keys.KeyChecks = helpers.fake_keys()
@@ -73,11 +74,8 @@ test "no request makes the server panic or answer 500" (seed: request_search.See
 // To the searches above, two students of one teacher are the same customer. Those in
 // classmates.tests tell them apart.
 test "a student can't see a classmate's practice" {
-  with_server(() => {
-    tess = add_teacher("tess")
-    (sam, sue, id) = (add_student("sam", tess), add_student("sue", tess), add_exercise(tess))
-    _ = link(tess, sam, id)
-    played = sam.arrangement_of(id)
+  with_lesson((tess, sam, id) => {
+    (sue, played) = (add_student("sue", tess), sam.arrangement_of(id))
     record = sam.record(id, played, 120).int_at("id")
     _ = add_routine(tess, sam, [id])
 

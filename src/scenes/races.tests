@@ -3,24 +3,16 @@ import keys
 import tasks
 import server/scenarios { Reply, wait }
 import /src/turns
-import ./helpers {
-  Person, add_exercise, add_student, add_teacher, groove, link, may, revise, set_list, with_server,
-}
+import ./helpers { Person, add_exercise, add_student, groove, link, may, revise, set_list, unlink }
+import ./lessons { with_lesson }
 
 with scenarios
 with Keys, keys.KeyChecks = helpers.fake_keys()
 
-// A teacher, their student, and an exercise that isn't linked yet.
-fn with_lesson(scene: fn(Person, Person, Int)) {
-  with_server(() => {
-    tess = add_teacher("tess")
-    scene(tess, add_student("sam", tess), add_exercise(tess))
-  })
-}
-
 test "a link, a revision and two kit changes at once all reach the copy" {
   set_time_limit(5m)
   with_lesson((tess, sam, id) => {
+    _ = unlink(tess, sam, id)
     statuses = simulate(only: [], () => tasks.map_index(4, i => match i {
       0 => link(tess, sam, id).status()
       1 => revise(tess, id, groove.replace("kick", "hi_hat_pedal")).status()
@@ -36,6 +28,7 @@ test "a link, a revision and two kit changes at once all reach the copy" {
 test "a list, a link, a revision and a kit change at once all reach the copy" {
   set_time_limit(5m)
   with_lesson((tess, sam, id) => {
+    _ = unlink(tess, sam, id)
     statuses = simulate(only: [], () => tasks.map_index(4, i => match i {
       0 => set_list(tess, sam, [may("crash", "ride")]).status()
       1 => link(tess, sam, id).status()
@@ -50,8 +43,7 @@ test "a list, a link, a revision and a kit change at once all reach the copy" {
 
 test "a record that races a kit change is refused, or belongs to the earlier arrangement" {
   set_time_limit(5m)
-  with_lesson((tess, sam, id) => {
-    _ = link(tess, sam, id)
+  with_lesson((_, sam, id) => {
     played = sam.arrangement_of(id)
     statuses = simulate(only: [], () => tasks.map_index(2, i => {
       if i == 0 { sam.record(id, played, 120).status() } else { sam.remove_piece("kick").status() }
@@ -65,8 +57,7 @@ test "a record that races a kit change is refused, or belongs to the earlier arr
 
 test "deleting an arrangement's last record doesn't lose one that's set at the same time" {
   set_time_limit(5m)
-  with_lesson((tess, sam, id) => {
-    _ = link(tess, sam, id)
+  with_lesson((_, sam, id) => {
     played = sam.arrangement_of(id)
     first = sam.record(id, played, 100).int_at("id")
     statuses = simulate(only: [], () => tasks.map_index(2, i => match i {
@@ -81,8 +72,7 @@ test "deleting an arrangement's last record doesn't lose one that's set at the s
 
 test "a student's first records, set at once, each get an id of their own" {
   set_time_limit(5m)
-  with_lesson((tess, sam, id) => {
-    _ = link(tess, sam, id)
+  with_lesson((_, sam, id) => {
     played = sam.arrangement_of(id)
     replies = simulate(only: [], () => tasks.map_index(3, _ => sam.record(id, played, 120)))
     expect replies.map(reply => reply.int_at("id")).sorted() == [1, 2, 3]
@@ -98,7 +88,7 @@ test "whatever fails, a kit and its copies change together or not at all" {
   set_time_limit(5m)
   with_lesson((tess, sam, id) => {
     other = add_exercise(tess)
-    for each_id in [id, other] { _ = link(tess, sam, each_id) }
+    _ = link(tess, sam, other)
     reply = simulate(() => sam.remove_piece("kick"))
     wait_for_end_of(reply)
 
@@ -113,7 +103,7 @@ test "whatever fails, a standing list and its copies change together or not at a
   with_lesson((tess, sam, id) => {
     other = add_exercise(tess)
     _ = sam.remove_piece("snare")
-    for each_id in [id, other] { _ = link(tess, sam, each_id) }
+    _ = link(tess, sam, other)
     reply = simulate(() => set_list(tess, sam, [may("snare", "ride")]))
     wait_for_end_of(reply)
 
@@ -131,7 +121,7 @@ fn with_class(scene: fn(Person, [Person], Int)) {
   with_lesson((tess, sam, id) => {
     (sue, sid) = (add_student("sue", tess), add_student("sid", tess))
     _ = (sue.replace_piece("snare", "pad"), sid.remove_piece("hi_hat_pedal"))
-    for student in [sam, sue, sid] { _ = link(tess, student, id) }
+    for student in [sue, sid] { _ = link(tess, student, id) }
     scene(tess, [sam, sue, sid], id)
   })
 }
@@ -181,8 +171,7 @@ test "a revision and each student's kit change at once all reach the copies" {
 
 test "a retry doesn't set a record twice, even if a reply is lost" {
   set_time_limit(5m)
-  with_lesson((tess, sam, id) => {
-    _ = link(tess, sam, id)
+  with_lesson((_, sam, id) => {
     played = sam.arrangement_of(id)
     retrying = sam.with_key("k")
     _ = simulate(only: [:lost_reply], () => retrying.record(id, played, 120))

@@ -1,22 +1,10 @@
 import keys
 import server/scenarios
-import ./helpers {
-  Person, add_exercise, add_student, add_teacher, groove, link, revise, unlink, with_server,
-}
+import ./helpers { Person, add_exercise, add_student, groove, link, revise, unlink }
+import ./lessons { with_record }
 
 with scenarios
 with Keys, keys.KeyChecks = helpers.fake_keys()
-
-// A teacher, their student, and an exercise on which the student has a record of 120.
-fn with_record(scene: fn(Person, Person, Int)) {
-  with_server(() => {
-    tess = add_teacher("tess")
-    (sam, id) = (add_student("sam", tess), add_exercise(tess))
-    _ = link(tess, sam, id)
-    expect sam.record(id, sam.arrangement_of(id), 120).status() == 201
-    scene(tess, sam, id)
-  })
-}
 
 test "a record is current only while the student plays the same notes" {
   with_record((tess, sam, id) => {

@@ -3,6 +3,7 @@ import server/scenarios
 import ./helpers {
   Person, add_exercise, add_routine, add_student, add_teacher, groove, link, unlink, with_server,
 }
+import ./lessons { with_lesson }
 
 with scenarios
 with Keys, keys.KeyChecks = helpers.fake_keys()
@@ -65,10 +66,8 @@ test "a routine has its lowest best as its speed, but only while each of its exe
 }
 
 test "only the teacher sets or deletes a routine, and only of linked exercises" {
-  with_server(() => {
-    tess = add_teacher("tess")
-    (sam, sue, id) = (add_student("sam", tess), add_student("sue", tess), add_exercise(tess))
-    _ = link(tess, sam, id)
+  with_lesson((tess, sam, id) => {
+    sue = add_student("sue", tess)
     expect add_routine(tess, sue, [id]).text_at("code") == "not_linked"
     expect add_routine(tess, sam, []).status() == 400
       and add_routine(sam, sam, [id]).status() == 403

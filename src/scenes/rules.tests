@@ -2,20 +2,17 @@
 import keys
 import sql
 import server/scenarios
-import ./helpers {
-  Person, add_exercise, add_student, add_teacher, execute, is_refused_by, link, revise, unlink,
-  with_server,
-}
+import ./helpers { Person, add_exercise, add_student, execute, is_refused_by, link, revise, unlink }
+import ./lessons { with_lesson }
 
 with scenarios
 with Keys, keys.KeyChecks = helpers.fake_keys()
 
 // Teacher 2 has linked exercise 1 to students 3 and 4. Student 4 can't play it.
 fn with_copies(scene: fn(Person, Person)) {
-  with_server(() => {
-    tess = add_teacher("tess")
-    (sam, sue, id) = (add_student("sam", tess), add_student("sue", tess), add_exercise(tess))
-    _ = (sue.remove_piece("snare"), link(tess, sam, id), link(tess, sue, id))
+  with_lesson((tess, sam, id) => {
+    sue = add_student("sue", tess)
+    _ = (sue.remove_piece("snare"), link(tess, sue, id))
     scene(tess, sam)
   })
 }
