@@ -9,21 +9,17 @@ import /src/database
 import /src/main
 import /src/kit { Kit }
 import ./helpers {
-  Person, add_exercise, add_routine, add_student, add_teacher, groove, link, may, revise, set_list,
-  with_server,
+  Person, add_exercise, add_student, add_teacher, groove, link, may, revise, set_list, with_server,
 }
+import ./lessons { Lesson }
+import ./writes { Write }
 
 with scenarios
 with Keys, keys.KeyChecks = helpers.fake_keys()
 
-// All of the students have one exercise. `student` is the last of them, and has the others too.
-data Studio {
-  teacher: Person,
-  students: List<Person>,
-  student: Person,
-  exercise_id: Int,
-  played: Text,
-}
+// All of the students have the lesson's exercise. The lesson's student is the last of them, and has
+// as many exercises as there are students.
+data Studio { lesson: Lesson, students: List<Person> }
 
 fn Studio.open(name: Str, size: Int) -> Studio {
   teacher = add_teacher(name).patient()
@@ -32,33 +28,24 @@ fn Studio.open(name: Str, size: Int) -> Studio {
   student = students[size - 1]
   for each_student in students { _ = link(teacher, each_student, ids[0]) }
   for id in ids { _ = link(teacher, student, id) }
-  Studio { teacher, students, student, exercise_id: ids[0], played: student.arrangement_of(ids[0]) }
+  played = student.arrangement_of(ids[0])
+  Studio { lesson: Lesson { teacher, student, exercise_id: ids[0], played }, students }
 }
 
-fn Studio.with_student(self, n: Int) -> Studio { Studio { ..self, student: @students[n] } }
+fn Studio.with_student(self, n: Int) -> Studio {
+  Studio { ..self, lesson: Lesson { ..@lesson, student: @students[n] } }
+}
 
-// None of these changes a stroke, so each can be done at any time.
-type Write =
-  | revise
-  | change_kit
-  | set_list
-  | add_exercise
-  | link
-  | add_routine
-  | record
-  | add_student
+const rewrites = [Write.revise, :set_kit, :set_list]
+const repeatable = Write.all.filter(write => write.can_repeat)
 
+// A rewrite that's sent this way changes no stroke, so a record can be set at any time.
 fn Studio.send(self, write: Write) -> Reply {
   match write {
-    :revise => revise(@teacher, @exercise_id, groove)
-    :change_kit => @student.set_kit(Kit.of(["kick", "snare", "hi_hat"]))
-    :set_list => set_list(@teacher, @student, [may("snare", "pad")])
-    :add_exercise => @teacher.client.post("/exercises", groove)
-    :link => link(@teacher, @student, @exercise_id)
-    :add_routine => add_routine(@teacher, @student, [@exercise_id])
-    :record => @student.record(@exercise_id, @played, 120)
-    :add_student =>
-      helpers.admin().post("/students", "\{\"name\":\"new\",\"teacher_id\":{@teacher.id}}")
+    :revise => revise(@lesson.teacher, @lesson.exercise_id, groove)
+    :set_kit => @lesson.student.set_kit(Kit.of(["kick", "snare", "hi_hat"]))
+    :set_list => set_list(@lesson.teacher, @lesson.student, [may("snare", "pad")])
+    else => write.send(@lesson)
   }
 }
 
@@ -81,16 +68,15 @@ test "a slow revision is saved while a student keeps changing their kit" {
   with_server(() => {
     studio = Studio.open("tess", 20)
     expect_saved_despite(
-      () => revise(studio.teacher, studio.exercise_id, groove),
-      () => studio.student.set_kit(Kit.of([])),
+      () => revise(studio.lesson.teacher, studio.lesson.exercise_id, groove),
+      () => studio.lesson.student.set_kit(Kit.of([])),
     )
   })
 }
 
 test "a slow rewrite is saved, whoever else keeps writing" {
   set_time_limit(10m)
-  (slow, other, is_same_studio) =
-    (each(Write.revise, :change_kit, :set_list), each(Write.all), each(true, false))
+  (slow, other, is_same_studio) = (each(rewrites), each(repeatable), each(true, false))
   with_server(() => {
     studio = Studio.open("tess", 20)
     busy = if is_same_studio { copy studio } else { Studio.open("tom", 1) }
@@ -133,9 +119,9 @@ fn expect_no_wait_for(
 test "a student's burst of kit changes doesn't hold up another teacher's student" {
   set_time_limit(5m)
   with_server(() => {
-    (studio, stranger) = (Studio.open("tess", 20), Studio.open("tom", 1).student)
+    (studio, stranger) = (Studio.open("tess", 20), Studio.open("tom", 1).lesson.student)
     expect_no_wait_for(
-      _ => studio.send(:change_kit),
+      _ => studio.send(:set_kit),
       () => stranger.client.get("{stranger.path()}/kit"),
     )
   })
@@ -143,7 +129,7 @@ test "a student's burst of kit changes doesn't hold up another teacher's student
 
 test "whatever piles up behind a studio's slow rewrite, another studio doesn't wait" {
   set_time_limit(10m)
-  (slow, other) = (each(Write.revise, :change_kit, :set_list), each(Write.all))
+  (slow, other) = (each(rewrites), each(repeatable))
   is_whole_class = each(true, false)
   with_server(() => {
     (studio, stranger) = (Studio.open("tess", 20), Studio.open("tom", 1))
@@ -153,19 +139,19 @@ test "whatever piles up behind a studio's slow rewrite, another studio doesn't w
         wait(700ms)
         if is_whole_class { studio.with_student(n).send(other) } else { studio.send(other) }
       },
-      () => stranger.send(:record),
+      () => stranger.send(:add_record),
     )
   })
 }
 
 test "a student's burst of writes doesn't hold up a classmate" {
   set_time_limit(5m)
-  other = each(Write.change_kit, :record)
+  other = each(Write.set_kit, :add_record)
   with_server(() => {
     studio = Studio.open("tess", 20)
     expect_no_wait_for(
-      n => studio.send(if n == 0 { :change_kit } else { other }),
-      () => studio.with_student(0).send(:record),
+      n => studio.send(if n == 0 { :set_kit } else { other }),
+      () => studio.with_student(0).send(:add_record),
     )
   })
 }
@@ -177,9 +163,9 @@ test "students whose requests are slow to arrive don't hold up a classmate" {
       n => {
         student = studio.students[n % 9]
         slow = Person { id: student.id, client: student.client.with_slow_body(10s) }
-        slow.record(studio.exercise_id, studio.played, 120)
+        slow.record(studio.lesson.exercise_id, studio.lesson.played, 120)
       },
-      () => studio.send(:record),
+      () => studio.send(:add_record),
     )
   })
 }
@@ -188,16 +174,18 @@ test "a write that waits too long for its turn is refused, and isn't saved" {
   with_server(() => {
     studio = Studio.open("tess", 1)
     set_peer("sql", :slow(500ms))
-    replies = tasks.map_index(40, _ => studio.send(:record))
+    replies = tasks.map_index(40, _ => studio.send(:add_record))
     set_peer("sql", :ok)
 
     refused = replies.filter(reply => reply.status() != 201)
-    expect not refused.is_empty() and studio.student.records().size == 40 - refused.size
+    expect not refused.is_empty() and studio.lesson.student.records().size == 40 - refused.size
     expect refused.all(reply => reply.status() == 429 and reply.header("retry-after") == "10")
   })
 }
 
-fn Studio.ask_for_gaps(self) -> Reply { @student.client.get("{@student.path()}/gaps") }
+fn Studio.ask_for_gaps(self) -> Reply {
+  @lesson.student.client.get("{@lesson.student.path()}/gaps")
+}
 
 test "a whole class's requests for gaps take turns, so they can't fill the connections" {
   with_server(() => {
@@ -214,7 +202,7 @@ test "a burst of requests for gaps doesn't hold up the student's writes, or anot
     (studio, stranger) = (Studio.open("tess", 1), Studio.open("tom", 1))
     expect_no_wait_for(
       _ => studio.ask_for_gaps(),
-      () => if is_same_studio { studio.send(:record) } else { stranger.ask_for_gaps() },
+      () => if is_same_studio { studio.send(:add_record) } else { stranger.ask_for_gaps() },
     )
   })
 }
@@ -223,7 +211,7 @@ test "a request for gaps doesn't wait for a slow rewrite" {
   set_time_limit(5m)
   with_server(() => {
     studio = Studio.open("tess", 20)
-    expect_no_wait_for(_ => studio.send(:change_kit), () => studio.ask_for_gaps())
+    expect_no_wait_for(_ => studio.send(:set_kit), () => studio.ask_for_gaps())
   })
 }
 
@@ -232,7 +220,7 @@ test "a request for gaps doesn't wait for a slow rewrite" {
 // It has three students, whose rewrites each take about five seconds.
 fn Studio.open_large(name: Str) -> Studio {
   studio = Studio.open(name, 3)
-  helpers.multiply(studio.exercise_id, 40)
+  helpers.multiply(studio.lesson.exercise_id, 40)
   studio
 }
 
@@ -240,10 +228,10 @@ test "five studios whose students all change their kits don't hold up another's 
   set_time_limit(5m)
   with_server(() => {
     studios = List.filled_by(5, n => Studio.open_large("teacher {n}"))
-    sam = Studio.open("tom", 1).student
+    sam = Studio.open("tom", 1).lesson.student
     expect_no_wait_for(
       size: 15,
-      n => studios[n / 3].with_student(n % 3).send(:change_kit),
+      n => studios[n / 3].with_student(n % 3).send(:set_kit),
       () => sam.client.get("{sam.path()}/kit"),
     )
   })
@@ -253,20 +241,20 @@ test "five studios whose students all change their kits don't hold up another's 
 fn Studio.keep_busy(self, slow: Write, n: Int) -> Reply {
   match n {
     0 => @with_student(0).send(slow)
-    1 => @with_student(1).send(:change_kit)
-    2 => @with_student(2).send(:change_kit)
-    3 => @with_student(0).send(:record)
+    1 => @with_student(1).send(:set_kit)
+    2 => @with_student(2).send(:set_kit)
+    3 => @with_student(0).send(:add_record)
     else => @ask_for_gaps()
   }
 }
 
 test "ten busy studios hold up neither another's reads nor a new token, even with a small pool" {
   set_time_limit(10m)
-  (slow, connections) = (each(Write.revise, :change_kit, :set_list), each(16, 8))
+  (slow, connections) = (each(rewrites), each(16, 8))
   is_read = each(true, false)
   test_db.run(main.main, database.Migrations.steps, settings: ["SQL_POOL={connections}"], () => {
     studios = List.filled_by(10, n => Studio.open_large("teacher {n}"))
-    sam = Studio.open("tom", 1).student
+    sam = Studio.open("tom", 1).lesson.student
     expect_no_wait_for(
       size: 50,
       n => studios[n / 5].keep_busy(slow, n % 5),
@@ -294,7 +282,7 @@ test "a hundred studios that ask for gaps or write don't hold up another's read"
   set_time_limit(10m)
   wants_gaps = each(true, false)
   test_db.run(main.main, database.Migrations.steps, inserts: [a_hundred_studios], () => {
-    sam = Studio.open("tom", 1).student
+    sam = Studio.open("tom", 1).lesson.student
     expect_no_wait_for(
       size: 100,
       after: 2500ms,  // By then they've all signed in, which is slow on a database like this.

@@ -4,38 +4,24 @@ import keys
 import tasks
 import server/scenarios { Reply, set_peer, wait }
 import /src/kit { Kit }
-import ./helpers {
-  Person, add_exercise, add_routine, add_student, add_teacher, link, one_beat, send_part, set_list,
-  signed_in, with_server,
-}
+import ./helpers { Person, one_beat, send_part, set_list, signed_in, with_server }
+import ./lessons { Lesson }
+import ./writes { Write, on_spare, open_for_writes, studio_writes }
 
 with scenarios
 with Keys, keys.KeyChecks = helpers.fake_keys()
 
-// Sam has a copy of exercise 1, which is one beat.
-data Lesson { tess: Person, sam: Person, played: Text }
-
-fn Lesson.open() -> Lesson {
-  tess = add_teacher("tess").patient()
-  sam = add_student("sam", tess).patient()
-  _ = link(tess, sam, add_exercise(tess, one_beat(:right_foot, "kick")))
-  Lesson { tess, sam, played: sam.arrangement_of(1) }
-}
-
-// Gives Sam copies of exercises 2 to `last`.
-fn Lesson.link_up_to(self, last: Int) {
-  _ = link(@tess, @sam, add_exercise(@tess))
-  helpers.multiply(2, last - 2)
-}
+// The copy is of one beat on the kick, so it's the same whatever becomes of the snare.
+fn open_on_kick() -> Lesson { Lesson.open(one_beat(:right_foot, "kick")).patient() }
 
 // A write waits in memory for its sender's rewrite on the same server. For any other, it waits in
 // the database.
 type Server = same | other
 
-fn Server.reach(self, person: Person) -> Person {
-  if self is :same { return person }
+fn Server.reach(self, lesson: Lesson) -> Lesson {
+  if self is :same { return lesson }
   helpers.start_second_server()
-  person.at_second_server()
+  lesson.at_second_server()
 }
 
 test "writes that wait behind a rewrite get 401 if their token is ended, however long they wait" {
@@ -44,12 +30,12 @@ test "writes that wait behind a rewrite get 401 if their token is ended, however
   // The rewrite takes about 2, 10, 50 or 140 seconds.
   (delay, server) = (each(10ms, 50ms, 250ms, 700ms), each(Server.all))
   with_server(() => {
-    lesson = Lesson.open()
-    (sam, played) = (lesson.sam, lesson.played)
+    lesson = open_on_kick()
+    (sam, played) = (lesson.student, lesson.played)
     _ = sam.record(1, played, 100)
-    lesson.link_up_to(200)
+    lesson.add_copies(199)
 
-    sender = server.reach(sam)
+    sender = server.reach(lesson).student
     set_peer("sql", :slow(delay))
     replies = tasks.map_index(5, n => {
       if n > 0 { wait(delay * 20) }
@@ -78,7 +64,7 @@ test "writes that wait behind a rewrite get 401 if their token is ended, however
 
 test "a record gets 401 if its token is ended while its body is arriving" {
   with_server(() => {
-    Lesson { sam, played, .. } = Lesson.open()
+    Lesson { student: sam, played, .. } = open_on_kick()
     body =
       json.object().put("exercise_id", 1).put("arrangement_id", played).put("bpm", 120).finish()
     head = helpers.head(sam.client, "POST", "{sam.path()}/records", "content-length: {body.size}")
@@ -93,82 +79,48 @@ test "a record gets 401 if its token is ended while its body is arriving" {
 
 // ## Every write, wherever it waits
 
-// Each would change what's seen, if it were done.
-data Write { by: Person, method: Text, path: Text, body: Text = "" }
-
-fn Lesson.writes(self) -> List<Write> {
-  (sam, tess, at) = (@sam, @tess, @sam.path())
-  record = json.object().put("exercise_id", 1).put("arrangement_id", @played).put("bpm", 120)
-  cowbell = `{"instrument":"cowbell"}`
-  [
-    Write { by: sam, method: "PUT", path: "{at}/kit", body: `{"pieces":[]}` },
-    Write { by: sam, method: "POST", path: "{at}/kit/pieces", body: cowbell },
-    Write { by: sam, method: "PUT", path: "{at}/kit/pieces/kick", body: cowbell },
-    Write { by: sam, method: "DELETE", path: "{at}/kit/pieces/kick" },
-    Write { by: sam, method: "POST", path: "{at}/records", body: record.finish() },
-    Write { by: sam, method: "DELETE", path: "{at}/records/1" },
-    Write { by: tess, method: "POST", path: "/exercises", body: helpers.groove },
-    Write { by: tess, method: "PUT", path: "/exercises/1", body: helpers.groove },
-    Write { by: tess, method: "PUT", path: "{at}/copies/61" },
-    Write { by: tess, method: "DELETE", path: "{at}/copies/1" },
-    Write {
-      by: tess,
-      method: "PUT",
-      path: "{at}/substitutes",
-      body: `{"substitutes":[{"from":"kick","to":"ride"}]}`,
-    },
-    Write {
-      by: tess,
-      method: "POST",
-      path: "{at}/routines",
-      body: `{"title":"New","exercise_ids":[1]}`,
-    },
-    Write { by: tess, method: "DELETE", path: "{at}/routines/1" },
-  ]
-}
-
-// The admin has three more, but a token that's a setting can't be ended while the server runs.
-const write_routes = 13
-
-test "the next test has a write for each route" {
-  with_server(() => {
-    expect Lesson.open().writes().size == write_routes
-    expect scenarios.served_routes().count(((method, _)) => method != "GET") == write_routes + 3
-  })
-}
-
-fn view(tess: Person, sam: Person) -> List<Text> {
+fn view(lesson: Lesson) -> List<Text> {
+  (tess, sam) = (lesson.teacher, lesson.student)
   parts = ["kit", "substitutes", "copies", "routines", "records"].map(part => "{sam.path()}/{part}")
   (parts + ["/exercises"]).map(path => tess.client.get(path).body)
 }
 
 type Rewriter = student | teacher
 
+// Ends the token that a write is sent with, and returns the lesson with the new one.
+fn renew_sender(write: Write, lesson: Lesson) -> Lesson {
+  if write.sender is :student {
+    Lesson { ..lesson, student: signed_in("sam", lesson.student.id) }
+  } else {
+    Lesson { ..lesson, teacher: signed_in("tess", lesson.teacher.id) }
+  }
+}
+
+// The admin's token is a setting, so it can't be ended while the server runs.
 test "no write begins once its token is ended, whoever it waits for and on whichever server" {
   set_time_limit(10m)
-  (n, rewriter, server) = (each(0..write_routes), each(Rewriter.all), each(Server.all))
+  (write, rewriter, server) = (each(studio_writes), each(Rewriter.all), each(Server.all))
+  if rewriter is :student and write is :add_exercise { return }  // It has no need to wait.
   with_server(() => {
-    lesson = Lesson.open()
-    (tess, sam, write) = (lesson.tess, lesson.sam, lesson.writes()[n])
-    if rewriter is :student and write.path == "/exercises" { return }  // It has no need to wait.
-    lesson.link_up_to(60)
-    _ = (add_exercise(tess), sam.record(1, lesson.played, 100), add_routine(tess, sam, [1]))
-    before = view(tess, sam)
+    opened = open_for_writes().patient()
+    opened.add_copies(59)
+    lesson = if write is :link { on_spare(opened) } else { opened }
+    before = view(lesson)
 
-    sender = server.reach(write.by)
+    reached = server.reach(lesson)
     set_peer("sql", :slow(100ms))
-    (rewrite, (reply, _)) = tasks.all(
+    (rewrite, (reply, renewed)) = tasks.all(
       () => match rewriter {
-        :student => sam.set_kit(Kit.full())
-        :teacher => set_list(tess, sam, [])
+        :student => lesson.student.set_kit(Kit.full())
+        :teacher => set_list(lesson.teacher, lesson.student, [])
       },
       () => {
         wait(2s)
         tasks.all(
-          () => sender.client.call(write.method, write.path, write.body),
+          () => write.send(reached),
           () => {
             wait(2s)
-            signed_in("renewed", sender.id)
+            renew_sender(write, lesson)
           },
         )
       },
@@ -176,17 +128,16 @@ test "no write begins once its token is ended, whoever it waits for and on which
 
     set_peer("sql", :ok)
     expect rewrite.status() == 200 and reply.status() == 401
-    expect view(signed_in("tess", tess.id), sam) == before
+    expect view(renewed) == before
 
     // Only the token was wrong.
-    renewed = signed_in("renewed", sender.id)
-    expect renewed.client.call(write.method, write.path, write.body).status() < 300
+    expect write.send(renewed).status() < 300 and view(renewed) != before
   })
 }
 
 test "a write that was saved under a key is still only done once after a new token" {
   with_server(() => {
-    Lesson { sam, played, .. } = Lesson.open()
+    Lesson { student: sam, played, .. } = open_on_kick()
     first = sam.with_key("once").record(1, played, 120).body
     renewed = signed_in("sam", sam.id)
     expect renewed.with_key("once").record(1, played, 120).body == first
@@ -198,9 +149,9 @@ test "a write whose token is ended just as its turn comes is either saved or get
   set_time_limit(5m)
   step = each(0..=30)
   with_server(() => {
-    lesson = Lesson.open()
-    sam = lesson.sam
-    lesson.link_up_to(60)
+    lesson = open_on_kick()
+    sam = lesson.student
+    lesson.add_copies(59)
     set_peer("sql", :slow(100ms))
     (_, (reply, renewed)) = tasks.all(
       () => sam.replace_piece("snare", "pad"),

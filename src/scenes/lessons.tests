@@ -1,5 +1,7 @@
 // The set-up that most scenes start from: a teacher, a student, and an exercise that they share.
-import ./helpers { Person, add_exercise, add_student, add_teacher, groove, link, with_server }
+import ./helpers {
+  Person, add_exercise, add_student, add_teacher, groove, link, multiply, with_server,
+}
 
 // `played` is the id of the arrangement that the student's copy began with.
 pub data Lesson { teacher: Person, student: Person, exercise_id: Int, played: Text }
@@ -9,6 +11,21 @@ pub fn Lesson.open(exercise: Str = groove) -> Lesson {
   (student, exercise_id) = (add_student("sam", teacher), add_exercise(teacher, exercise))
   expect link(teacher, student, exercise_id).status() == 204
   Lesson { teacher, student, exercise_id, played: student.arrangement_of(exercise_id) }
+}
+
+pub fn Lesson.patient(self) -> Lesson {
+  Lesson { ..self, teacher: @teacher.patient(), student: @student.patient() }
+}
+
+pub fn Lesson.at_second_server(self) -> Lesson {
+  Lesson { ..self, teacher: @teacher.at_second_server(), student: @student.at_second_server() }
+}
+
+// Gives the student this many more copies, of the groove.
+pub fn Lesson.add_copies(self, count: Int) {
+  id = add_exercise(@teacher)
+  _ = link(@teacher, @student, id)
+  multiply(id, count - 1)
 }
 
 // Runs a scene with the teacher, the student and the exercise's id, which is 1.
