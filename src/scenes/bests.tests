@@ -1,12 +1,110 @@
-// Which records count toward a best, as a student's kit and exercises change.
+// Which record is a best, as records are set and deleted, and as kits and exercises change.
 import keys
 import tasks
 import server/scenarios { set_peer, wait }
-import ./helpers { add_exercise, add_student, groove, link, may, revise, set_list, unlink }
-import ./lessons { with_record }
+import ./helpers {
+  Person, add_exercise, add_routine, add_student, groove, link, may, one_beat, revise, set_list,
+  unlink,
+}
+import ./lessons { with_lesson, with_record }
 
 with scenarios
 with Keys, keys.KeyChecks = helpers.fake_keys()
+
+// ## Setting and deleting records
+
+// The ids of two exercises.
+const snare = 1
+const kick = 2
+
+// Sam and Ann have both exercises. Sam has a routine of both, and then one of the snare twice.
+fn with_two_studies(scene: fn(Person, Person, Person)) {
+  with_lesson(one_beat(:right_hand, "snare"), (tess, sam, _) => {
+    ann = add_student("ann", tess)
+    expect add_exercise(tess, one_beat(:right_foot, "kick")) == kick
+    _ = (link(tess, sam, kick), link(tess, ann, snare), link(tess, ann, kick))
+    _ = (add_routine(tess, sam, [snare, kick]), add_routine(tess, sam, [snare, snare], "Warm-up"))
+    scene(tess, sam, ann)
+  })
+}
+
+// Sets a record a minute after the last, and returns the reply's body.
+fn Person.play(self, exercise_id: Int, bpm: Int) -> Text {
+  wait(1m)
+  reply = @record(exercise_id, @arrangement_of(exercise_id), bpm)
+  expect reply.status() == 201
+  reply.body
+}
+
+// Records 2 and 4 tie on the snare, and 5 is on the kick.
+fn Person.play_five(self) {
+  for bpm in [100, 120, 110, 120] { _ = @play(snare, bpm) }
+  _ = @play(kick, 90)
+}
+
+test "with no records, a copy has no best, and a playable routine has no speed" {
+  with_two_studies((_, sam, _) => {
+    expect sam.best(snare) == "none" and sam.best(kick) == "none"
+    copies = sam.client.get("{sam.path()}/copies")
+    expect copies.int_at("items.size") == 2 and not copies.body.contains("best")
+
+    routines = sam.client.get("{sam.path()}/routines")
+    for i in 0..2 { expect routines.json_at("items.{i}.playable") == "true" }
+    expect sam.routine_speeds() == ["none", "none"]
+  })
+}
+
+test "the fastest record is the best, and the first to be set wins a tie" {
+  with_two_studies((_, sam, _) => {
+    expect sam.play(snare, 100) == `{"id":1,"is_best":true}`
+    expect sam.play(snare, 120) == `{"id":2,"is_best":true}`
+    expect sam.play(snare, 110) == `{"id":3,"is_best":false}`
+
+    set_at = sam.client.get("{sam.path()}/records").json_at("items.1.set_at")
+    best = `{"record_id":2,"bpm":120,"set_at":` + set_at + "}"
+    expect sam.copy_of(snare).json_at("best") == best
+    expect sam.client.get("{sam.path()}/copies").json_at("items.0.best") == best
+    expect sam.best(kick) == "none" and sam.routine_speeds() == ["none", "120"]
+
+    expect sam.play(snare, 120) == `{"id":4,"is_best":false}`
+    expect sam.best(snare) == "120 by record 2"
+    expect sam.play(kick, 90) == `{"id":5,"is_best":true}`
+    expect sam.routine_speeds() == ["90", "120"]
+  })
+}
+
+test "a classmate's records have bests of their own, and change nothing of the student's" {
+  with_two_studies((tess, sam, ann) => {
+    sam.play_five()
+    parts = ["copies", "copies/{snare}", "copies/{kick}", "routines"]
+    paths = parts.map(part => "{sam.path()}/{part}")
+    before = paths.map(path => sam.client.get(path).body)
+    expect ann.play(snare, 100) == `{"id":1,"is_best":true}`
+    expect ann.play(snare, 200) == `{"id":2,"is_best":true}`
+    expect ann.best(snare) == "200 by record 2" and ann.best(kick) == "none"
+    for viewer in [sam, tess] {
+      expect paths.map(path => viewer.client.get(path).body) == before
+    }
+  })
+}
+
+test "a best that's deleted gives way to the student's next fastest record, or to none" {
+  with_two_studies((_, sam, ann) => {
+    sam.play_five()
+    for bpm in [100, 200] { _ = ann.play(snare, bpm) }
+    expect sam.delete_record(2).status() == 204 and sam.best(snare) == "120 by record 4"
+    expect sam.delete_record(4).status() == 204 and sam.best(snare) == "110 by record 3"
+    expect sam.routine_speeds() == ["90", "110"]
+
+    expect sam.play(kick, 130) == `{"id":6,"is_best":true}`
+    expect sam.routine_speeds() == ["110", "110"]
+    for id in [5, 6] { expect sam.delete_record(id).status() == 204 }
+    expect sam.best(kick) == "none" and sam.routine_speeds() == ["none", "110"]
+    expect sam.client.get("{sam.path()}/routines").json_at("items.0.playable") == "true"
+  })
+}
+
+// ## Which records count
 
 test "a record on other notes is never the best, and counts again when its notes come back" {
   with_record((_, sam, id) => {

@@ -109,7 +109,7 @@ test "each student's routines and records are numbered from 1, and no id comes b
       for number in 1..=2 {
         expect student.record(id, student.arrangement_of(id), 100).int_at("id") == number
         expect add_routine(tess, student, [id]).int_at("id") == number
-        expect student.client.delete("{student.path()}/records/{number}").status() == 204
+        expect student.delete_record(number).status() == 204
         expect tess.client.delete("{student.path()}/routines/{number}").status() == 204
       }
     }

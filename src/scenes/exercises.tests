@@ -1,3 +1,4 @@
+import json
 import keys
 import server/scenarios
 import ./helpers {
@@ -26,6 +27,14 @@ test "an exercise that gives one limb two notes at once is refused" {
     reply = add_teacher("tess").client.post("/exercises", groove.replace("left_hand", "right_hand"))
     expect reply.status() == 400 and reply.text_at("field") == "score.beats[1]"
     expect reply.contains("can't use a limb or an instrument twice")
+  })
+}
+
+test "an exercise that keeps 33 instruments to its own substitutes is refused" {
+  with_server(() => {
+    names = json.encode(List.filled_by(33, i => "drum_{i}"))
+    body = groove.replace(`"beats"`, "\"own_substitutes_only\":{names},\"beats\"")
+    expect add_teacher("tess").client.post("/exercises", body).status() == 400
   })
 }
 

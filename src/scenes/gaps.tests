@@ -2,7 +2,9 @@ import keys
 import server/scenarios
 import /src/score { Instrument, Note, Score }
 import /src/kit { Kit, Piece }
-import ./helpers { add_exercise, add_student, add_teacher, draft, link, may, set_list, with_server }
+import ./helpers {
+  add_exercise, add_student, add_teacher, admin, draft, link, may, set_list, with_server,
+}
 import ./lessons { with_lesson }
 
 with scenarios
@@ -46,5 +48,15 @@ test "gaps are paged in order of character code" {
     expect sam.gaps("?limit=4") == gaps[..4] and sam.gaps("?after={next}") == gaps[4..]
     expect not tess.client.get("{sam.path()}/gaps?limit=6").body.contains("next")
     expect tess.client.get("{sam.path()}/gaps?after=toma").status() == 400
+  })
+}
+
+test "only the student and their teacher see the gaps" {
+  with_lesson((tess, sam, _) => {
+    path = "{sam.path()}/gaps"
+    for viewer in [sam, tess] { expect viewer.client.get(path).status() == 200 }
+    for other in [add_student("ann", tess).client, add_teacher("tom").client, admin()] {
+      expect other.get(path).status() == 404
+    }
   })
 }

@@ -271,6 +271,8 @@ pub fn Person.record(self, exercise_id: Int, arrangement_id: Str, bpm: Int) -> R
   @client.post("{@path()}/records", body.finish())
 }
 
+pub fn Person.delete_record(self, id: Int) -> Reply { @client.delete("{@path()}/records/{id}") }
+
 // The best that a copy shows, as in "120 by record 2", or else "none".
 pub fn Person.best(self, exercise_id: Int) -> Text {
   reply = @copy_of(exercise_id)

@@ -327,8 +327,7 @@ fn Studio.act(edit self, action: Action) {
       edit student = @students[Int(who)]
       if student.records.is_empty() { return }
       record = student.records.remove(pick % student.records.size)
-      expect student.person.client.delete("{student.person.path()}/records/{record.id}").status()
-        == 204
+      expect student.person.delete_record(record.id).status() == 204
     }
     :crash => {
       kill()

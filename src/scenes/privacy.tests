@@ -38,7 +38,7 @@ fn set_up_studio(name: Str) -> Customer {
   _ = student.replace_piece("ride", "pad")
   _ = student.set_kit(Kit.full())
   mistake = student.record(id, student.arrangement_of(id), 1200).int_at("id")
-  _ = student.client.delete("{student.path()}/records/{mistake}")
+  _ = student.delete_record(mistake)
   lists = ["copies", "routines", "records"].map(list => "{student.path()}/{list}")
   for list in lists + ["/students", "/exercises"] {
     _ = teacher.client.get("{list}?after={teacher.client.get("{list}?limit=1").text_at("next")}")
@@ -99,6 +99,6 @@ test "a student can't see a classmate's practice" {
 
     expect sue.copy_of(id).status() == 404
     expect sue.client.get("{sue.path()}/arrangements/{played}").status() == 404
-    expect sue.client.delete("{sue.path()}/records/{record}").status() == 404
+    expect sue.delete_record(record).status() == 404
   })
 }

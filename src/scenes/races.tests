@@ -62,7 +62,7 @@ test "deleting an arrangement's last record doesn't lose one that's set at the s
     first = sam.record(id, played, 100).int_at("id")
     statuses = simulate(only: [], () => tasks.map_index(2, i => match i {
       0 => sam.record(id, played, 120).status()
-      else => sam.client.delete("{sam.path()}/records/{first}").status()
+      else => sam.delete_record(first).status()
     }))
 
     expect statuses == [201, 204] and sam.records() == ["120 current"]

@@ -75,10 +75,10 @@ test "an arrangement is kept until the student deletes its last record" {
     played = "{sam.path()}/arrangements/{sam.arrangement_of(id)}"
     second = sam.record(id, sam.arrangement_of(id), 1200).int_at("id")
     expect tess.client.delete("{sam.path()}/records/{second}").status() == 403
-    expect sam.client.delete("{sam.path()}/records/{second}").status() == 204
+    expect sam.delete_record(second).status() == 204
     expect sam.records() == ["120 current"] and sam.client.get(played).status() == 200
 
-    expect sam.client.delete("{sam.path()}/records/1").status() == 204
+    expect sam.delete_record(1).status() == 204
     expect sam.records() == [] and sam.client.get(played).status() == 404
   })
 }

@@ -61,7 +61,7 @@ pub fn Write.send(self, lesson: Lesson) -> Reply {
     :replace_piece => student.replace_piece("snare", "pad")
     :remove_piece => student.remove_piece("hi_hat")
     :add_record => student.record(id, lesson.played, 120)
-    :delete_record => student.client.delete("{student.path()}/records/1")
+    :delete_record => student.delete_record(1)
     :add_exercise => teacher.client.post("/exercises", groove)
     :revise => revise(teacher, id, exercise.replace("kick", "hi_hat_pedal"))
     :link => link(teacher, student, id)
