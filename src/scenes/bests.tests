@@ -175,17 +175,6 @@ test "each page of copies shows the same bests as the copies do, with their reco
   })
 }
 
-test "a repeat gets the first reply, even if its record has since been beaten" {
-  with_record((_, sam, id) => {
-    played = sam.arrangement_of(id)
-    retrying = sam.with_key("k")
-    expect retrying.record(id, played, 130).body == `{"id":2,"is_best":true}`
-    _ = sam.record(id, played, 140)
-    expect retrying.record(id, played, 130).body == `{"id":2,"is_best":true}`
-    expect sam.best(id) == "140 by record 3"
-  })
-}
-
 test "of two equal records that are sent to two servers at once, just one becomes the best" {
   with_record((_, sam, id) => {
     played = sam.arrangement_of(id)

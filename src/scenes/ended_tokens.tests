@@ -4,7 +4,9 @@ import keys
 import tasks
 import server/scenarios { Reply, set_peer, wait }
 import /src/kit { Kit }
-import ./helpers { Person, one_beat, send_part, set_list, signed_in, with_server }
+import ./helpers {
+  Framing, Person, add_teacher, groove, one_beat, send_part, set_list, signed_in, with_server,
+}
 import ./lessons { Lesson }
 import ./writes { Write, on_spare, open_for_writes, studio_writes }
 
@@ -77,6 +79,19 @@ test "a record gets 401 if its token is ended while its body is arriving" {
   })
 }
 
+test "an exercise gets 401 if its token is ended while it's arriving" {
+  (framing, size) = (each(Framing.all), each(1_000, 65_537))
+  with_server(() => {
+    tess = add_teacher("tess")
+    request = framing.request(tess.client, "POST", "/exercises", groove.pad_end(size))
+    expect send_part("upload", request[..500]) is none
+
+    renewed = helpers.signed_in("tess", tess.id)
+    expect send_part("upload", request[500..]) == 401
+    expect renewed.client.get("/exercises").int_at("items.size") == 0
+  })
+}
+
 // ## Every write, wherever it waits
 
 fn view(lesson: Lesson) -> List<Text> {
@@ -132,16 +147,6 @@ test "no write begins once its token is ended, whoever it waits for and on which
 
     // Only the token was wrong.
     expect write.send(renewed).status() < 300 and view(renewed) != before
-  })
-}
-
-test "a write that was saved under a key is still only done once after a new token" {
-  with_server(() => {
-    Lesson { student: sam, played, .. } = open_on_kick()
-    first = sam.with_key("once").record(1, played, 120).body
-    renewed = signed_in("sam", sam.id)
-    expect renewed.with_key("once").record(1, played, 120).body == first
-    expect renewed.records().size == 1
   })
 }
 

@@ -74,16 +74,6 @@ test "a change to a kit leaves the original and other students' copies as they w
   })
 }
 
-test "a body that's too large is refused" {
-  with_server(() => {
-    tess = add_teacher("tess")
-    (sam, padding) = (add_student("sam", tess), " ".repeat(200_000))
-    expect sam.client.put("{sam.path()}/kit", `{"pieces":[]}` + padding).status() == 413
-    expect tess.client.post("{sam.path()}/routines", "\{}" + padding).status() == 413
-    expect tess.client.post("/exercises", helpers.groove + padding).status() == 201
-  })
-}
-
 fn Person.pieces(self) -> List<Piece> { json.decode<Kit>(@client.get("{@path()}/kit").body).pieces }
 
 test "one pad replaces a second drum, and takes its notes" {

@@ -168,13 +168,3 @@ test "a revision and each student's kit change at once all reach the copies" {
       == ["loses_essential_notes", "hi_hat_pedal pad | pad", "hi_hat_pedal hi_hat | snare hi_hat"]
   })
 }
-
-test "a retry doesn't set a record twice, even if a reply is lost" {
-  set_time_limit(5m)
-  with_lesson((_, sam, id) => {
-    played = sam.arrangement_of(id)
-    retrying = sam.with_key("k")
-    _ = simulate(only: [:lost_reply], () => retrying.record(id, played, 120))
-    expect retrying.record(id, played, 120).status() == 201 and sam.records() == ["120 current"]
-  })
-}

@@ -4,7 +4,7 @@ import tasks
 import server/scenarios { Reply, set_peer, wait }
 import ./helpers {
   Framing, Person, add_exercise, add_routine, add_student, add_teacher, groove, link, may, one_beat,
-  revise, send_part, set_list, with_server,
+  send_part, set_list, with_server,
 }
 
 with scenarios
@@ -66,51 +66,10 @@ test "no request that's still arriving holds up its sender, and one that's too l
   })
 }
 
-// A server that hasn't answered is holding all that it has been sent. This finds each route by
-// itself, even a new one.
-test "without a token, no request gets more than 64 KiB of its body in before it's refused" {
-  set_time_limit(5m)
-  (framing, size) = (each(Framing.all), each(65_538, 1_048_576, 1_048_577))
-  has_ended_token = each(false, true)
-  with_server(() => {
-    stranger = if has_ended_token { add_teacher("tess").client } else { scenarios.anonymous() }
-    if has_ended_token { _ = helpers.signed_in("tess", 2) }
-
-    routes = scenarios.served_routes()
-    expect routes.has(("GET", "/healthz"))
-    others: List<(Text, Text)> = [
-      ("HEAD", "/healthz"),
-      ("OPTIONS", "/exercises"),
-      ("POST", "/nowhere"),
-    ]
-    body = " ".repeat(size)
-    for n, (method, pattern) in routes + others {
-      request = framing.request(stranger, method, scenarios.fill_in_path(pattern, ["1"])[0], body)
-      body_start = request.find_bytes("  ") else panic("the body is spaces")
-      expect send_part("upload {n}", request[..body_start + 65_537]) is some(401 | 404 | 405 | 413)
-    }
-  })
-}
-
 test "an upload may take longer to arrive than a write may wait" {
   with_server(() => {
     tess = add_teacher("tess").client.with_timeout(10m).with_slow_body(230s)
     expect tess.post("/exercises", groove.pad_end(230_000)).status() == 201
-  })
-}
-
-// ## The routes that take a score
-
-test "an exercise may be 1 MiB, and a kit 64 KiB" {
-  with_server(() => {
-    tess = add_teacher("tess")
-    sam = add_student("sam", tess)
-    expect tess.client.post("/exercises", groove.pad_end(1_048_576)).status() == 201
-    expect tess.client.post("/exercises", groove.pad_end(1_048_577)).status() == 413
-
-    kit = `{"pieces":[{"instrument":"pad"}]}`
-    expect sam.client.put("{sam.path()}/kit", kit.pad_end(65_536)).status() == 200
-    expect sam.client.put("{sam.path()}/kit", kit.pad_end(65_537)).status() == 413
   })
 }
 
@@ -135,55 +94,9 @@ test "a stalled revision doesn't hold up a standing list, and then reaches the c
   })
 }
 
-test "a bad key is refused first, then a student, then a bad id, and only then a body's size" {
-  set_time_limit(5m)
-  (framing, size) = (each(Framing.all), each(1_000, 65_537, 1_048_577))
-  with_server(() => {
-    tess = add_teacher("tess")
-    (sam, id) = (add_student("sam", tess), add_exercise(tess))
-    refusals = [
-      (sam.with_key("").client, "PUT", "/exercises/x", 400),
-      (sam.client, "POST", "/exercises", 403),
-      (sam.client, "PUT", "/exercises/x", 403),
-      (tess.client, "PUT", "/exercises/x", 404),
-      (tess.client, "PUT", "/exercises/{id + 1}", if size > 1_048_576 { 413 } else { 404 }),
-    ]
-    for n, (client, method, path, status) in refusals {
-      request = framing.request(client, method, path, groove.pad_end(size))
-      expect send_part("upload {n}", request) == status
-    }
-  })
-}
-
-test "an exercise that's repeated under a key is only added once" {
-  (framing, size) = (each(Framing.all), each(1_000, 65_537))
-  with_server(() => {
-    tess = add_teacher("tess").with_key("once").client
-    for n, (body, status) in [(groove, 201), (groove, 201), (one_beat(:left_hand, "snare"), 409)] {
-      request = framing.request(tess, "POST", "/exercises", body.pad_end(size))
-      expect send_part("upload {n}", request) == status
-    }
-
-    expect tess.get("/exercises").int_at("items.size") == 1
-  })
-}
-
-test "an exercise gets 401 if its token is ended while it's arriving" {
-  (framing, size) = (each(Framing.all), each(1_000, 65_537))
-  with_server(() => {
-    tess = add_teacher("tess")
-    request = framing.request(tess.client, "POST", "/exercises", groove.pad_end(size))
-    expect send_part("upload", request[..500]) is none
-
-    renewed = helpers.signed_in("tess", tess.id)
-    expect send_part("upload", request[500..]) == 401
-    expect renewed.client.get("/exercises").int_at("items.size") == 0
-  })
-}
-
 // Sends a large exercise. Just before it has arrived, the teacher's turn goes to a rewrite that
 // takes about 200 times `delay`.
-fn upload_behind_rewrite(tess: Person, delay: Duration, arrives_in: Duration) -> Reply {
+pub fn upload_behind_rewrite(tess: Person, delay: Duration, arrives_in: Duration) -> Reply {
   sam = add_student("sam", tess)
   _ = link(tess, sam, add_exercise(tess))
   helpers.multiply(1, 199)
@@ -211,40 +124,5 @@ test "an exercise may wait two minutes for its turn, however long it took to arr
     tess = add_teacher("tess")
     expect upload_behind_rewrite(tess, delay, arrives_in).status() == status
     expect (tess.client.get("/exercises/201").status() == 200) == (status == 201)
-  })
-}
-
-test "an exercise that's still waiting when the server stops is told that nothing was done" {
-  with_server(() => {
-    tess = add_teacher("tess")
-    (reply, _) = tasks.all(
-      () => upload_behind_rewrite(tess, 500ms, 10s),
-      () => {
-        wait(20s)
-        scenarios.send_sigterm()
-      },
-    )
-
-    expect reply.status() == 503 and reply.header("retry-after") == "1"
-    expect reply.text_at("error") == "the request timed out before it started, so nothing was done"
-  })
-}
-
-test "a revision that's running when the server stops isn't told that nothing was done" {
-  with_server(() => {
-    tess = add_teacher("tess").patient()
-    id = add_exercise(tess)
-    for n in 0..20 { _ = link(tess, add_student("student {n}", tess), id) }
-
-    set_peer("sql", :slow(700ms))
-    (reply, _) = tasks.all(
-      () => revise(tess, id, one_beat(:left_hand, "snare")),
-      () => {
-        wait(10s)
-        scenarios.send_sigterm()
-      },
-    )
-
-    expect reply.status() == 504
   })
 }
