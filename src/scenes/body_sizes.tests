@@ -3,30 +3,25 @@
 import keys
 import server/scenarios
 import ./helpers { Framing, add_exercise, add_student, add_teacher, groove, send_part, with_server }
+import ./lessons { with_lesson }
 
 with scenarios
 with Keys, keys.KeyChecks = helpers.fake_keys()
 
-test "an exercise may be 1 MiB, and a kit 64 KiB" {
-  with_server(() => {
-    tess = add_teacher("tess")
-    sam = add_student("sam", tess)
-    expect tess.client.post("/exercises", groove.pad_end(1_048_576)).status() == 201
-    expect tess.client.post("/exercises", groove.pad_end(1_048_577)).status() == 413
+test "an exercise may be 1 MiB, and a kit or a routine 64 KiB" {
+  size = each(65_536, 65_537, 200_000, 1_048_576, 1_048_577)
+  with_lesson((tess, sam, _) => {
+    exercise = tess.client.post("/exercises", groove.pad_end(size))
+    expect exercise.status() == if size <= 1_048_576 { 201 } else { 413 }
 
-    kit = `{"pieces":[{"instrument":"pad"}]}`
-    expect sam.client.put("{sam.path()}/kit", kit.pad_end(65_536)).status() == 200
-    expect sam.client.put("{sam.path()}/kit", kit.pad_end(65_537)).status() == 413
-  })
-}
-
-test "a body that's too large is refused" {
-  with_server(() => {
-    tess = add_teacher("tess")
-    (sam, padding) = (add_student("sam", tess), " ".repeat(200_000))
-    expect sam.client.put("{sam.path()}/kit", `{"pieces":[]}` + padding).status() == 413
-    expect tess.client.post("{sam.path()}/routines", "\{}" + padding).status() == 413
-    expect tess.client.post("/exercises", helpers.groove + padding).status() == 201
+    kit = `{"pieces":[{"instrument":"pad"}]}`.pad_end(size)
+    routine = `{"title":"Daily","exercise_ids":[1]}`.pad_end(size)
+    replies = [
+      sam.client.put("{sam.path()}/kit", kit),
+      tess.client.post("{sam.path()}/routines", routine),
+    ]
+    expect replies.map(reply => reply.status())
+      == if size <= 65_536 { [200, 201] } else { [413, 413] }
   })
 }
 

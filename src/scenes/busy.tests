@@ -49,6 +49,10 @@ fn Studio.send(self, write: Write) -> Reply {
   }
 }
 
+fn Studio.read(self, part: Str) -> Reply {
+  @lesson.student.client.get("{@lesson.student.path()}/{part}")
+}
+
 // Sends one slow write, and repeats another for as long as that takes. All of them have to be
 // saved.
 fn expect_saved_despite(slow: fn() -> Reply, other: concurrent fn() -> Reply) {
@@ -63,24 +67,13 @@ fn expect_saved_despite(slow: fn() -> Reply, other: concurrent fn() -> Reply) {
   expect reply.status() < 300
 }
 
-test "a slow revision is saved while a student keeps changing their kit" {
-  set_time_limit(5m)
-  with_server(() => {
-    studio = Studio.open("tess", 20)
-    expect_saved_despite(
-      () => revise(studio.lesson.teacher, studio.lesson.exercise_id, groove),
-      () => studio.lesson.student.set_kit(Kit.of([])),
-    )
-  })
-}
-
 test "a slow rewrite is saved, whoever else keeps writing" {
   set_time_limit(10m)
   (slow, other, is_same_studio) = (each(rewrites), each(repeatable), each(true, false))
   with_server(() => {
     studio = Studio.open("tess", 20)
     busy = if is_same_studio { copy studio } else { Studio.open("tom", 1) }
-    expect_saved_despite(() => studio.send(slow), () => busy.send(other))
+    expect_saved_despite(() => studio.send(slow), () => other.send(busy.lesson))
   })
 }
 
@@ -116,17 +109,6 @@ fn expect_no_wait_for(
   expect replies.all(reply => reply.status() < 300)
 }
 
-test "a student's burst of kit changes doesn't hold up another teacher's student" {
-  set_time_limit(5m)
-  with_server(() => {
-    (studio, stranger) = (Studio.open("tess", 20), Studio.open("tom", 1).lesson.student)
-    expect_no_wait_for(
-      _ => studio.send(:set_kit),
-      () => stranger.client.get("{stranger.path()}/kit"),
-    )
-  })
-}
-
 test "whatever piles up behind a studio's slow rewrite, another studio doesn't wait" {
   set_time_limit(10m)
   (slow, other) = (each(rewrites), each(repeatable))
@@ -139,7 +121,10 @@ test "whatever piles up behind a studio's slow rewrite, another studio doesn't w
         wait(700ms)
         if is_whole_class { studio.with_student(n).send(other) } else { studio.send(other) }
       },
-      () => stranger.send(:add_record),
+      () => {
+        expect stranger.read("kit").status() == 200
+        stranger.send(:add_record)
+      },
     )
   })
 }
@@ -183,15 +168,11 @@ test "a write that waits too long for its turn is refused, and isn't saved" {
   })
 }
 
-fn Studio.ask_for_gaps(self) -> Reply {
-  @lesson.student.client.get("{@lesson.student.path()}/gaps")
-}
-
 test "a whole class's requests for gaps take turns, so they can't fill the connections" {
   with_server(() => {
     studio = Studio.open("tess", 10)
     set_peer("sql", :slow(100ms))
-    times = tasks.map_index(10, n => time_of(() => studio.with_student(n).ask_for_gaps())).sorted()
+    times = tasks.map_index(10, n => time_of(() => studio.with_student(n).read("gaps"))).sorted()
     for n in 1..10 { expect times[n] - times[n - 1] >= 200ms }
   })
 }
@@ -201,8 +182,8 @@ test "a burst of requests for gaps doesn't hold up the student's writes, or anot
   with_server(() => {
     (studio, stranger) = (Studio.open("tess", 1), Studio.open("tom", 1))
     expect_no_wait_for(
-      _ => studio.ask_for_gaps(),
-      () => if is_same_studio { studio.send(:add_record) } else { stranger.ask_for_gaps() },
+      _ => studio.read("gaps"),
+      () => if is_same_studio { studio.send(:add_record) } else { stranger.read("gaps") },
     )
   })
 }
@@ -211,7 +192,7 @@ test "a request for gaps doesn't wait for a slow rewrite" {
   set_time_limit(5m)
   with_server(() => {
     studio = Studio.open("tess", 20)
-    expect_no_wait_for(_ => studio.send(:set_kit), () => studio.ask_for_gaps())
+    expect_no_wait_for(_ => studio.send(:set_kit), () => studio.read("gaps"))
   })
 }
 
@@ -224,19 +205,6 @@ fn Studio.open_large(name: Str) -> Studio {
   studio
 }
 
-test "five studios whose students all change their kits don't hold up another's read" {
-  set_time_limit(5m)
-  with_server(() => {
-    studios = List.filled_by(5, n => Studio.open_large("teacher {n}"))
-    sam = Studio.open("tom", 1).lesson.student
-    expect_no_wait_for(
-      size: 15,
-      n => studios[n / 3].with_student(n % 3).send(:set_kit),
-      () => sam.client.get("{sam.path()}/kit"),
-    )
-  })
-}
-
 // A request for gaps, or any write, may be one of those that keep the server busy.
 fn Studio.keep_busy(self, slow: Write, n: Int) -> Reply {
   match n {
@@ -244,7 +212,7 @@ fn Studio.keep_busy(self, slow: Write, n: Int) -> Reply {
     1 => @with_student(1).send(:set_kit)
     2 => @with_student(2).send(:set_kit)
     3 => @with_student(0).send(:add_record)
-    else => @ask_for_gaps()
+    else => @read("gaps")
   }
 }
 
@@ -254,14 +222,15 @@ test "ten busy studios hold up neither another's reads nor a new token, even wit
   is_read = each(true, false)
   test_db.run(main.main, database.Migrations.steps, settings: ["SQL_POOL={connections}"], () => {
     studios = List.filled_by(10, n => Studio.open_large("teacher {n}"))
-    sam = Studio.open("tom", 1).lesson.student
+    stranger = Studio.open("tom", 1)
     expect_no_wait_for(
       size: 50,
       n => studios[n / 5].keep_busy(slow, n % 5),
       () => if is_read {
-        sam.client.get("{sam.path()}/copies")
+        expect stranger.read("kit").status() == 200
+        stranger.read("copies")
       } else {
-        helpers.admin().post("/accounts/{sam.id}/token", "")
+        stranger.send(:replace_token)
       },
     )
   })
@@ -282,7 +251,7 @@ test "a hundred studios that ask for gaps or write don't hold up another's read"
   set_time_limit(10m)
   wants_gaps = each(true, false)
   test_db.run(main.main, database.Migrations.steps, inserts: [a_hundred_studios], () => {
-    sam = Studio.open("tom", 1).lesson.student
+    stranger = Studio.open("tom", 1)
     expect_no_wait_for(
       size: 100,
       after: 2500ms,  // By then they've all signed in, which is slow on a database like this.
@@ -291,7 +260,7 @@ test "a hundred studios that ask for gaps or write don't hold up another's read"
         path = "/students/{2001 + n}"
         if wants_gaps { teacher.get("{path}/gaps") } else { teacher.delete("{path}/routines/1") }
       },
-      () => sam.client.get("{sam.path()}/kit"),
+      () => stranger.read("kit"),
     )
   })
 }

@@ -6,26 +6,30 @@ import ./helpers {
   Framing, Person, add_exercise, add_routine, add_student, add_teacher, groove, link, may, one_beat,
   send_part, set_list, with_server,
 }
+import ./lessons { with_lesson }
 
 with scenarios
 with Keys, keys.KeyChecks = helpers.fake_keys()
 
-test "a teacher's stalled upload doesn't hold up her next write" {
-  with_server(() => {
-    tess = add_teacher("tess")
-    (sam, id) = (add_student("sam", tess), add_exercise(tess))
-    _ = link(tess, sam, id)
-
-    body = groove.pad_end(230_000)
-    head = helpers.head(tess.client, "POST", "/exercises", "content-length: {body.size}")
-    expect send_part("upload", head + body[..70_000]) is none
+test "a stalled exercise holds up none of its teacher's writes, and is then saved" {
+  (is_revision, framing) = (each(false, true), each(Framing.all))
+  (size, sent) = each((230_000, 71_000), (1_048_576, 500_000))
+  with_lesson(one_beat(:left_hand, "snare"), (tess, sam, id) => {
+    (method, path) = if is_revision { ("PUT", "/exercises/{id}") } else { ("POST", "/exercises") }
+    body = one_beat(:right_hand, "snare").pad_end(size)
+    request = framing.request(tess.client, method, path, body)
+    expect send_part("upload", request[..sent]) is none
 
     began = Clock.monotonic()
     expect add_routine(tess, sam, [id]).status() == 201
+    expect set_list(tess, sam, [may("snare", "pad")]).status() == 200
     expect Clock.monotonic() - began < 1s
 
     wait(2s)
-    expect send_part("upload", body[70_000..]) == 201
+    expect send_part("upload", request[sent..]) == if is_revision { 204 } else { 201 }
+    limb = sam.copy_of(id).text_at("beats.0.notes.0.played.limb")
+    expect limb == if is_revision { "right_hand" } else { "left_hand" }
+    expect sam.plays(id) == "snare"
   })
 }
 
@@ -70,27 +74,6 @@ test "an upload may take longer to arrive than a write may wait" {
   with_server(() => {
     tess = add_teacher("tess").client.with_timeout(10m).with_slow_body(230s)
     expect tess.post("/exercises", groove.pad_end(230_000)).status() == 201
-  })
-}
-
-test "a stalled revision doesn't hold up a standing list, and then reaches the copy" {
-  framing = each(Framing.all)
-  with_server(() => {
-    tess = add_teacher("tess")
-    (sam, id) = (add_student("sam", tess), add_exercise(tess, one_beat(:left_hand, "snare")))
-    _ = link(tess, sam, id)
-
-    body = one_beat(:right_hand, "snare").pad_end(1_048_576)
-    request = framing.request(tess.client, "PUT", "/exercises/{id}", body)
-    expect send_part("revision", request[..500_000]) is none
-
-    began = Clock.monotonic()
-    expect set_list(tess, sam, [may("snare", "pad")]).status() == 200
-    expect Clock.monotonic() - began < 1s
-
-    expect send_part("revision", request[500_000..]) == 204
-    expect sam.copy_of(id).text_at("beats.0.notes.0.played.limb") == "right_hand"
-    expect sam.plays(id) == "snare"
   })
 }
 
