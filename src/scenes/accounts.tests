@@ -1,3 +1,4 @@
+import json
 import keys
 import server/scenarios { anonymous }
 import ./helpers { add_student, add_teacher, admin, with_server, with_token }
@@ -42,5 +43,13 @@ test "a student has a teacher, who lists only their own students" {
           .status()
         == 404
     }
+  })
+}
+
+test "a name has 1 to 100 characters, however many bytes they take" {
+  (characters, status) = each((0, 400), (100, 201), (101, 400))
+  with_server(() => {
+    body = json.object().put("name", "é".repeat(characters)).finish()
+    expect admin().post("/teachers", body).status() == status
   })
 }

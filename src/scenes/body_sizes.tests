@@ -25,6 +25,15 @@ test "an exercise may be 1 MiB, and a kit or a routine 64 KiB" {
   })
 }
 
+test "an exercise of over 1 MiB that has a key gets 413 in chunks, and 400 if it states its size" {
+  (framing, status) = each((Framing.chunked, 413), (:sized, 400))
+  with_server(() => {
+    tess = add_teacher("tess").with_key("k")
+    request = framing.request(tess.client, "POST", "/exercises", groove.pad_end(1_048_577))
+    expect send_part("upload", request) == status
+  })
+}
+
 test "a bad key is refused first, then a student, then a bad id, and only then a body's size" {
   set_time_limit(5m)
   (framing, size) = (each(Framing.all), each(1_000, 65_537, 1_048_577))

@@ -7,7 +7,7 @@ import /src/kit { Kit }
 import ./helpers {
   Framing, Person, add_teacher, groove, one_beat, send_part, set_list, signed_in, with_server,
 }
-import ./lessons { Lesson }
+import ./lessons { Lesson, snare_study, with_lesson }
 import ./writes { Write, on_spare, open_for_writes, studio_writes }
 
 with scenarios
@@ -89,6 +89,34 @@ test "an exercise gets 401 if its token is ended while it's arriving" {
     renewed = helpers.signed_in("tess", tess.id)
     expect send_part("upload", request[500..]) == 401
     expect renewed.client.get("/exercises").int_at("items.size") == 0
+  })
+}
+
+test "requests for gaps that are still waiting get 401 once their token is ended" {
+  with_lesson(snare_study(), (_, sam, _) => {
+    set_peer("sql", :slow(100ms))
+    asked_at = Clock.monotonic() + 5s
+    (answers, ended_at) = tasks.all(
+      () => tasks.map_index(30, _ => {
+        status = sam.patient().client.get("{sam.path()}/gaps").status()
+        (Clock.monotonic(), status)
+      }),
+      () => {
+        wait(asked_at - Clock.monotonic())
+        _ = signed_in("sam", sam.id)
+        Clock.monotonic()
+      },
+    )
+
+    early = answers.filter(((at, _)) => at < asked_at)
+    expect not early.is_empty() and early.all(((_, status)) => status == 200)
+
+    // The one that had its turn when the token was ended may still be answered.
+    expect answers.count(((at, status)) => at > ended_at and status != 401) <= 1
+
+    statuses = answers.sorted_by(((at, _)) => at).map(((_, status)) => status)
+    served = statuses.count(status => status == 200)
+    expect served < 30 and statuses == List.filled(served, 200) + List.filled(30 - served, 401)
   })
 }
 

@@ -38,6 +38,14 @@ test "an exercise that keeps 33 instruments to its own substitutes is refused" {
   })
 }
 
+test "a title has 1 to 100 characters, however many bytes they take" {
+  (characters, status) = each((0, 400), (100, 201), (101, 400))
+  with_server(() => {
+    body = groove.replace("Groove", "é".repeat(characters))
+    expect add_teacher("tess").client.post("/exercises", body).status() == status
+  })
+}
+
 test "revising an exercise rewrites each of its copies, for that student's kit" {
   with_server(() => {
     (tess, tom) = (add_teacher("tess"), add_teacher("tom"))

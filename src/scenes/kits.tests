@@ -113,7 +113,7 @@ test "a pad that replaces another stands in for what either did" {
   })
 }
 
-fn numbered(last: Int) -> List<Instrument> { List.filled_by(last, n => "i{n + 1}") }
+fn numbered(last: Int) -> List<Instrument> { List.filled_by(last, n => "p{n + 1}") }
 
 test "a pad that's in the kit can stand in for 32 drums, and no more" {
   with_server(() => {
@@ -128,5 +128,20 @@ test "a pad that's in the kit can stand in for 32 drums, and no more" {
     expect sam.set_kit(Kit { pieces: [crash, with_room] }).status() == 200
     expect sam.replace_piece("crash", "pad").status() == 200
     expect sam.pieces() == [Piece { instrument: "pad", replaces: numbered(31) + ["crash"] }]
+  })
+}
+
+test "a kit of 32 pieces takes no more, but one of them can be replaced" {
+  with_server(() => {
+    sam = add_student("sam", add_teacher("tess"))
+    expect sam.set_kit(Kit.of(numbered(32))).status() == 200
+    for (instrument, code) in [("bell", "kit_full"), ("p1", "already_in_kit")] {
+      reply = sam.add_piece(instrument)
+      expect reply.status() == 409 and reply.text_at("code") == code
+    }
+
+    expect sam.replace_piece("p1", "bell").status() == 200
+    pieces = sam.pieces()
+    expect pieces.size == 32 and pieces[0] == Piece { instrument: "bell", replaces: ["p1"] }
   })
 }

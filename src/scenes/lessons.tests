@@ -1,6 +1,8 @@
 // The set-up that most scenes start from: a teacher, a student, and an exercise that they share.
+import /src/score { Limb }
 import ./helpers {
-  Person, add_exercise, add_student, add_teacher, groove, link, multiply, with_server,
+  Person, add_exercise, add_student, add_teacher, groove, link, may, multiply, one_beat,
+  with_server,
 }
 
 // `played` is the id of the arrangement that the student's copy began with.
@@ -26,6 +28,11 @@ pub fn Lesson.add_copies(self, count: Int) {
   id = add_exercise(@teacher)
   _ = link(@teacher, @student, id)
   multiply(id, count - 1)
+}
+
+// An exercise of one beat on the snare, which may go to a pad.
+pub fn snare_study(limb: Limb = :left_hand) -> Text {
+  one_beat(limb, "snare", [may("snare", "pad")])
 }
 
 // Runs a scene with the teacher, the student and the exercise's id, which is 1.

@@ -1,7 +1,7 @@
 import keys
 import server/scenarios
 import ./helpers { Person, add_exercise, add_student, groove, link, revise, unlink }
-import ./lessons { with_record }
+import ./lessons { snare_study, with_lesson, with_record }
 
 with scenarios
 with Keys, keys.KeyChecks = helpers.fake_keys()
@@ -80,5 +80,14 @@ test "an arrangement is kept until the student deletes its last record" {
 
     expect sam.delete_record(1).status() == 204
     expect sam.records() == [] and sam.client.get(played).status() == 404
+  })
+}
+
+test "a record may be 1 bpm, and not 5,001" {
+  with_lesson(snare_study(), (_, sam, id) => {
+    played = sam.arrangement_of(id)
+    expect sam.record(id, played, 1).status() == 201
+    expect sam.record(id, played, 5_001).status() == 400
+    expect sam.best(id) == "1 by record 1"
   })
 }

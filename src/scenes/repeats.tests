@@ -1,8 +1,10 @@
 // Writes that are sent again with the same Idempotency-Key.
 import keys
 import server/scenarios
-import ./helpers { Framing, add_teacher, groove, one_beat, send_part, signed_in, with_server }
-import ./lessons { with_lesson, with_record }
+import ./helpers {
+  Framing, add_teacher, groove, one_beat, revise, send_part, signed_in, with_server,
+}
+import ./lessons { snare_study, with_lesson, with_record }
 
 with scenarios
 with Keys, keys.KeyChecks = helpers.fake_keys()
@@ -48,5 +50,29 @@ test "a retry doesn't set a record twice, even if a reply is lost" {
     retrying = sam.with_key("k")
     _ = simulate(only: [:lost_reply], () => retrying.record(id, played, 120))
     expect retrying.record(id, played, 120).status() == 201 and sam.records() == ["120 current"]
+  })
+}
+
+test "a repeated replacement gets the first reply, and its key is refused for another" {
+  with_lesson(snare_study(), (_, sam, _) => {
+    for _ in 1..=2 {
+      reply = sam.with_key("k").replace_piece("snare", "pad")
+      expect reply.status() == 200 and reply.body == `{"rearranged":[1],"unplayable":[]}`
+    }
+
+    other = sam.with_key("k").replace_piece("snare", "pad_2")
+    expect other.status() == 409 and other.text_at("code") == "key_reused"
+    expect sam.replace_piece("snare", "pad").status() == 404
+  })
+}
+
+test "a repeated revision doesn't undo a later one, and its key is refused for that one" {
+  (left, right) = (snare_study(:left_hand), snare_study(:right_hand))
+  with_lesson(left, (tess, sam, id) => {
+    expect revise(tess.with_key("r"), id, right).status() == 204
+    expect revise(tess, id, left).status() == 204
+    expect revise(tess.with_key("r"), id, right).status() == 204
+    expect sam.copy_of(id).text_at("beats.0.notes.0.played.limb") == "left_hand"
+    expect revise(tess.with_key("r"), id, left).status() == 409
   })
 }

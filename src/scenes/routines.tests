@@ -3,7 +3,7 @@ import server/scenarios
 import ./helpers {
   Person, add_exercise, add_routine, add_student, add_teacher, groove, link, unlink, with_server,
 }
-import ./lessons { with_lesson }
+import ./lessons { snare_study, with_lesson }
 
 with scenarios
 with Keys, keys.KeyChecks = helpers.fake_keys()
@@ -77,5 +77,12 @@ test "only the teacher sets or deletes a routine, and only of linked exercises" 
     expect tess.client.delete("{sue.path()}/routines/{routine}").status() == 404
     expect tess.client.delete("{sam.path()}/routines/{routine}").status() == 204
     expect states(sam, sam) == []
+  })
+}
+
+test "a routine may have an exercise 100 times, and no more" {
+  with_lesson(snare_study(), (tess, sam, id) => {
+    expect add_routine(tess, sam, List.filled(100, id)).status() == 201
+    expect add_routine(tess, sam, List.filled(101, id)).status() == 400
   })
 }
