@@ -1,7 +1,6 @@
 // What the routes have in common.
 import error
 import json { Json }
-import server/http
 import server/owned
 
 // In bytes, for every route that takes no score.
@@ -32,14 +31,4 @@ pub fn Quota.check_room(self, used: Int) {
   if used >= @most {
     fail error.conflict("the limit of {@most} is reached", code: "quota_reached")
   }
-}
-
-// Each handler refuses a bad request itself. So a write that breaks one of the database's
-// constraints is our bug, and mustn't be answered with the library's 400 or 409.
-pub fn render_error(request: http.Request, failure: error.Error) -> http.Response {
-  if failure.cause is :constraint(name) | :foreign_key(name) {
-    return http.json_errors(request, error.other("a write broke the constraint {name}"))
-  }
-
-  http.json_errors(request, failure)
 }

@@ -10,14 +10,18 @@ import ./access { Author, Bearer, Teacher }
 import ./api { Added, Name, Paging, Quota }
 import ./copies
 import ./score { Score }
-import ./turns { InTurn }
-import ./uploads
+import ./turns { Scheduler }
 
-pub fn add_routes(edit router: http.Router<Bearer>, in_turn: InTurn) {
+// These take a score, so main names them to the scheduler.
+const route_to_add = "POST /exercises"
+const route_to_revise = "PUT /exercises/:id"
+pub const uploads: List<Text> = [route_to_add, route_to_revise]
+
+pub fn add_routes(edit router: http.Router<Bearer>, scheduler: Scheduler) {
   router.read("GET /exercises", list_exercises)
   router.query("GET /exercises/:id", show_exercise)
-  uploads.change(edit router, in_turn, "POST /exercises", add_exercise)
-  uploads.change(edit router, in_turn, "PUT /exercises/:id", revise_exercise)
+  scheduler.add_upload(edit router, route_to_add, add_exercise)
+  scheduler.add_upload(edit router, route_to_revise, revise_exercise)
 }
 
 data Summary is Json, Row { id: Int, title: Text }

@@ -11,11 +11,11 @@ import ./kit { Kit }
 import ./score { Instrument }
 import ./turns
 
-// turns.stet knows the route by this.
-pub const path: Str = "/students/:student_id/gaps"
+// It's the one read that takes a turn, so main names it to the scheduler.
+pub const route = "GET /students/:student_id/gaps"
 
 pub fn add_routes(edit router: http.Router<Bearer>) {
-  router.with(turns.options, group => { group.query("GET /students/:student_id/gaps", list_gaps) })
+  router.with(turns.options, group => { group.query(route, list_gaps) })
 }
 
 data Gap is Row { instrument: Instrument, exercise_ids: List<Int>, essential_in: List<Int> }

@@ -14,14 +14,15 @@ import ./accounts
 import ./api
 import ./copies
 import ./database
+import ./errors
 import ./exercises
 import ./gaps
 import ./kits
+import ./queues { Queues }
 import ./records
 import ./routines
 import ./substitutes
-import ./turns { InTurn }
-import ./uploads
+import ./turns { Scheduler }
 
 // No route writes a copy except from the arranger's outcome, or to unlink it.
 claim never uses access.copies_to_write except [
@@ -34,9 +35,9 @@ claim never uses access.copies_to_write except [
 claim never uses access.own_student except [kits.change_kit]
 claim never uses access.standing_list_to_write except [substitutes.set_list]
 
-fn add_routes(edit router: http.Router<Bearer>, in_turn: InTurn) {
+fn add_routes(edit router: http.Router<Bearer>, scheduler: Scheduler) {
   accounts.add_routes(edit router)
-  exercises.add_routes(edit router, in_turn)
+  exercises.add_routes(edit router, scheduler)
   kits.add_routes(edit router)
   substitutes.add_routes(edit router)
   copies.add_routes(edit router)
@@ -52,14 +53,19 @@ pub fn main() {
   host = settings.host("HOST") else "127.0.0.1"
   port = settings.port("PORT") else 8080
   connections = settings.int("SQL_POOL", 1) else 16  // as the library reads it
-  in_turn = InTurn(connections)
+  scheduler = Scheduler {
+    queues: Queues(connections),
+    uploads: exercises.uploads,
+    gaps_route: gaps.route,
+  }
+
   admin_token = Keys.get("ADMIN_TOKEN") else fail config.invalid("ADMIN_TOKEN", "it isn't set")
   if not keys.has_min_size(admin_token, 16) {
     fail config.invalid("ADMIN_TOKEN", "it's under 16 bytes, so it could be guessed")
   }
 
   // The health check takes this max_body from anyone, whatever group it's in. So keep it small, and
-  // see uploads.stet for the routes that need more.
+  // see turns.stet for the routes that need more.
   http_config = http.Config {
     max_body: api.max_body,
     time_limit: turns.time_limit,
@@ -85,9 +91,9 @@ pub fn main() {
           port,
           http_config,
           request => access.sign_in(request, admin_token),
-          uploads.render_error,
-          router => add_routes(edit router, in_turn),
-          order: in_turn,
+          errors.render,
+          router => add_routes(edit router, scheduler),
+          order: scheduler,
         )
       }
     })
