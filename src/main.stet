@@ -75,8 +75,8 @@ pub fn main() {
   // Check the settings first, since a migration can't be undone.
   http_config.validate(host)
 
-  // The locks in access.stet keep writes apart, across all copies of the server. A rewrite can take
-  // seconds, and if it were serializable, any other write could make it start again.
+  // The locks in access/locks.stet keep writes apart, across all copies of the server. A rewrite
+  // can take seconds, and if it were serializable, any other write could make it start again.
   var opened = db.open_from_settings(db.all_read_committed())
   opened.migrate<database.Migrations>()
 
