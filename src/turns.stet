@@ -13,7 +13,7 @@ import server/marks
 import server/repeats
 import server/row_ids { Searchable }
 import server/verbs
-import ./access { Author, Bearer }
+import ./access { Author, Bearer, Teacher }
 import ./api
 import ./queues { Queues, Work }
 
@@ -109,7 +109,7 @@ pub fn Scheduler.add_upload<A: record of Input, R: Searchable + verbs.Outcome of
 fn check_before_chunks<A: record of Input>(call: Call, use: repeats.Use) {
   if call.request.header("content-length") is not none { return }
   _ = repeats.key_sent(call.reading(call.request.with_body("")), use)
-  _ = access.teacher_of(call.by)
+  verbs.NoDatabase.by_itself(no_tx => { _ = Teacher.admit(copy call.by, (), edit no_tx) })
   for part<F> in A {
     if F.source is :path { _ = call.sent().read<F>(part.name) }
   }

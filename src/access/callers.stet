@@ -3,7 +3,7 @@ part of access
 
 spec fn is_account(caller: SignedIn<Bearer>, id: Int) -> Bool { caller.id.account_id == id }
 
-pub fn teacher_of(caller: SignedIn<Bearer>) -> Teacher {
+fn teacher_of(caller: SignedIn<Bearer>) -> Teacher {
   if caller.role != Int(Role.teacher) { fail error.forbidden("only a teacher may do that") }
   Teacher { id: caller.id.account_id }
 }
@@ -22,7 +22,7 @@ pub Teacher is verbs.Caller<Bearer> {
 }
 
 // A teacher who holds their lock.
-pub check Author { pub readonly teacher: Teacher, by: SignedIn<Bearer> }
+pub check Author { pub readonly teacher: Teacher, bearer: Bearer }
 
 pub Author is verbs.Caller<Bearer> {
   checks = ["teacher"]
@@ -33,8 +33,8 @@ pub Author is verbs.Caller<Bearer> {
     }
 
     teacher = teacher_of(by)
-    lock(edit tx, by, [teacher.id])
-    Author { teacher, by }
+    lock_and_require_live_token(edit tx, by.id, [teacher.id])
+    Author { teacher, bearer: by.id }
   }
 }
 
@@ -84,7 +84,7 @@ pub TheStudent is verbs.Caller<Bearer> {
       fail error.forbidden("only the student may do that")
     }
 
-    lock(edit tx, by, [viewer.student_id])
+    lock_and_require_live_token(edit tx, by.id, [viewer.student_id])
     TheStudent { viewer }
   }
 }
@@ -107,7 +107,7 @@ pub TheirTeacher is verbs.Caller<Bearer> {
       fail error.forbidden("only the teacher may do that")
     }
 
-    lock(edit tx, by, [viewer.teacher_id, viewer.student_id])
+    lock_and_require_live_token(edit tx, by.id, [viewer.teacher_id, viewer.student_id])
     TheirTeacher { viewer, teacher: Teacher { id: viewer.teacher_id } }
   }
 }

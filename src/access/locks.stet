@@ -5,26 +5,24 @@ part of access
 
 // Waits for each account's lock in turn, and keeps them until the commit. Fails with 401 if the
 // caller's token has been ended by then.
-fn lock(edit tx: Tx, by: SignedIn<Bearer>, accounts: [Int]) {
+fn lock_and_require_live_token(edit tx: Tx, caller: Bearer, accounts: [Int]) {
   _ = tx.all<Text>("""
     select pg_advisory_xact_lock(hashtextextended(current_schema() || ' account ' || id, 0))::text
     from unnest({accounts}::bigint[]) id
     """)
 
   // This is a statement of its own, since the last one can't see what was saved while it waited.
-  hash = by.id.token_hash else return
-  if tx.one<Int>("select id from {own_account(by)} where token_hash = {hash}") is none {
-    fail token_ended()
-  }
+  caller.require_live_token_by(query => tx.one<Int>(query))
 }
 
-// Locks and returns the teacher's students who have a copy of the exercise.
+// Locks and returns the teacher's students who have a copy of the exercise. Like any wait for
+// locks, it may end in 401.
 pub fn lock_holders(author: Author, edit tx: Tx, exercise_id: Int) -> List<Viewer> {
   teacher = author.teacher
   student_ids = tx.all<Int>("""
     select student_id from {studio_copies(teacher)}
     where exercise_id = {exercise_id} order by student_id
     """)
-  lock(edit tx, author.by, student_ids)
+  lock_and_require_live_token(edit tx, author.bearer, student_ids)
   student_ids.map(student_id => Viewer { student_id, teacher_id: teacher.id })
 }

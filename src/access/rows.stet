@@ -47,7 +47,7 @@ pub fn students_for_admin(
   admin: Staff<Bearer>,
   edit tx: Tx,
 ) -> sql.Writable<Students, sql.Everyone> {
-  lock(edit tx, http.caller_of_staff(admin), [admin_id])
+  lock_and_require_live_token(edit tx, http.caller_of_staff(admin).id, [admin_id])
   Students.whole().for_staff(admin)
 }
 

@@ -45,10 +45,13 @@ fn studio_of(id: Int) -> Int {
   db.one<Int>("select teacher_id from {Students.rows()} where id = {id}") else id
 }
 
-fn token_ended() -> error.Error { error.new(401, "the token has been ended") }
+// Fails with 401 if the token has been ended. A request signs in before its body arrives, and may
+// then wait for minutes, so each of its waits ends with this.
+pub fn Bearer.require_live_token(self) { @require_live_token_by(query => db.one<Int>(query)) }
 
-// A request signs in before its body arrives, and may then wait for minutes.
-pub fn Bearer.require_live_token(self) {
+// `find` sends the query, which in a transaction has to go through that.
+fn Bearer.require_live_token_by(self, find: fn(sql.Statement<Int>) -> Int? fails error.Error) {
   hash = @token_hash else return
-  if Accounts.whole().find_by_token<TokenOwner>("token_hash", hash) is none { fail token_ended() }
+  holder = Accounts.whole().any_owner_read<TokenOwner>("id = {@account_id} and token_hash = {hash}")
+  if find("select id from {holder}") is none { fail error.new(401, "the token has been ended") }
 }
