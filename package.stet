@@ -8,6 +8,6 @@ limits src/main.stet
   // One module says which rows a statement can reach. Plain SQL can reach any (stet doc POSTGRES).
   only src/access may use server/tables
   only src/copies may use src/access.copies_to_write
-  only src/kits may use src/access.own_student
+  only src/kits may use src/access.kit_to_write
   only src/substitutes may use src/access.standing_list_to_write
   nobody may use db.unchecked

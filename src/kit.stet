@@ -4,7 +4,10 @@ import ./score { Instrument }
 
 pub const max_pieces = 32
 
-pub type Replaced = List<Instrument> where it.size <= max_pieces, "must be at most 32 instruments"
+// How many instruments one piece may stand in for.
+pub const max_replaced = 32
+
+pub type Replaced = List<Instrument> where it.size <= max_replaced, "must be at most 32 instruments"
 
 // `replaces` has the instruments that this piece took the place of. Their notes try it before any
 // other substitute.
@@ -42,7 +45,8 @@ pub fn Kit.has_replaced(self, instrument: Instrument, replacement: Str) -> Bool 
   @pieces.any(piece => piece.instrument == replacement and piece.replaces.has(instrument))
 }
 
-spec fn Kit.replaced_by(self, instrument: Str) -> List<Instrument> {
+// The instruments that a piece stands in for.
+spec fn Kit.replaces_of(self, instrument: Str) -> List<Instrument> {
   if @pieces.find_where(piece => piece.instrument == instrument) is some(at) {
     @pieces[at].replaces
   } else {
@@ -102,7 +106,7 @@ pub fn Kit.replacing(self, instrument: Str, replacement: Instrument) -> Kit {
   claim if fails {
     not @has(instrument)
       or instrument == replacement
-      or @replaced_by(instrument).size + @replaced_by(replacement).size >= max_pieces
+      or @replaces_of(instrument).size + @replaces_of(replacement).size >= max_replaced
   }
 
   at = @pieces.find_where(piece => piece.instrument == instrument) else fail Refusal.no_such_piece
@@ -126,7 +130,7 @@ fn joined(first: [Instrument], more: [Instrument]) -> List<Instrument> {
 }
 
 fn Kit.with_piece(self, at: Int, instrument: Instrument, replaces: List<Instrument>) -> Kit {
-  if replaces.size > max_pieces { fail Refusal.replaced_too_often }
+  if replaces.size > max_replaced { fail Refusal.replaced_too_often }
 
   var pieces: List<Piece> = @pieces
   pieces[at] = Piece { instrument, replaces }

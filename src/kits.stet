@@ -48,8 +48,9 @@ fn change_kit(student: TheStudent, edit tx: Tx, change: fn(Kit) -> Kit fails Ref
   current = access.setup_of(student.viewer, edit tx).kit
   changed = change(current) catch refusal { fail explain(refusal) }
   tx.must_change("""
-    update {access.own_student(student)}
-    set kit = {AsText(changed)}, kit_version = kit_version + 1 where true
+    update {access.kit_to_write(student)}
+    set kit = {AsText(changed)}, {access.setup_version} = {access.setup_version} + 1
+    where true
     """)
   copies.rewrite_for_setup(student.viewer, edit tx)
 }
@@ -60,7 +61,7 @@ fn explain(refusal: Refusal) -> error.Error {
     :already_in_kit => error.conflict("the kit already has that piece", code: "already_in_kit")
     :kit_full => error.conflict("a kit has at most {kit.max_pieces} pieces", code: "kit_full")
     :replaced_too_often => error.conflict(
-      "a piece stands in for at most {kit.max_pieces} others, so remove it and add the new one",
+      "a piece stands in for at most {kit.max_replaced} others, so remove it and add the new one",
       code: "replaced_too_often",
     )
   }

@@ -32,7 +32,7 @@ claim never uses access.copies_to_write except [
 ]
 
 // A kit and a standing list are each written by one function, which leaves others' practice alone.
-claim never uses access.own_student except [kits.change_kit]
+claim never uses access.kit_to_write except [kits.change_kit]
 claim never uses access.standing_list_to_write except [substitutes.set_list]
 
 fn add_routes(edit router: http.Router<Bearer>, scheduler: Scheduler) {

@@ -23,8 +23,8 @@ pub fn add_routes(edit router: http.Router<Bearer>) {
   })
 }
 
-type Standing = current | earlier
-Standing is Row
+type ArrangementAge = current | earlier
+ArrangementAge is Row
 
 data Record is Json, Row {
   id: Int,
@@ -32,7 +32,7 @@ data Record is Json, Row {
   bpm: Int,
   set_at: Moment,
   arrangement_id: Text,
-  arrangement: Standing,
+  arrangement: ArrangementAge,
 }
 
 data Filter is http.Query { exercise_id: Int? = none }

@@ -28,7 +28,8 @@ fn set_list(caller: TheirTeacher, edit tx: Tx, new: WholeList) -> Impact {
 
   tx.must_change("""
     update {access.standing_list_to_write(caller)}
-    set standing_list = {AsText(new.substitutes)}, kit_version = kit_version + 1 where true
+    set standing_list = {AsText(new.substitutes)}, {access.setup_version} = {access.setup_version} + 1
+    where true
     """)
   copies.rewrite_for_setup(caller.viewer, edit tx)
 }

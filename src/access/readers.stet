@@ -13,9 +13,8 @@ pub fn original_in(exercises: sql.Rows<Exercises>, edit tx: Tx, id: Int) -> Orig
   Original { id, score: found.score.value, version: found.score_version }
 }
 
-// A student's kit and standing list as they were read. The two share a version, which is the column
-// kit_version, and in a copy setup_version. Only this module makes one, so its version belongs to
-// its contents.
+// A student's setup is their kit and their standing list, which share one version. This is one as
+// it was read. Only this module makes one, so its version belongs to its contents.
 pub check Setup {
   pub readonly viewer: Viewer,
   pub readonly kit: Kit,
@@ -23,15 +22,21 @@ pub check Setup {
   pub readonly version: Int,
 }
 
-data KitRow is Row { kit: AsText<Kit>, standing_list: AsText<StandingList>, kit_version: Int }
+// The student's column for that version, which was named before there were standing lists.
+pub const setup_version: Sql = "kit_version"
+
+data SetupRow is Row { kit: AsText<Kit>, standing_list: AsText<StandingList>, setup_version: Int }
 
 pub fn setup_of(viewer: Viewer, edit tx: Tx) -> Setup {
-  found =
-    row.required(tx.one<KitRow>("select kit, standing_list, kit_version from {student_of(viewer)}"))
+  found = row.required(
+    tx.one<SetupRow>(
+      "select kit, standing_list, {setup_version} as setup_version from {student_of(viewer)}"
+    )
+  )
   Setup {
     viewer,
     kit: found.kit.value,
     standing: found.standing_list.value,
-    version: found.kit_version,
+    version: found.setup_version,
   }
 }

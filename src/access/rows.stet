@@ -68,7 +68,7 @@ fn student_of(viewer: Viewer) -> sql.Writable<Students, sql.Everyone> {
   Students.rows().where("id = {viewer.student_id}")
 }
 
-pub fn own_student(student: TheStudent) -> sql.Writable<Students, sql.Everyone> {
+pub fn kit_to_write(student: TheStudent) -> sql.Writable<Students, sql.Everyone> {
   student_of(student.viewer)
 }
 
