@@ -8,9 +8,10 @@ It takes about four minutes, and needs the machine to itself. Run it on an empty
 """
 import json
 
-from largest import add_busy_studio, add_lone_student, call, largest_kit, longest_read_during, send, with_server
-
-MOST_COPIES = 200
+from support.client import call, longest_read_during, send
+from support.largest import MOST_COPIES, largest_kit
+from support.server import with_server
+from support.studios import add_busy_studio, add_lone_student
 
 
 def five_and_then_ten_busy_studios():

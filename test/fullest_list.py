@@ -1,21 +1,17 @@
 #!/usr/bin/env python3
 """Sets a full standing list for a student who has the most copies of the hardest score."""
-from largest import (
-    add_account, call, full_list, hardest_exercise, largest_kit, long_name, one_limb_each, three_limbs_each, timed,
-    with_server,
+from support.client import call, timed
+from support.largest import (
+    MOST_COPIES, full_list, hardest_exercise, largest_kit, long_name, one_limb_each, three_limbs_each,
 )
-
-MOST_COPIES = 200
+from support.server import with_server
+from support.studios import add_copies, add_lesson
 
 
 def set_a_full_list(copies, limb_of):
-    teacher_id, teacher = add_account("/teachers", name="tess")
-    student_id, student = add_account("/students", name="sam", teacher_id=teacher_id)
-    path = f"/students/{student_id}"
-    ids = [call(teacher, "POST", "/exercises", hardest_exercise(f"{n}", limb_of), 201)["id"] for n in range(copies)]
+    teacher, student, path = add_lesson()
     call(student, "PUT", f"{path}/kit", largest_kit())
-    for id in ids:
-        call(teacher, "PUT", f"{path}/copies/{id}", expected=204)
+    ids = add_copies(teacher, path, (hardest_exercise(f"{n}", limb_of) for n in range(copies)))
 
     impact = timed(f"set a list for {copies} copies", teacher, "PUT", f"{path}/substitutes", full_list(limb_of))
     assert impact == {"rearranged": ids, "unplayable": []}

@@ -1,22 +1,16 @@
 #!/usr/bin/env python3
 """Changes the kit of a student who has a full list and the most copies of the hardest score."""
-from largest import add_account, call, full_list, hardest_exercise, largest_kit, timed, with_server
-
-MOST_COPIES = 200
+from support.client import call, timed
+from support.largest import MOST_COPIES, full_list, hardest_exercise, largest_kit
+from support.server import with_server
+from support.studios import add_copies, add_exercises, add_lesson
 
 
 def one_student_with_the_most_copies():
-    teacher_id, teacher = add_account("/teachers", name="tess")
-    student_id, student = add_account("/students", name="sam", teacher_id=teacher_id)
-    path = f"/students/{student_id}"
+    teacher, student, path = add_lesson()
     call(teacher, "PUT", f"{path}/substitutes", full_list())
-    ids = [
-        call(teacher, "POST", "/exercises", hardest_exercise(f"{n}"), 201)["id"]
-        for n in range(MOST_COPIES + 1)
-    ]
-    extra = ids.pop()
-    for id in ids:
-        call(teacher, "PUT", f"{path}/copies/{id}", expected=204)
+    ids = add_copies(teacher, path, (hardest_exercise(f"{n}") for n in range(MOST_COPIES)))
+    [extra] = add_exercises(teacher, [hardest_exercise("extra")])
     assert call(teacher, "PUT", f"{path}/copies/{extra}", expected=409)["code"] == "quota_reached"
 
     impact = timed("set the kit", student, "PUT", f"{path}/kit", largest_kit())

@@ -1,8 +1,9 @@
 #!/usr/bin/env python3
 """Lists the gaps of a student with the most copies, in which each note is for another instrument."""
-from largest import LIMBS, add_account, call, full_list, hardest_exercise, largest_kit, long_name, timed, with_server
-
-MOST_COPIES = 200
+from support.client import call, timed
+from support.largest import LIMBS, MOST_COPIES, full_list, hardest_exercise, largest_kit, long_name
+from support.server import with_server
+from support.studios import add_copies, add_lesson
 
 
 def name(number):
@@ -20,14 +21,10 @@ def exercise(first):
 
 
 def one_student_with_the_most_gaps():
-    teacher_id, teacher = add_account("/teachers", name="tess")
-    student_id, student = add_account("/students", name="sam", teacher_id=teacher_id)
-    path = f"/students/{student_id}"
+    teacher, student, path = add_lesson()
     call(student, "PUT", f"{path}/kit", largest_kit())
     call(teacher, "PUT", f"{path}/substitutes", full_list())
-    ids = [call(teacher, "POST", "/exercises", exercise(2048 * n), 201)["id"] for n in range(MOST_COPIES)]
-    for id in ids:
-        call(teacher, "PUT", f"{path}/copies/{id}", expected=204)
+    ids = add_copies(teacher, path, (exercise(2048 * n) for n in range(MOST_COPIES)))
 
     first = timed("list the gaps", student, "GET", f"{path}/gaps")
     second = timed("list the next page", teacher, "GET", f"{path}/gaps?after={first['next']}")

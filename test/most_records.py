@@ -4,9 +4,10 @@ import os
 import subprocess
 import time
 
-from largest import add_account, call, timed, with_server
-
-MOST_COPIES, MOST_ROUTINES, MOST_RECORDS = 200, 1_000, 10_000
+from support.client import call, timed
+from support.largest import MOST_COPIES, MOST_RECORDS, MOST_ROUTINES
+from support.server import with_server
+from support.studios import ONE_BEAT, add_copies, add_lesson
 
 
 def run_sql(statement):
@@ -44,15 +45,10 @@ def check_bests(token, path):
 
 
 def one_student_with_the_most_records():
-    teacher_id, teacher = add_account("/teachers", name="tess")
-    student_id, student = add_account("/students", name="sam", teacher_id=teacher_id)
-    path = f"/students/{student_id}"
+    teacher, student, path = add_lesson()
 
     # The exercises all have the same notes, so an arrangement's id doesn't narrow the records down.
-    exercise = {"title": "One", "score": {"beats": [[{"limb": "left_hand", "instrument": "snare"}]]}}
-    ids = [call(teacher, "POST", "/exercises", exercise, 201)["id"] for _ in range(MOST_COPIES)]
-    for id in ids:
-        call(teacher, "PUT", f"{path}/copies/{id}", expected=204)
+    ids = add_copies(teacher, path, [ONE_BEAT] * MOST_COPIES)
     for n in range(MOST_ROUTINES):
         routine = {"title": f"{n}", "exercise_ids": (ids * 2)[n % MOST_COPIES:][:100]}
         call(teacher, "POST", f"{path}/routines", routine, 201)
@@ -62,6 +58,7 @@ def one_student_with_the_most_records():
     call(student, "POST", f"{path}/records", record, 201)
 
     # All but the first and the last go straight into the table, to save time. Many of them tie.
+    student_id = call(student, "GET", "/me")["id"]
     run_sql(f"""
         insert into speed_record (student_id, id, exercise_id, arrangement_id, bpm)
           select {student_id}, n, {ids[0]} + n % {MOST_COPIES}, '{played}', 60 + n % {MOST_COPIES} + n % 7

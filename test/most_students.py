@@ -3,20 +3,20 @@
 import select
 import time
 
-from largest import ADMIN_TOKEN, add_account, call, full_list, hardest_exercise, largest_kit, send, with_server
-
-MOST_STUDENTS = 200
+from support.client import call, send
+from support.largest import MOST_STUDENTS, full_list, hardest_exercise, largest_kit
+from support.server import ADMIN_TOKEN, with_server
+from support.studios import ONE_BEAT, add_account, add_exercises, link
 
 
 def one_exercise_with_the_most_students():
     teacher_id, teacher = add_account("/teachers", name="tom")
-    simple = {"title": "One", "score": {"beats": [[{"limb": "left_hand", "instrument": "snare"}]]}}
-    id = call(teacher, "POST", "/exercises", simple, 201)["id"]
+    [id] = add_exercises(teacher, [ONE_BEAT])
     students = [add_account("/students", name=f"{n}", teacher_id=teacher_id) for n in range(MOST_STUDENTS)]
     for student_id, student in students:
         call(student, "PUT", f"/students/{student_id}/kit", largest_kit())
         call(teacher, "PUT", f"/students/{student_id}/substitutes", full_list())
-        call(teacher, "PUT", f"/students/{student_id}/copies/{id}", expected=204)
+        link(teacher, f"/students/{student_id}", [id])
     extra = {"name": "extra", "teacher_id": teacher_id}
     assert call(ADMIN_TOKEN, "POST", "/students", extra, 409)["code"] == "quota_reached"
 

@@ -2,7 +2,10 @@
 """Reads a kit while four studios rewrite, and more studios wait to write than the server runs at once."""
 import time
 
-from largest import add_busy_studio, add_lone_student, largest_kit, longest_read_during, send, with_server
+from support.client import longest_read_during, send
+from support.largest import largest_kit
+from support.server import with_server
+from support.studios import add_busy_studio, add_lone_student
 
 
 def a_crowd_behind_busy_studios():
