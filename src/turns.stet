@@ -40,9 +40,9 @@ pub Scheduler is http.Order<Bearer> {
     caller = arrived.caller() else return arrived.run(steps, route)
     is_upload = @uploads.has("{route.method} {arrived.pattern(route)}")
 
-    // This waits for the body, unless it's an upload's. It's called for those too, since it also
-    // puts off the 413 for a body that's too large, so that a bad key, caller or id is refused
-    // first.
+    // This waits for the body, though it leaves an upload's large or chunked one to the route. Even
+    // then it puts off the 413 for a stated size that's too large, so that a bad key, caller or id
+    // is refused first.
     limit = if is_upload { api.max_score_body } else { api.max_body }
     arrived.read_body(steps, limit) catch error.Error { status: 413, .. } {}
 

@@ -3,7 +3,6 @@
 import keys
 import server/access_test { Customer }
 import server/scenarios
-import server/test_db
 import server/two_worlds
 import /src/kit { Kit }
 import ./helpers {
