@@ -93,9 +93,11 @@ test "an exercise gets 401 if its token is ended while it's arriving" {
 }
 
 test "requests for gaps that are still waiting get 401 once their token is ended" {
+  // The library also looks at a token after some seconds, so only the short wait tests the queue.
+  delay = each(10ms, 100ms)
   with_lesson(snare_study(), (_, sam, _) => {
-    set_peer("sql", :slow(100ms))
-    asked_at = Clock.monotonic() + 5s
+    set_peer("sql", :slow(delay))
+    asked_at = Clock.monotonic() + delay * 50
     (answers, ended_at) = tasks.all(
       () => tasks.map_index(30, _ => {
         status = sam.patient().client.get("{sam.path()}/gaps").status()
