@@ -1,4 +1,4 @@
-// The set-up that most scenes start from: a teacher, a student, and an exercise that they share.
+// The set-up that many scenes start from: a teacher, a student, and an exercise that they share.
 import /src/score { Limb }
 import ./helpers {
   Person, add_exercise, add_student, add_teacher, groove, link, may, multiply, one_beat,

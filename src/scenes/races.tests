@@ -3,16 +3,19 @@ import keys
 import tasks
 import server/scenarios { Reply, wait }
 import /src/turns
-import ./helpers { Person, add_exercise, add_student, groove, link, may, revise, set_list, unlink }
-import ./lessons { with_lesson }
+import ./helpers {
+  Person, add_exercise, add_student, add_teacher, groove, link, may, revise, set_list, with_server,
+}
+import ./lessons { Lesson, with_lesson }
 
 with scenarios
 with Keys, keys.KeyChecks = helpers.fake_keys()
 
 test "a link, a revision and two kit changes at once all reach the copy" {
   set_time_limit(5m)
-  with_lesson((tess, sam, id) => {
-    _ = unlink(tess, sam, id)
+  with_server(() => {
+    tess = add_teacher("tess")
+    (sam, id) = (add_student("sam", tess), add_exercise(tess))
     statuses = simulate(only: [], () => tasks.map_index(4, i => match i {
       0 => link(tess, sam, id).status()
       1 => revise(tess, id, groove.replace("kick", "hi_hat_pedal")).status()
@@ -27,8 +30,9 @@ test "a link, a revision and two kit changes at once all reach the copy" {
 
 test "a list, a link, a revision and a kit change at once all reach the copy" {
   set_time_limit(5m)
-  with_lesson((tess, sam, id) => {
-    _ = unlink(tess, sam, id)
+  with_server(() => {
+    tess = add_teacher("tess")
+    (sam, id) = (add_student("sam", tess), add_exercise(tess))
     statuses = simulate(only: [], () => tasks.map_index(4, i => match i {
       0 => set_list(tess, sam, [may("crash", "ride")]).status()
       1 => link(tess, sam, id).status()
@@ -43,8 +47,8 @@ test "a list, a link, a revision and a kit change at once all reach the copy" {
 
 test "a record that races a kit change is refused, or belongs to the earlier arrangement" {
   set_time_limit(5m)
-  with_lesson((_, sam, id) => {
-    played = sam.arrangement_of(id)
+  with_server(() => {
+    Lesson { student: sam, exercise_id: id, played, .. } = Lesson.open()
     statuses = simulate(only: [], () => tasks.map_index(2, i => {
       if i == 0 { sam.record(id, played, 120).status() } else { sam.remove_piece("kick").status() }
     }))
@@ -57,8 +61,8 @@ test "a record that races a kit change is refused, or belongs to the earlier arr
 
 test "deleting an arrangement's last record doesn't lose one that's set at the same time" {
   set_time_limit(5m)
-  with_lesson((_, sam, id) => {
-    played = sam.arrangement_of(id)
+  with_server(() => {
+    Lesson { student: sam, exercise_id: id, played, .. } = Lesson.open()
     first = sam.record(id, played, 100).int_at("id")
     statuses = simulate(only: [], () => tasks.map_index(2, i => match i {
       0 => sam.record(id, played, 120).status()
@@ -72,8 +76,8 @@ test "deleting an arrangement's last record doesn't lose one that's set at the s
 
 test "a student's first records, set at once, each get an id of their own" {
   set_time_limit(5m)
-  with_lesson((_, sam, id) => {
-    played = sam.arrangement_of(id)
+  with_server(() => {
+    Lesson { student: sam, exercise_id: id, played, .. } = Lesson.open()
     replies = simulate(only: [], () => tasks.map_index(3, _ => sam.record(id, played, 120)))
     expect replies.map(reply => reply.int_at("id")).sorted() == [1, 2, 3]
   })
